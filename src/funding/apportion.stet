@@ -3,6 +3,16 @@ import ./money { Shares }
 
 internal data Taker { weight: Shares, wants: Shares } where weight > 0 or wants == 0
 
+// Meets the same fraction of every want, as nearly as whole shares allow.
+internal fn scale_back(pool: Shares, wants: [Shares]) -> List<Shares> {
+  claim result.size == wants.size
+  claim every at in 0..wants.size { result[at] <= wants[at] }
+  claim result.sum() == min(pool, wants.sum())
+  claim result.sum() == pool or every at in 0..wants.size { result[at] == wants[at] }
+
+  apportion(pool, wants.map(shares => Taker { weight: shares, wants: shares }))
+}
+
 // Returns each taker's shares. Those whose proportion covers all they want are filled first, which
 // frees shares for the others, until the pool has to be split among takers who all want more.
 internal fn apportion(pool: Shares, takers: [Taker]) -> List<Shares> {

@@ -1,0 +1,188 @@
+// The successive passes that divide a round. They count in whole shares, and know nothing of money.
+import ./apportion { Taker, apportion, scale_back }
+import ./money { Shares }
+
+// One investor's request and standing. A field that doesn't apply to them is 0.
+internal data Bid {
+  requested: Shares,
+  entitlement: Shares = 0,            // What their pro rata right lets them buy.
+  over_allotment_weight: Shares = 0,  // Their holding, if they may take up what others decline.
+  needed_for_stake: Shares = 0,       // What brings the lead up to their minimum stake.
+  minimum: Shares = 0,                // A newcomer takes nothing rather than less than this.
+}
+  // Only a newcomer has a minimum, so no earlier pass can leave anyone with a part of theirs.
+  where minimum == 0 or (entitlement == 0 and over_allotment_weight == 0 and needed_for_stake == 0)
+
+// The shares that one investor got in each pass, in the order that the passes run.
+pub data Award {
+  pro_rata: Shares,
+  over_allotment: Shares,
+  minimum_stake: Shares,
+  minimum_check: Shares,
+  discretionary: Shares,
+}
+
+pub fn Award.by_right(self) -> Shares { @pro_rata + @over_allotment }
+
+pub fn Award.total(self) -> Shares {
+  @by_right() + @minimum_stake + @minimum_check + @discretionary
+}
+
+pub spec fn total_of(award: Award) -> Int {
+  award.pro_rata
+    + award.over_allotment
+    + award.minimum_stake
+    + award.minimum_check
+    + award.discretionary
+}
+
+internal spec fn declined_by(bid: Bid) -> Int { max(bid.entitlement - bid.requested, 0) }
+
+internal spec fn would_take_up(bid: Bid) -> Int {
+  if bid.over_allotment_weight > 0 { max(bid.requested - bid.entitlement, 0) } else { 0 }
+}
+
+// Returns an award for each bid. Each pass divides only what the earlier ones have left.
+internal fn run(offered: Shares, bids: [Bid]) -> List<Award> {
+  proved require bids.sum(bid => bid.entitlement) <= offered
+  spec unsold = offered - result.sum(award => total_of(award))
+  claim result.size == bids.size and unsold >= 0
+  claim every at, bid in bids { result[at].pro_rata == min(bid.requested, bid.entitlement) }
+  claim result.sum(award => award.over_allotment)
+    == min(bids.sum(bid => declined_by(bid)), bids.sum(bid => would_take_up(bid)))
+  claim every at, bid in bids { result[at].over_allotment <= would_take_up(bid) }
+  claim every at, bid in bids { is_acceptable(bid, total_of(result[at]), unsold) }
+
+  // The lead is only cut if nothing is left for anyone who comes after them.
+  claim every at, bid in bids {
+    total_of(result[at]) >= min(bid.needed_for_stake, bid.requested)
+      or every award in result { award.minimum_check == 0 and award.discretionary == 0 }
+  }
+
+  pro_rata = bids.map(bid => exercised(bid))
+  over_allotment = take_up_declined(bids)
+  by_right = plus(pro_rata, over_allotment)
+
+  minimum_stake = top_up_lead(offered - by_right.sum(), bids, by_right)
+  with_lead = plus(by_right, minimum_stake)
+
+  minimum_check = admit_newcomers(offered - with_lead.sum(), bids)
+  with_newcomers = plus(with_lead, minimum_check)
+
+  discretionary = share_remainder(offered - with_newcomers.sum(), bids, with_newcomers)
+
+  awards = List.filled_by(bids.size, at => Award {
+    pro_rata: pro_rata[at],
+    over_allotment: over_allotment[at],
+    minimum_stake: minimum_stake[at],
+    minimum_check: minimum_check[at],
+    discretionary: discretionary[at],
+  })
+
+  prove every at in 0..bids.size {
+    total_of(awards[at]) == with_newcomers[at] + discretionary[at]
+  }
+
+  proof totals_add_up(awards, with_newcomers, discretionary)
+  spec left = offered - with_newcomers.sum() - discretionary.sum()
+  prove every at, bid in bids {
+    is_acceptable(bid, with_newcomers[at] + discretionary[at], left)
+  }
+
+  prove if with_lead.sum() == offered {
+    every at in 0..bids.size { minimum_check[at] == 0 and discretionary[at] == 0 }
+  }
+
+  prove awards.map(award => award.over_allotment) == over_allotment
+  awards
+}
+
+internal spec fn is_acceptable(bid: Bid, shares: Int, unsold: Int) -> Bool {
+  is_left_out = shares == 0 and (bid.minimum > unsold or bid.minimum > bid.requested)
+  shares <= bid.requested
+    and (shares == 0 or shares >= bid.minimum)
+    and (unsold == 0 or shares == bid.requested or is_left_out)
+}
+
+fn exercised(bid: Bid) -> Shares { min(bid.requested, bid.entitlement) }
+
+// Only entitlements that went unused are on offer here, and not the part of the round that nobody
+// had a right to.
+fn take_up_declined(bids: [Bid]) -> List<Shares> {
+  claim result.size == bids.size
+  claim every at, bid in bids { result[at] <= would_take_up(bid) }
+  claim result.sum() == min(bids.sum(bid => declined_by(bid)), bids.sum(bid => would_take_up(bid)))
+
+  declined = bids.sum(bid => bid.entitlement - exercised(bid))
+  apportion(declined, bids.map(bid => Taker {
+    weight: bid.over_allotment_weight,
+    wants: if bid.over_allotment_weight > 0 { bid.requested - exercised(bid) } else { 0 },
+  }))
+}
+
+// What the lead has bought by right counts toward their stake.
+fn top_up_lead(pool: Shares, bids: [Bid], granted: [Shares]) -> List<Shares> {
+  require granted.size == bids.size
+  claim result.size == bids.size and result.sum() <= pool
+  claim every at, bid in bids {
+    lacking = max(min(bid.needed_for_stake, bid.requested) - granted[at], 0)
+    result[at] <= lacking and (result[at] == lacking or result.sum() == pool)
+  }
+
+  scale_back(pool, List.filled_by(bids.size, at => {
+    max(min(bids[at].needed_for_stake, bids[at].requested) - granted[at], 0)
+  }))
+}
+
+// Goes in the order of the list, and passes over anyone whose minimum doesn't fit.
+fn admit_newcomers(pool: Shares, bids: [Bid]) -> List<Shares> {
+  claim result.size == bids.size and result.sum() <= pool
+  claim every at, bid in bids { is_admission(bid, result[at], pool - result.sum()) }
+
+  var admitted = List<Shares>(), left = pool
+  for at, bid in bids {
+    invariant admitted.size == at and left >= 0 and admitted.sum() + left == pool
+    invariant every i in 0..at { is_admission(bids[i], admitted[i], left) }
+
+    shares = if bid.minimum <= min(bid.requested, left) { bid.minimum } else { 0 }
+    admitted.push(shares)
+    left -= shares
+  }
+
+  admitted
+}
+
+spec fn is_admission(bid: Bid, shares: Int, left: Int) -> Bool {
+  shares == bid.minimum <= bid.requested or (shares == 0 and bid.minimum > min(bid.requested, left))
+}
+
+// A newcomer who was passed over takes no part.
+fn share_remainder(pool: Shares, bids: [Bid], granted: [Shares]) -> List<Shares> {
+  require granted.size == bids.size
+  proved require every at, bid in bids { granted[at] <= bid.requested }
+  claim result.size == bids.size and result.sum() <= pool
+  claim every at, bid in bids {
+    lacking = if granted[at] < bid.minimum { 0 } else { bid.requested - granted[at] }
+    result[at] <= lacking and (result[at] == lacking or result.sum() == pool)
+  }
+
+  scale_back(pool, List.filled_by(bids.size, at => {
+    if granted[at] < bids[at].minimum { 0 } else { bids[at].requested - granted[at] }
+  }))
+}
+
+fn plus(a: [Shares], b: [Shares]) -> List<Shares> {
+  require a.size == b.size
+  claim result.size == a.size and result.sum() == a.sum() + b.sum()
+  claim every at in 0..a.size { result[at] == a[at] + b[at] }
+
+  List.filled_by(a.size, at => a[at] + b[at])
+}
+
+proof fn totals_add_up(awards: [Award], a: [Shares], b: [Shares]) {
+  require a.size == awards.size and b.size == awards.size
+  require every at in 0..awards.size { total_of(awards[at]) == a[at] + b[at] }
+  claim awards.sum(award => total_of(award)) == a.sum() + b.sum()
+
+  if awards.size > 0 { totals_add_up(awards[1..], a[1..], b[1..]) }
+}
