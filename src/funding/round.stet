@@ -1,0 +1,88 @@
+// Describes a round: what's for sale, who holds what, and who asks for how much.
+pub module
+
+import unicode
+import ./money { Money, Price, Shares }
+
+pub type Name = Text where not it.is_blank(), "can't be blank"
+pub type SomeShares = Int where it >= 1
+
+pub type Percent = Decimal(4)
+pub type Stake = Percent where 0 <= it <= 100, "must be a percentage from 0 to 100"
+
+pub data FundingRound {
+  shares_outstanding: SomeShares,  // Before the round, including those of founders and staff.
+  shares_offered: SomeShares,
+  price: Price,
+  investors: List<Investor>,  // In the founders' order of preference.
+}
+
+pub data Investor { name: Name, role: Role, request: Money }
+
+pub type Role = existing(Holding) | lead(Lead) | newcomer(Newcomer)
+
+pub data Holding { shares: SomeShares, right: Right }
+
+// Whoever may take up what others decline also has the pro rata right.
+pub type Right = no_right | pro_rata | over_allotment
+
+// The stake is a percentage of the whole company after the round.
+pub data Lead { minimum_stake: Stake, holding: Holding? = none }
+
+pub data Newcomer { minimum_check: Money }
+
+pub fn Investor.holding(self) -> Holding? {
+  match @role {
+    :existing(holding) => holding
+    :lead(lead) => lead.holding
+    :newcomer(_) => none
+  }
+}
+
+pub fn Investor.shares_held(self) -> Shares { @holding()?.shares else 0 }
+
+pub fn Investor.right(self) -> Right { @holding()?.right else :no_right }
+
+pub type InvalidRound =
+  | repeated_name(Text)
+  | several_leads
+  | holdings_exceed_outstanding
+  | too_large
+
+pub InvalidRound is Shown {
+  fn text(self) -> LogLine {
+    match self {
+      :repeated_name(name) => "{name} is listed twice"
+      :several_leads => "a round can have only one lead"
+      :holdings_exceed_outstanding => "the investors hold more shares than are outstanding"
+      :too_large => "the shares or the money add up to more than can be counted"
+    }
+  }
+}
+
+// Fails if the round contradicts itself.
+internal fn FundingRound.validate(self) {
+  claim if succeeds {
+    @investors.sum(investor => investor.shares_held()) <= @shares_outstanding
+  }
+
+  reject_repeats(@investors.map(investor => investor.name))
+  if @investors.count(investor => investor.role is :lead(_)) > 1 { fail InvalidRound.several_leads }
+  if @investors.sum(investor => i128(investor.shares_held())) > @shares_outstanding {
+    fail InvalidRound.holdings_exceed_outstanding
+  }
+
+  reject_too_large(i128(@shares_outstanding) + @shares_offered)
+  reject_too_large(@investors.sum(investor => i128(investor.request.units)))
+}
+
+fn reject_repeats(names: [Name]) {
+  var seen = Set<Text>()
+  for name in names {
+    if not seen.add(unicode.name_key(name)) { fail InvalidRound.repeated_name(name) }
+  }
+}
+
+internal fn reject_too_large(total: i128) {
+  if total > Int.max_value() { fail InvalidRound.too_large }
+}

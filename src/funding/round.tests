@@ -1,0 +1,34 @@
+import ./samples { holder, lead, newcomer, round_of }
+
+test "a round needs no lead, and no investors at all" {
+  round_of([]).validate()
+  round_of([newcomer("Nia", 10, minimum: 5)]).validate()
+}
+
+test "a name can't be listed twice, however it's typed" {
+  investors = [newcomer("Nia", 10, minimum: 5), lead("NIA ", 10, stake: 1)]
+  expect round_of(investors).validate() fails :repeated_name("NIA ")
+}
+
+test "a second lead is refused" {
+  investors = [lead("Lee", 10, stake: 1), lead("Lou", 10, stake: 1)]
+  expect round_of(investors).validate() fails :several_leads
+}
+
+test "investors may hold the whole company, but no more" {
+  ada = holder("Ada", 0, shares: 4000, right: :pro_rata)
+  lee = lead("Lee", 10, stake: 1, holding: Holding { shares: 1, right: :no_right })
+  round_of([ada]).validate()
+  expect round_of([ada, lee]).validate() fails :holdings_exceed_outstanding
+}
+
+test "totals that can't be counted are refused" {
+  expect FundingRound {
+    ..round_of([]),
+    shares_offered: Int.max_value(),
+  }.validate() fails :too_large
+
+  vast: Money = 90_000_000_000_000_000
+  investors = [newcomer("Nia", vast, minimum: 0), newcomer("Ned", vast, minimum: 0)]
+  expect round_of(investors).validate() fails :too_large
+}
