@@ -1,0 +1,112 @@
+// Divides a funding round among its investors. This is the library's entry point.
+pub module
+
+import ./bids { bids_for }
+import ./money { Money, Price, Shares }
+import ./passes { total_of }
+import ./round { FundingRound, InvalidRound, Investor, Name }
+import ./rules
+
+pub type Award = passes.Award
+
+pub data Outcome {
+  allocations: List<Allocation>,  // One for each investor, in the same order.
+  shares_unsold: Shares,
+  amount_raised: Money,
+}
+
+pub data Allocation {
+  name: Name,
+  shares_requested: Shares,
+  shares: Shares,
+  amount_due: Money,
+  by_pass: Award,
+}
+
+pub fn allocate(round: FundingRound) -> Outcome fails InvalidRound {
+  claim if succeeds { result.allocations.size == round.investors.size }
+
+  // The company never sells more than it offered.
+  claim if succeeds {
+    result.allocations.sum(allocation => allocation.shares) + result.shares_unsold
+      == round.shares_offered
+  }
+
+  claim if succeeds {
+    every at, investor in round.investors {
+      allocation = result.allocations[at]
+      is_within_request(allocation, investor, round.price)
+        and respects_minimum(allocation, investor, round.price)
+        and honors_rights(allocation, investor, round)
+        and not could_take_more(allocation, investor, round.price, result.shares_unsold)
+    }
+  }
+
+  // Declined shares go to nobody else while someone with a right to take them up wants them.
+  claim if succeeds {
+    result.allocations.sum(allocation => allocation.by_pass.over_allotment) == min(
+      round.investors.sum(investor => rules.declined_by(investor, round)),
+      round.investors.sum(investor => rules.would_take_up(investor, round)),
+    )
+  }
+
+  bids = bids_for(round)
+  awards = passes.run(round.shares_offered, bids)
+  allocations = List.filled_by(bids.size, at => {
+    allocation_for(round.investors[at], bids[at].requested, awards[at], round.price)
+  })
+
+  prove allocations.map(allocation => allocation.shares) == awards.map(award => total_of(award))
+  prove allocations.map(allocation => allocation.by_pass.over_allotment)
+    == awards.map(award => award.over_allotment)
+  prove bids.map(bid => passes.declined_by(bid))
+    == round.investors.map(investor => rules.declined_by(investor, round))
+  prove bids.map(bid => passes.would_take_up(bid))
+    == round.investors.map(investor => rules.would_take_up(investor, round))
+  Outcome {
+    shares_unsold: round.shares_offered - allocations.sum(allocation => allocation.shares),
+    amount_raised: allocations.sum(allocation => allocation.amount_due),
+    allocations,
+  }
+}
+
+spec fn is_within_request(allocation: Allocation, investor: Investor, price: Price) -> Bool {
+  allocation.shares <= rules.requested_by(investor, price)
+    and money.is_bill_for(allocation.amount_due.units, allocation.shares, price)
+    and allocation.amount_due <= investor.request
+}
+
+spec fn respects_minimum(allocation: Allocation, investor: Investor, price: Price) -> Bool {
+  allocation.shares == 0 or not rules.is_below_minimum(investor, allocation.shares, price)
+}
+
+spec fn honors_rights(allocation: Allocation, investor: Investor, round: FundingRound) -> Bool {
+  taken_up = allocation.by_pass.over_allotment
+  allocation.shares >= rules.exercised_by(investor, round) + taken_up
+    and taken_up <= rules.would_take_up(investor, round)
+}
+
+spec fn could_take_more(
+  allocation: Allocation,
+  investor: Investor,
+  price: Price,
+  unsold: Int,
+) -> Bool {
+  most = min(allocation.shares + unsold, rules.requested_by(investor, price))
+  most > allocation.shares and not rules.is_below_minimum(investor, most, price)
+}
+
+fn allocation_for(
+  investor: Investor,
+  shares_requested: Shares,
+  award: Award,
+  price: Price,
+) -> Allocation {
+  proved require total_of(award) <= rules.requested_by(investor, price)
+  claim result.shares == total_of(award) and result.by_pass == award
+  claim is_within_request(result, investor, price)
+
+  shares = award.total()
+  amount_due = money.bill(shares, price) else panic("a bill is at most the request")
+  Allocation { name: investor.name, shares_requested, shares, amount_due, by_pass: award }
+}

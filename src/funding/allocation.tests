@@ -1,0 +1,64 @@
+import ./round { Holding }
+import ./samples { holder, lead, newcomer, round_of }
+
+fn shares_of(round: FundingRound) -> List<Shares> {
+  allocate(round).allocations.map(allocation => allocation.shares)
+}
+
+test "a round that uses every pass" {
+  outcome = allocate(
+    round_of(
+      [
+        holder("Ada", 600, shares: 800, right: :over_allotment),
+        holder("Bo", 100, shares: 400, right: :pro_rata),
+        lead("Lee", 1000, stake: 8),
+        newcomer("Nia", 500, minimum: 300),
+        newcomer("Ned", 400, minimum: 400),
+      ],
+      price: 2,
+    )
+  )
+
+  // Rights take 300, the lead 400 and Nia 150. Ned's 200 don't fit, so the rest share the last 150.
+  expect outcome.allocations.map(allocation => allocation.shares) == [280, 50, 460, 210, 0]
+  expect outcome.shares_unsold == 0 and outcome.amount_raised == 2000
+}
+
+test "an entitlement is rounded down, and a holding alone gives none" {
+  lee = lead("Lee", 5000, stake: 50)
+  expect shares_of(round_of([holder("Ada", 500, shares: 403, right: :pro_rata), lee])) == [100, 900]
+  expect shares_of(round_of([holder("Ada", 500, shares: 403, right: :no_right), lee])) == [0, 1000]
+}
+
+test "the lead's stake is rounded up, and counts what they hold already" {
+  lee = lead("Lee", 5000, stake: 10.001, holding: Holding { shares: 200, right: :pro_rata })
+  by_pass = allocate(round_of([lee])).allocations[0].by_pass
+  expect by_pass.pro_rata == 50 and by_pass.minimum_stake == 251
+}
+
+test "a newcomer gets nothing if what's left is worth a cent less than their minimum" {
+  expect shares_of(round_of([newcomer("Nia", 5000, minimum: 3000)], price: 3)) == [1000]
+  expect shares_of(round_of([newcomer("Nia", 5000, minimum: 3000.01)], price: 3)) == [0]
+}
+
+test "an undersubscribed round fills every request, and rounds each bill up" {
+  investors = [newcomer("Nia", 4, minimum: 0), newcomer("Ned", 4, minimum: 0)]
+  outcome = allocate(round_of(investors, price: 1.2345))
+  expect outcome.allocations.all(allocation => allocation.amount_due == 3.71)
+  expect outcome.shares_unsold == 994 and outcome.amount_raised == 7.42
+}
+
+test "a round with no investors sells nothing" {
+  expect allocate(round_of([])).shares_unsold == 1000
+}
+
+test "requests for more shares than can be counted are refused" {
+  vast = newcomer("Nia", 9_000_000_000_000, minimum: 0)
+  expect shares_of(round_of([vast], price: 0.000001)) == [1000]
+  expect allocate(
+    round_of([vast, Investor { ..vast, name: "Ned" }], price: 0.000001)
+  ) fails :too_large
+  expect allocate(
+    round_of([lead("Lee", 90_000_000_000_000, stake: 1)], price: 0.000001)
+  ) fails :too_large
+}

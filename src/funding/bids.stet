@@ -1,0 +1,83 @@
+// Restates each investor's money, holding and percentage as the whole shares that the passes use.
+import ./money { Shares }
+import ./passes { Bid }
+import ./round { FundingRound, InvalidRound, Investor, Percent, reject_too_large }
+import ./rules
+
+const whole_company: Percent = 100
+
+internal spec fn is_bid_of(bid: Bid, investor: Investor, round: FundingRound) -> Bool {
+  bid.requested == rules.requested_by(investor, round.price)
+    and bid.entitlement == rules.entitlement_of(investor, round)
+    and (bid.over_allotment_weight > 0) == (investor.right() is :over_allotment)
+    and not rules.is_below_minimum(investor, bid.minimum, round.price)
+    and (bid.minimum == 0 or rules.is_below_minimum(investor, bid.minimum - 1, round.price))
+}
+
+// Returns a bid for each investor, or fails if the round is invalid.
+internal fn bids_for(round: FundingRound) -> List<Bid> {
+  claim if succeeds {
+    result.size == round.investors.size
+      and every at, investor in round.investors { is_bid_of(result[at], investor, round) }
+  }
+
+  // Every pro rata right can be honored at once.
+  claim if succeeds { result.sum(bid => bid.entitlement) <= round.shares_offered }
+
+  round.validate()
+  bids = round.investors.map(investor => bid_for(investor, round))
+  reject_too_large(bids.sum(bid => i128(bid.requested)))
+
+  proof entitlements_fit(round, round.investors)
+  prove bids.map(bid => bid.entitlement)
+    == round.investors.map(investor => rules.entitlement_of(investor, round))
+  bids
+}
+
+fn bid_for(investor: Investor, round: FundingRound) -> Bid {
+  claim if succeeds { is_bid_of(result, investor, round) }
+
+  requested = money.shares_within(investor.request, round.price) else fail InvalidRound.too_large
+  if investor.role is :newcomer(newcomer) {
+    minimum =
+      money.shares_worth(newcomer.minimum_check, round.price) else fail InvalidRound.too_large
+    return Bid { requested, minimum }
+  }
+
+  Bid {
+    requested,
+    entitlement: entitlement(investor, round),
+    over_allotment_weight: if investor.right() is :over_allotment {
+      investor.shares_held()
+    } else {
+      0
+    },
+    needed_for_stake: needed_for_stake(investor, round.shares_outstanding + round.shares_offered),
+  }
+}
+
+fn entitlement(investor: Investor, round: FundingRound) -> Shares {
+  claim result == rules.entitlement_of(investor, round)
+
+  if investor.right() is :no_right { return 0 }
+  round.shares_offered.mul_div(investor.shares_held(), round.shares_outstanding, :floor)
+    else panic("nobody holds more than the whole company")
+}
+
+// Returns the fewest new shares that give a lead their stake in a company of `company_shares`.
+internal fn needed_for_stake(investor: Investor, company_shares: Shares) -> Shares {
+  claim not rules.misses_stake(investor, result, company_shares)
+  claim result == 0 or rules.misses_stake(investor, result - 1, company_shares)
+
+  :lead(lead) = investor.role else return 0
+  stake = company_shares.mul_div(lead.minimum_stake.units, whole_company.units, :ceiling)
+    else panic("a stake is at most the whole company")
+  max(stake - investor.shares_held(), 0)
+}
+
+proof fn entitlements_fit(round: FundingRound, investors: [Investor]) {
+  claim investors.sum(investor => rules.entitlement_of(investor, round)) * round.shares_outstanding
+    <= round.shares_offered * investors.sum(investor => investor.shares_held())
+
+  if investors.size > 0 { entitlements_fit(round, investors[1..]) }
+}

@@ -1,0 +1,42 @@
+// The terms that the claims use, worked out from the round as it was given. None of this runs.
+pub module
+
+import ./money { Money, Price }
+import ./round { FundingRound, Investor }
+
+pub spec fn affordable(budget: Money, price: Price) -> Int { budget.units * 10_000 / price.units }
+
+pub spec fn requested_by(investor: Investor, price: Price) -> Int {
+  affordable(investor.request, price)
+}
+
+// The same fraction of the round as they hold of the company, rounded down.
+pub spec fn entitlement_of(investor: Investor, round: FundingRound) -> Int {
+  if investor.right() is :no_right { return 0 }
+  round.shares_offered * investor.shares_held() / round.shares_outstanding
+}
+
+pub spec fn exercised_by(investor: Investor, round: FundingRound) -> Int {
+  min(requested_by(investor, round.price), entitlement_of(investor, round))
+}
+
+pub spec fn declined_by(investor: Investor, round: FundingRound) -> Int {
+  entitlement_of(investor, round) - exercised_by(investor, round)
+}
+
+pub spec fn would_take_up(investor: Investor, round: FundingRound) -> Int {
+  if investor.right() is not :over_allotment { return 0 }
+  requested_by(investor, round.price) - exercised_by(investor, round)
+}
+
+// Only a lead can miss a stake. A stake's units are millionths of the company.
+pub spec fn misses_stake(investor: Investor, new_shares: Int, company_shares: Int) -> Bool {
+  investor.role is :lead(lead)
+    and (investor.shares_held() + new_shares) * 1_000_000
+      < lead.minimum_stake.units * company_shares
+}
+
+pub spec fn is_below_minimum(investor: Investor, shares: Int, price: Price) -> Bool {
+  investor.role is :newcomer(newcomer)
+    and shares * price.units < newcomer.minimum_check.units * 10_000
+}
