@@ -2,12 +2,14 @@
 pub module
 
 import ./bids { bids_for }
+import ./groups { is_portion_of }
 import ./money { Money, Price, Shares }
 import ./passes { total_of }
 import ./round { FundingRound, InvalidRound, Investor, Name }
 import ./rules
 
 pub type Award = passes.Award
+pub type Portion = groups.Portion
 
 pub data Outcome {
   allocations: List<Allocation>,  // One for each investor, in the same order.
@@ -21,6 +23,7 @@ pub data Allocation {
   shares: Shares,
   amount_due: Money,
   by_pass: Award,
+  members: List<Portion>,  // Empty unless the investor is a group.
 }
 
 pub fn allocate(round: FundingRound) -> Outcome fails InvalidRound {
@@ -35,7 +38,9 @@ pub fn allocate(round: FundingRound) -> Outcome fails InvalidRound {
   claim if succeeds {
     every at, investor in round.investors {
       allocation = result.allocations[at]
-      is_within_request(allocation, investor, round.price)
+      allocation.name == investor.name
+        and is_within_request(allocation, investor, round.price)
+        and is_divided_exactly(allocation, investor, round.price)
         and respects_minimum(allocation, investor, round.price)
         and honors_rights(allocation, investor, round)
         and not could_take_more(allocation, investor, round.price, result.shares_unsold)
@@ -73,7 +78,16 @@ pub fn allocate(round: FundingRound) -> Outcome fails InvalidRound {
 spec fn is_within_request(allocation: Allocation, investor: Investor, price: Price) -> Bool {
   allocation.shares <= rules.requested_by(investor, price)
     and money.is_bill_for(allocation.amount_due.units, allocation.shares, price)
-    and allocation.amount_due <= investor.request
+    and if investor.request is :amount(amount) { allocation.amount_due <= amount } else { true }
+}
+
+spec fn is_divided_exactly(allocation: Allocation, investor: Investor, price: Price) -> Bool {
+  portions = allocation.members
+  :members(members) = investor.request else return portions.size == 0
+  portions.size == members.size
+    and portions.sum(portion => portion.shares) == allocation.shares
+    and portions.sum(portion => portion.amount_due.units) == allocation.amount_due.units
+    and every at, member in members { is_portion_of(portions[at], member, price) }
 }
 
 spec fn respects_minimum(allocation: Allocation, investor: Investor, price: Price) -> Bool {
@@ -104,9 +118,15 @@ fn allocation_for(
 ) -> Allocation {
   proved require total_of(award) <= rules.requested_by(investor, price)
   claim result.shares == total_of(award) and result.by_pass == award
-  claim is_within_request(result, investor, price)
+  claim result.name == investor.name and is_within_request(result, investor, price)
+  claim is_divided_exactly(result, investor, price)
 
   shares = award.total()
   amount_due = money.bill(shares, price) else panic("a bill is at most the request")
-  Allocation { name: investor.name, shares_requested, shares, amount_due, by_pass: award }
+  members: List<Portion> = match investor.request {
+    :amount(_) => []
+    :members(group) => groups.portions(group, shares, price)
+  }
+
+  Allocation { name: investor.name, shares_requested, shares, amount_due, by_pass: award, members }
 }

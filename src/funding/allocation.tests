@@ -1,5 +1,5 @@
 import ./round { Holding }
-import ./samples { holder, lead, newcomer, round_of }
+import ./samples { holder, lead, new_group, newcomer, round_of }
 
 fn shares_of(round: FundingRound) -> List<Shares> {
   allocate(round).allocations.map(allocation => allocation.shares)
@@ -61,4 +61,15 @@ test "requests for more shares than can be counted are refused" {
   expect allocate(
     round_of([lead("Lee", 90_000_000_000_000, stake: 1)], price: 0.000001)
   ) fails :too_large
+}
+
+test "a group's minimum applies to the group, and not to each member" {
+  club = new_group("Club", [300, 100], minimum: 200)
+  outcome = allocate(round_of([lead("Lee", 800, stake: 16), club]))
+  expect outcome.allocations[1].members.map(portion => portion.shares) == [150, 50]
+  expect shares_of(round_of([lead("Lee", 801, stake: 16.02), club])) == [801, 0]
+}
+
+test "a group buys no share that none of its members could pay for" {
+  expect shares_of(round_of([new_group("Club", [10, 10, 10], minimum: 0)], price: 3)) == [9]
 }

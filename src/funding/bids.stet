@@ -1,5 +1,5 @@
 // Restates each investor's money, holding and percentage as the whole shares that the passes use.
-import ./money { Shares }
+import ./money { Money, Price, Shares }
 import ./passes { Bid }
 import ./round { FundingRound, InvalidRound, Investor, Percent, reject_too_large }
 import ./rules
@@ -37,7 +37,7 @@ internal fn bids_for(round: FundingRound) -> List<Bid> {
 fn bid_for(investor: Investor, round: FundingRound) -> Bid {
   claim if succeeds { is_bid_of(result, investor, round) }
 
-  requested = money.shares_within(investor.request, round.price) else fail InvalidRound.too_large
+  requested = shares_requested(investor, round.price)
   if investor.role is :newcomer(newcomer) {
     minimum =
       money.shares_worth(newcomer.minimum_check, round.price) else fail InvalidRound.too_large
@@ -54,6 +54,32 @@ fn bid_for(investor: Investor, round: FundingRound) -> Bid {
     },
     needed_for_stake: needed_for_stake(investor, round.shares_outstanding + round.shares_offered),
   }
+}
+
+// Members hold whole shares too, so the change from one's commitment isn't pooled with another's.
+fn shares_requested(investor: Investor, price: Price) -> Shares {
+  claim if succeeds { result == rules.requested_by(investor, price) }
+
+  members = match investor.request {
+    :amount(amount) => return shares_within(amount, price)
+    :members(members) => members
+  }
+
+  var total = 0
+  for at, member in members {
+    invariant total == members[..at].sum(each => rules.affordable(each.commitment, price))
+
+    total =
+      total.checked_add(shares_within(member.commitment, price)) else fail InvalidRound.too_large
+  }
+
+  total
+}
+
+fn shares_within(budget: Money, price: Price) -> Shares {
+  claim if succeeds { result == rules.affordable(budget, price) }
+
+  money.shares_within(budget, price) else fail InvalidRound.too_large
 }
 
 fn entitlement(investor: Investor, round: FundingRound) -> Shares {

@@ -17,7 +17,12 @@ pub data FundingRound {
   investors: List<Investor>,  // In the founders' order of preference.
 }
 
-pub data Investor { name: Name, role: Role, request: Money }
+pub data Investor { name: Name, role: Role, request: Request }
+
+// Any investor may be a group, whose members pool their money behind one name.
+pub type Request = amount(Money) | members(List<Member>)
+
+pub data Member { name: Name, commitment: Money }
 
 pub type Role = existing(Holding) | lead(Lead) | newcomer(Newcomer)
 
@@ -67,13 +72,24 @@ internal fn FundingRound.validate(self) {
   }
 
   reject_repeats(@investors.map(investor => investor.name))
+  for investor in @investors {
+    if investor.request is :members(members) { reject_repeats(members.map(member => member.name)) }
+  }
+
   if @investors.count(investor => investor.role is :lead(_)) > 1 { fail InvalidRound.several_leads }
   if @investors.sum(investor => i128(investor.shares_held())) > @shares_outstanding {
     fail InvalidRound.holdings_exceed_outstanding
   }
 
   reject_too_large(i128(@shares_outstanding) + @shares_offered)
-  reject_too_large(@investors.sum(investor => i128(investor.request.units)))
+  reject_too_large(@investors.sum(investor => investor.request.cents()))
+}
+
+fn Request.cents(self) -> i128 {
+  match self {
+    :amount(amount) => amount.units
+    :members(members) => members.sum(member => i128(member.commitment.units))
+  }
 }
 
 fn reject_repeats(names: [Name]) {

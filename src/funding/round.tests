@@ -1,4 +1,4 @@
-import ./samples { holder, lead, newcomer, round_of }
+import ./samples { holder, lead, members_of, new_group, newcomer, round_of }
 
 test "a round needs no lead, and no investors at all" {
   round_of([]).validate()
@@ -8,6 +8,14 @@ test "a round needs no lead, and no investors at all" {
 test "a name can't be listed twice, however it's typed" {
   investors = [newcomer("Nia", 10, minimum: 5), lead("NIA ", 10, stake: 1)]
   expect round_of(investors).validate() fails :repeated_name("NIA ")
+}
+
+test "a member may join two groups, but not the same one twice" {
+  club = new_group("Club", [5], minimum: 0)
+  round_of([club, new_group("Guild", [5], minimum: 0)]).validate()
+
+  twice = Investor { ..club, request: :members(members_of([5]) + members_of([5])) }
+  expect round_of([twice]).validate() fails :repeated_name("Member 0")
 }
 
 test "a second lead is refused" {
@@ -31,4 +39,5 @@ test "totals that can't be counted are refused" {
   vast: Money = 90_000_000_000_000_000
   investors = [newcomer("Nia", vast, minimum: 0), newcomer("Ned", vast, minimum: 0)]
   expect round_of(investors).validate() fails :too_large
+  expect round_of([new_group("Club", [vast, vast], minimum: 0)]).validate() fails :too_large
 }

@@ -7,7 +7,10 @@ import ./round { FundingRound, Investor }
 pub spec fn affordable(budget: Money, price: Price) -> Int { budget.units * 10_000 / price.units }
 
 pub spec fn requested_by(investor: Investor, price: Price) -> Int {
-  affordable(investor.request, price)
+  match investor.request {
+    :amount(amount) => affordable(amount, price)
+    :members(members) => members.sum(member => affordable(member.commitment, price))
+  }
 }
 
 // The same fraction of the round as they hold of the company, rounded down.
