@@ -2,6 +2,7 @@
 pub module
 
 import ./bids { bids_for }
+import ./conflicts { Conflict, reports_stake }
 import ./groups { is_portion_of }
 import ./money { Money, Price, Shares }
 import ./passes { total_of }
@@ -15,6 +16,7 @@ pub data Outcome {
   allocations: List<Allocation>,  // One for each investor, in the same order.
   shares_unsold: Shares,
   amount_raised: Money,
+  conflicts: List<Conflict>,  // The promises that couldn't be kept.
 }
 
 pub data Allocation {
@@ -39,6 +41,7 @@ pub fn allocate(round: FundingRound) -> Outcome fails InvalidRound {
     every at, investor in round.investors {
       allocation = result.allocations[at]
       allocation.name == investor.name
+        and allocation.shares == total_of(allocation.by_pass)
         and is_within_request(allocation, investor, round.price)
         and is_divided_exactly(allocation, investor, round.price)
         and respects_minimum(allocation, investor, round.price)
@@ -55,6 +58,27 @@ pub fn allocate(round: FundingRound) -> Outcome fails InvalidRound {
     )
   }
 
+  // A lead who misses their stake is reported.
+  claim if succeeds {
+    company_shares = round.shares_outstanding + round.shares_offered - result.shares_unsold
+    every at, investor in round.investors {
+      if rules.misses_stake(investor, result.allocations[at].shares, company_shares) {
+        result.conflicts.any(conflict => reports_stake(conflict, investor.name))
+      }
+    }
+  }
+
+  // Only rights can keep a lead from a stake that they asked for.
+  claim if succeeds {
+    every at, investor in round.investors {
+      if is_denied_stake(investor, result.allocations[at].shares, round) {
+        every other in result.allocations {
+          other.by_pass.minimum_check == 0 and other.by_pass.discretionary == 0
+        }
+      }
+    }
+  }
+
   bids = bids_for(round)
   awards = passes.run(round.shares_offered, bids)
   allocations = List.filled_by(bids.size, at => {
@@ -68,8 +92,11 @@ pub fn allocate(round: FundingRound) -> Outcome fails InvalidRound {
     == round.investors.map(investor => rules.declined_by(investor, round))
   prove bids.map(bid => passes.would_take_up(bid))
     == round.investors.map(investor => rules.would_take_up(investor, round))
+
+  shares_sold = allocations.sum(allocation => allocation.shares)
   Outcome {
-    shares_unsold: round.shares_offered - allocations.sum(allocation => allocation.shares),
+    shares_unsold: round.shares_offered - shares_sold,
+    conflicts: conflicts.find(round, bids, awards, shares_sold),
     amount_raised: allocations.sum(allocation => allocation.amount_due),
     allocations,
   }
@@ -98,6 +125,11 @@ spec fn honors_rights(allocation: Allocation, investor: Investor, round: Funding
   taken_up = allocation.by_pass.over_allotment
   allocation.shares >= rules.exercised_by(investor, round) + taken_up
     and taken_up <= rules.would_take_up(investor, round)
+}
+
+spec fn is_denied_stake(investor: Investor, shares: Int, round: FundingRound) -> Bool {
+  shares < rules.requested_by(investor, round.price)
+    and rules.misses_stake(investor, shares, round.shares_outstanding + round.shares_offered)
 }
 
 spec fn could_take_more(

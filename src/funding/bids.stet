@@ -7,9 +7,12 @@ import ./rules
 const whole_company: Percent = 100
 
 internal spec fn is_bid_of(bid: Bid, investor: Investor, round: FundingRound) -> Bool {
+  company_shares = round.shares_outstanding + round.shares_offered
   bid.requested == rules.requested_by(investor, round.price)
     and bid.entitlement == rules.entitlement_of(investor, round)
     and (bid.over_allotment_weight > 0) == (investor.right() is :over_allotment)
+    and not rules.misses_stake(investor, bid.needed_for_stake, company_shares)
+    and (bid.needed_for_stake == 0 or investor.role is :lead(_))
     and not rules.is_below_minimum(investor, bid.minimum, round.price)
     and (bid.minimum == 0 or rules.is_below_minimum(investor, bid.minimum - 1, round.price))
 }

@@ -1,0 +1,78 @@
+import ./allocation { allocate }
+import ./round { Holding, Investor }
+import ./samples { holder, lead, new_group, newcomer, round_of }
+
+// Returns none if the round has no conflict.
+fn obstacles_in(investors: List<Investor>) -> List<Obstacle>? {
+  match allocate(round_of(investors)).conflicts {
+    [] => none
+    [:stake_not_met(unmet)] => unmet.obstacles
+    else => panic("only the lead's stake should be in conflict")
+  }
+}
+
+fn ada_must_waive(shares_to_waive: Shares, of: Shares) -> Obstacle {
+  :prior_rights(PriorRights {
+    shares_to_waive,
+    holders: [ExercisedRight { name: "Ada", shares: of }],
+  })
+}
+
+test "rights and a stake that just fit together are no conflict" {
+  ada = holder("Ada", 500, shares: 2000, right: :pro_rata)
+  expect obstacles_in([ada, lead("Lee", 900, stake: 10)]) is none
+  expect obstacles_in([ada, lead("Lee", 900, stake: 10.0001)]) == [ada_must_waive(1, of: 500)]
+}
+
+test "a shortfall names the others who exercised rights, with what they took up" {
+  outcome = allocate(round_of([
+    holder("Ada", 900, shares: 1200, right: :over_allotment),
+    holder("Bo", 0, shares: 1200, right: :pro_rata),
+    lead("Lee", 900, stake: 20, holding: Holding { shares: 400, right: :pro_rata }),
+  ]))
+
+  unmet = StakeNotMet {
+    lead: "Lee",
+    minimum_stake: 20,
+    shares_needed: 600,
+    shares_allocated: 400,
+    obstacles: [ada_must_waive(200, of: 600)],
+  }
+
+  expect outcome.conflicts == [:stake_not_met(unmet)]
+}
+
+test "a stake may need more than the lead asked for, or more than the round" {
+  ada = holder("Ada", 600, shares: 2400, right: :pro_rata)
+  expect obstacles_in([lead("Lee", 100, stake: 10)]) == [:request_too_small]
+  expect obstacles_in([ada, lead("Lee", 9000, stake: 21)]) == [:round_too_small]
+  expect obstacles_in([ada, lead("Lee", 100, stake: 10)])
+    == [:request_too_small, ada_must_waive(100, of: 600)]
+}
+
+test "a stake is measured against the shares that were really sold" {
+  expect obstacles_in([lead("Lee", 445, stake: 10)]) is none
+  expect obstacles_in([lead("Lee", 444, stake: 10)]) == [:request_too_small]
+}
+
+test "a check that the price doesn't divide is reported, with one that would work" {
+  outcome = allocate(round_of([newcomer("Nia", 1000, minimum: 1000)], price: 3))
+  above = MinimumAboveRequest {
+    newcomer: "Nia",
+    shares_requested: 333,
+    shares_needed: 334,
+    amount_needed: 1002,
+  }
+
+  expect outcome.conflicts == [:minimum_above_request(above)]
+  expect outcome.allocations[0].shares == 0
+}
+
+test "a group whose commitments fall short of its minimum is reported" {
+  outcome = allocate(round_of([new_group("Club", [30, 40], minimum: 100)]))
+  expect outcome.conflicts is [:minimum_above_request(_)]
+}
+
+test "a newcomer who finds no room was promised nothing" {
+  expect obstacles_in([newcomer("Nia", 2000, minimum: 2000)]) is none
+}
