@@ -1,5 +1,6 @@
+import ./model
 import ./round { Holding }
-import ./samples { holder, lead, new_group, newcomer, round_of }
+import ./samples { RoundSketch, holder, lead, new_group, newcomer, round_from, round_of }
 
 fn shares_of(round: FundingRound) -> List<Shares> {
   allocate(round).allocations.map(allocation => allocation.shares)
@@ -72,4 +73,44 @@ test "a group's minimum applies to the group, and not to each member" {
 
 test "a group buys no share that none of its members could pay for" {
   expect shares_of(round_of([new_group("Club", [10, 10, 10], minimum: 0)], price: 3)) == [9]
+}
+
+test "matches the plain model" (sketch: RoundSketch) {
+  terms = round_from(sketch)
+  allocations = allocate(terms).allocations
+  expect allocations.map(allocation => Int(allocation.shares)) == model.expected_shares(terms)
+  for at, allocation in allocations {
+    expect allocation.members.map(portion => Int(portion.shares))
+      == model.expected_portions(terms.investors[at], allocation.shares, terms)
+  }
+}
+
+test "rights get the same whether or not anyone else asks for shares" (sketch: RoundSketch) {
+  crowded = round_from(sketch)
+  with_rights = crowded.investors.filter(investor => investor.right() is not :no_right)
+  alone = allocate(FundingRound { ..crowded, investors: with_rights })
+  among_others = allocate(crowded).allocations
+  for allocation in alone.allocations {
+    same = among_others.first_where(other => other.name == allocation.name)
+    expect same?.by_pass.by_right() == allocation.by_pass.by_right()
+  }
+}
+
+test "a stake is only reported if it's missed, and always with an obstacle" (sketch: RoundSketch) {
+  terms = round_from(sketch)
+  outcome = allocate(terms)
+  company = terms.shares_outstanding + outcome.allocations.sum(allocation => allocation.shares)
+  for conflict in outcome.conflicts {
+    :stake_not_met(unmet) = conflict else continue
+    at = terms.investors.find_where(investor => investor.name == unmet.lead)
+      else panic("no such lead")
+    owned = terms.investors[at].shares_held() + outcome.allocations[at].shares
+    expect owned * 1_000_000 < unmet.minimum_stake.units * company
+    expect not unmet.obstacles.is_empty()
+  }
+}
+
+test "any round at all is either divided or refused" (terms: FundingRound) {
+  outcome = allocate(terms) catch _ { return }
+  expect outcome.amount_raised == outcome.allocations.sum(allocation => allocation.amount_due)
 }

@@ -1,7 +1,7 @@
 // Short ways for tests to write a round.
-import ./money { Money, Price }
+import ./money { Amount, Money, Price, UnitAmount }
 import ./round {
-  FundingRound, Holding, Investor, Lead, Member, Name, Newcomer, Right, SomeShares, Stake,
+  FundingRound, Holding, Investor, Lead, Member, Name, Newcomer, Percent, Right, SomeShares, Stake,
 }
 
 // A company of 4,000 shares sells 1,000 more.
@@ -31,3 +31,50 @@ pub fn members_of(commitments: [Money]) -> List<Member> {
 pub fn new_group(name: Name, commitments: [Money], minimum: Money) -> Investor {
   Investor { ..newcomer(name, 0, minimum), request: :members(members_of(commitments)) }
 }
+
+// Sketches are for generated rounds. Their numbers are small and close together, so that passes
+// compete for shares and ties are common.
+pub type Few = Int where 1 <= it <= 60
+pub type Quarters = Int where 0 <= it <= 160
+pub type Points = Int where 0 <= it <= 40
+
+pub type RoleSketch = existing(Few, Right) | lead(Points, Few?, Right) | newcomer(Few)
+
+pub data RoundSketch {
+  founders_hold: Few,
+  offered: Few,
+  price: Few,
+  investors: List<(RoleSketch, Quarters, (Quarters, Quarters)?)>,
+}
+
+// Always gives a valid round. Of several leads, only the first is kept.
+pub fn round_from(sketch: RoundSketch) -> FundingRound {
+  var investors = List<Investor>()
+  for at, (role, quarters, partners) in sketch.investors {
+    if role is :lead(_, _, _) and investors.any(other => other.role is :lead(_)) { continue }
+    var investor = investor_from("Investor {at}", dollars(quarters), role)
+    if partners is some((second, third)) {
+      investor.request = :members(members_of([dollars(quarters), dollars(second), dollars(third)]))
+    }
+
+    investors.push(investor)
+  }
+
+  FundingRound {
+    shares_outstanding: sketch.founders_hold + investors.sum(investor => investor.shares_held()),
+    shares_offered: sketch.offered * (1 + investors.size / 3),
+    price: UnitAmount.units(500_000 + sketch.price * 31_250),
+    investors,
+  }
+}
+
+fn investor_from(name: Name, request: Money, role: RoleSketch) -> Investor {
+  match role {
+    :existing(shares, right) => holder(name, request, shares, right)
+    :lead(points, held, right) =>
+      lead(name, request, Percent(points), held.map(shares => Holding { shares, right }))
+    :newcomer(minimum) => newcomer(name, request, dollars(minimum - 1))
+  }
+}
+
+fn dollars(quarters: Quarters) -> Money { Amount.units(quarters * 25) }
