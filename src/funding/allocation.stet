@@ -1,6 +1,7 @@
 // Divides a funding round among its investors. This is the library's entry point.
 pub module
 
+import json { Json }
 import ./bids { bids_for }
 import ./conflicts { Conflict, reports_stake }
 import ./groups { is_portion_of }
@@ -18,6 +19,8 @@ pub data Outcome {
   amount_raised: Money,
   conflicts: List<Conflict>,  // The promises that couldn't be kept.
 }
+
+pub Outcome is Json
 
 pub data Allocation {
   name: Name,

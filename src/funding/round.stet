@@ -1,6 +1,7 @@
 // Describes a round: what's for sale, who holds what, and who asks for how much.
 pub module
 
+import json { Json }
 import unicode
 import ./money { Money, Price, Shares }
 
@@ -16,6 +17,8 @@ pub data FundingRound {
   price: Price,
   investors: List<Investor>,  // In the founders' order of preference.
 }
+
+pub FundingRound is Json
 
 pub data Investor { name: Name, role: Role, request: Request }
 

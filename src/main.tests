@@ -1,0 +1,65 @@
+import server/scenarios { CommandResult, run_command }
+import ./funding/allocation { Outcome }
+
+const seed: [u8] = embed "../examples/seed.json"
+
+fn with_tool(scene: fn()) {
+  files: [(Str, [u8])] = [("seed.json", seed)]
+  scenarios.run(main, autostart: false, files: files, scene)
+}
+
+fn seed_with(before: Str, after: Str) -> Text { seed.utf8_lossy().replace(before, after) }
+
+test "a round is read from a file or from standard input" with scenarios {
+  with_tool(() => {
+    ran = run_command("seed.json")
+    expect ran.exit_code == 0
+    expect run_command("", input: seed.utf8_lossy()) == ran
+
+    allocations = json.decode<Outcome>(ran.stdout).allocations
+    expect allocations.map(allocation => allocation.shares)
+      == [432_000, 40_000, 1_320_000, 208_000, 0]
+    expect allocations[3].members.map(portion => portion.amount_due) == [173_333.75, 86_666.25]
+  })
+}
+
+test "a promise that can't be kept exits with 3, and the allocation is still printed"
+    with scenarios {
+  with_tool(() => {
+    ran = run_command("", input: seed_with(`stake": 12`, `stake": 18`))
+    expect ran.exit_code == 3
+    expect json.decode<Outcome>(ran.stdout).conflicts is [:stake_not_met(_)]
+  })
+}
+
+// Each is a piece of the example, what it's changed to, and the message.
+const mistakes: [(Str, Str, Str)] = [
+  ("1.25", "0", `"price": must be more than 0`),
+  ("2000000", "10.5", `"shares_offered": must be a whole number`),
+  ("600000", "-1", `"investors[0].request.amount": can't be negative`),
+  (`"Bo"`, `" "`, `"investors[1].name": can't be blank`),
+  (`"Bo"`, `"first fund"`, `"first fund" is listed twice`),
+  ("8000000", "1000", "the investors hold more shares than are outstanding"),
+  (`12}`, `120}`, `"investors[2].role.lead.minimum_stake": must be a percentage from 0 to 100`),
+  (
+    `12}`,
+    `12, "holdings": 1}`,
+    `"investors[2].role.lead": line 13: holdings isn't allowed here. Did you mean holding?`,
+  ),
+]
+
+test "a mistake in the round exits with 1, and says what it is" with scenarios {
+  with_tool(() => {
+    for (before, after, message) in mistakes {
+      expect run_command("", input: seed_with(before, after))
+        == CommandResult { exit_code: 1, stderr: "allot: {message}\n" }
+    }
+  })
+}
+
+test "a missing file or an unknown option exits with 2" with scenarios {
+  with_tool(() => {
+    expect run_command("none.json").exit_code == 2
+    expect run_command("--nope").exit_code == 2
+  })
+}
