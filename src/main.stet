@@ -3,6 +3,7 @@ import io
 import json
 import ./funding/allocation { allocate }
 import ./funding/round { FundingRound }
+import ./report
 
 const exit_invalid_round = 1
 const exit_unreadable = 2
@@ -10,9 +11,12 @@ const exit_conflicts = 3
 const exit_output_lost = 4
 
 // Divides the funding round that a JSON file describes. With no file, it reads standard input.
-data Options { file: cli.FileOrDash? }
+data Options {
+  file: cli.FileOrDash?,
+  as_json: Bool,  // print JSON in place of the report
+}
 
-Options is cli.Cli { file as "FILE" }
+Options is cli.Cli { file as "FILE", as_json as "--json" }
 
 fn main() -> u8 {
   options = cli.read<Options>("allot") catch e { return cli.report(e) }
@@ -25,7 +29,12 @@ fn main() -> u8 {
     return io.report(exit_invalid_round, "allot: {e}")
   }
 
-  output = json.pretty(json.encode(outcome)) + "\n"
+  output = if options.as_json {
+    json.pretty(json.encode(outcome)) + "\n"
+  } else {
+    report.render(outcome)
+  }
+
   io.write_stdout(output) catch e {
     return io.report(exit_output_lost, "allot: output was lost: {e}")
   }

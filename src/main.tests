@@ -12,9 +12,9 @@ fn seed_with(before: Str, after: Str) -> Text { seed.utf8_lossy().replace(before
 
 test "a round is read from a file or from standard input" with scenarios {
   with_tool(() => {
-    ran = run_command("seed.json")
+    ran = run_command("--json seed.json")
     expect ran.exit_code == 0
-    expect run_command("", input: seed.utf8_lossy()) == ran
+    expect run_command("--json", input: seed.utf8_lossy()) == ran
 
     allocations = json.decode<Outcome>(ran.stdout).allocations
     expect allocations.map(allocation => allocation.shares)
@@ -23,10 +23,17 @@ test "a round is read from a file or from standard input" with scenarios {
   })
 }
 
+test "it prints the report unless JSON is asked for" with scenarios {
+  with_tool(() => {
+    expect run_command("seed.json").stdout
+      .contains("Total            2,560,000  2,000,000  2,500,000.00\n")
+  })
+}
+
 test "a promise that can't be kept exits with 3, and the allocation is still printed"
     with scenarios {
   with_tool(() => {
-    ran = run_command("", input: seed_with(`stake": 12`, `stake": 18`))
+    ran = run_command("--json", input: seed_with(`stake": 12`, `stake": 18`))
     expect ran.exit_code == 3
     expect json.decode<Outcome>(ran.stdout).conflicts is [:stake_not_met(_)]
   })

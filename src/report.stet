@@ -1,0 +1,111 @@
+// Words an outcome for the founders to read.
+import printf
+import unicode
+import ./funding/allocation { Allocation, Outcome }
+import ./funding/conflicts { Conflict, Obstacle }
+import ./funding/money { Money, Shares }
+
+pub fn render(outcome: Outcome) -> Text {
+  var sections: List<Text> = [allocation_table(outcome), pass_table(outcome.allocations)]
+  if not outcome.conflicts.is_empty() { sections.push(conflict_list(outcome.conflicts)) }
+  sections.join("\n")
+}
+
+fn allocation_table(outcome: Outcome) -> Text {
+  var rows: List<List<Text>> = [["Investor", "Requested", "Shares", "Amount due"]]
+  for allocation in outcome.allocations {
+    requested = allocation.shares_requested.with_commas()
+    rows.push(row(allocation.name, requested, allocation.shares, allocation.amount_due))
+    for portion in allocation.members {
+      rows.push(row("  {portion.name}", "", portion.shares, portion.amount_due))
+    }
+  }
+
+  requested = outcome.allocations.sum(allocation => allocation.shares_requested)
+  sold = outcome.allocations.sum(allocation => allocation.shares)
+  rows.push(row("Total", requested.with_commas(), sold, outcome.amount_raised))
+  if outcome.shares_unsold > 0 {
+    rows.push(["Unsold", "", outcome.shares_unsold.with_commas()])
+  }
+
+  unicode.format_table(rows, [:left, :right, :right, :right])
+}
+
+fn row(label: Str, requested: Str, shares: Shares, due: Money) -> List<Text> {
+  [label, requested, shares.with_commas(), due.text().with_commas()]
+}
+
+fn pass_table(allocations: [Allocation]) -> Text {
+  var rows: List<List<Text>> = [
+    [
+      "Shares by pass", "Pro rata", "Over-allotment", "Minimum stake", "Minimum check",
+      "Discretionary",
+    ],
+  ]
+
+  for allocation in allocations {
+    award = allocation.by_pass
+    counts = [
+      award.pro_rata,
+      award.over_allotment,
+      award.minimum_stake,
+      award.minimum_check,
+      award.discretionary,
+    ]
+    var cells: List<Text> = [allocation.name]
+    for count in counts {
+      cells.push(if count == 0 { "-" } else { count.with_commas() })
+    }
+
+    rows.push(cells)
+  }
+
+  unicode.format_table(rows, [:left, :right, :right, :right, :right, :right])
+}
+
+fn conflict_list(found: [Conflict]) -> Text {
+  var text = "Promises that can't all be kept:\n"
+  for line in found.flat_map(conflict => conflict_lines(conflict)) {
+    text.add("{printf.replace_control_chars(line)}\n")
+  }
+
+  text
+}
+
+fn conflict_lines(conflict: Conflict) -> List<Text> {
+  match conflict {
+    :stake_not_met(unmet) => {
+      stake = unmet.minimum_stake.text().without_trailing_zeros()
+      var lines: List<Text> = [
+        "- {unmet.lead} needs {count_shares(unmet.shares_needed)} to own {stake}% after a full round, "
+          + "and gets {unmet.shares_allocated.with_commas()}.",
+      ]
+
+      for obstacle in unmet.obstacles { lines.append(obstacle_lines(obstacle)) }
+      lines
+    }
+    :minimum_above_request(above) => [
+      "- {above.newcomer} gets nothing: their request covers {count_shares(above.shares_requested)}.",
+      "  Their minimum takes {count_shares(above.shares_needed)}, for {above.amount_needed.text().with_commas()}.",
+    ]
+  }
+}
+
+fn obstacle_lines(obstacle: Obstacle) -> List<Text> {
+  match obstacle {
+    :request_too_small => ["  Their own request doesn't cover that many."]
+    :round_too_small => ["  That's more than the whole round."]
+    :prior_rights(rights) => {
+      var lines: List<Text> = [
+        "  These holders would have to waive {count_shares(rights.shares_to_waive)} in all:",
+      ]
+      for holder in rights.holders {
+        lines.push("    {holder.name} takes {holder.shares.with_commas()} by right.")
+      }
+
+      lines
+    }
+  }
+}
+
+fn count_shares(shares: Shares) -> Text { shares.with_noun("share", "shares") }

@@ -1,0 +1,45 @@
+import ./funding/allocation { allocate }
+import ./funding/samples { holder, lead, new_group, newcomer, round_of }
+
+test "the report lists investors, their members, the totals and each pass" {
+  investors = [
+    holder("Ada", 500, shares: 400, right: :pro_rata),
+    new_group("Club", [900, 300], minimum: 1000),
+  ]
+  expect render(allocate(round_of(investors, price: 2))) == """
+    Investor    Requested  Shares  Amount due
+    Ada               250     250      500.00
+    Club              600     600    1,200.00
+      Member 0                450      900.00
+      Member 1                150      300.00
+    Total             850     850    1,700.00
+    Unsold                    150
+
+    Shares by pass  Pro rata  Over-allotment  Minimum stake  Minimum check  Discretionary
+    Ada                  100               -              -              -            150
+    Club                   -               -              -            500            100
+
+    """
+}
+
+test "each promise that can't be kept is explained" {
+  ada = holder("Ada", 1800, shares: 2400, right: :pro_rata)
+  investors = [ada, lead("Lee", 300, stake: 10), newcomer("Nia", 1000, minimum: 1000)]
+  expect render(allocate(round_of(investors, price: 3))).ends_with("""
+    Promises that can't all be kept:
+    - Lee needs 500 shares to own 10% after a full round, and gets 100.
+      Their own request doesn't cover that many.
+      These holders would have to waive 100 shares in all:
+        Ada takes 600 by right.
+    - Nia gets nothing: their request covers 333 shares.
+      Their minimum takes 334 shares, for 1,002.00.
+
+    """)
+
+  expect render(allocate(round_of([lead("Lee", 9000, stake: 50)])))
+    .ends_with("  That's more than the whole round.\n")
+}
+
+test "a name can't forge a line of the report" {
+  expect not render(allocate(round_of([lead("Lee\nForged", 1, stake: 50)]))).contains("\nForged")
+}
