@@ -1,0 +1,41 @@
+#!/bin/sh
+set -e
+# Runs the built program on a round far larger than any real one: 100,000 investors, a lead and a
+# group of 50,000 members.
+
+awk 'BEGIN {
+  print "{\"shares_outstanding\": 900000000, \"shares_offered\": 300000000,"
+  print " \"price\": 1.234567, \"investors\": ["
+  printf "{\"name\": \"Club\", \"role\": {\"newcomer\": {\"minimum_check\": 1000000}},"
+  print " \"request\": {\"members\": ["
+  for (n = 0; n < 50000; n++) {
+    printf "%s{\"name\": \"Member %d\", \"commitment\": %d}\n", (n ? "," : ""), n, 100 + n % 977
+  }
+  print "]}},"
+  for (n = 0; n < 50000; n++) {
+    printf "{\"name\": \"Holder %d\", \"request\": {\"amount\": %d},", n, n * 7 % 5003
+    printf " \"role\": {\"existing\": {\"shares\": %d, \"right\": \"over_allotment\"}}},\n", 1 + n % 9973
+    printf "{\"name\": \"Newcomer %d\", \"request\": {\"amount\": %d},", n, 5000 + n % 1009
+    printf " \"role\": {\"newcomer\": {\"minimum_check\": %d}}},\n", n % 3001
+  }
+  print "{\"name\": \"Lead\", \"request\": {\"amount\": 200000000},"
+  print " \"role\": {\"lead\": {\"minimum_stake\": 10}}}]}"
+}' > round.json
+
+"$PROGRAM" round.json > report
+grep -Eq '^Total +[0-9,]+ +300,000,000 ' report
+
+# The investors' shares add up to the round, and the members' to their group's, which is first.
+"$PROGRAM" --json - < round.json > outcome.json
+awk '
+  /^      "shares":/     { sold += $2; if (investors++ == 0) group = $2 + 0 }
+  /^          "shares":/ { portions += $2 }
+  END { exit !(investors == 100002 && sold == 300000000 && group > 0 && portions == group) }
+' outcome.json
+
+# Output that can't be written isn't a success.
+if [ -c /dev/full ]; then
+  code=0
+  "$PROGRAM" round.json > /dev/full 2> errors || code=$?
+  [ "$code" = 4 ]
+fi
