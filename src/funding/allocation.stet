@@ -44,7 +44,7 @@ pub fn allocate(round: FundingRound) -> Outcome fails InvalidRound {
     every at, investor in round.investors {
       allocation = result.allocations[at]
       allocation.name == investor.name
-        and allocation.shares == total_of(allocation.by_pass)
+        and is_explained_by_passes(allocation, investor, round)
         and is_within_request(allocation, investor, round.price)
         and is_divided_exactly(allocation, investor, round.price)
         and respects_minimum(allocation, investor, round.price)
@@ -103,6 +103,18 @@ pub fn allocate(round: FundingRound) -> Outcome fails InvalidRound {
     amount_raised: allocations.sum(allocation => allocation.amount_due),
     allocations,
   }
+}
+
+// Nobody can get ahead of the lead by having their shares counted under an earlier pass.
+spec fn is_explained_by_passes(
+  allocation: Allocation,
+  investor: Investor,
+  round: FundingRound,
+) -> Bool {
+  award = allocation.by_pass
+  allocation.shares == total_of(award)
+    and award.pro_rata == rules.exercised_by(investor, round)
+    and (award.minimum_stake == 0 or investor.role is :lead(_))
 }
 
 spec fn is_within_request(allocation: Allocation, investor: Investor, price: Price) -> Bool {

@@ -51,6 +51,7 @@ internal fn run(offered: Shares, bids: [Bid]) -> List<Award> {
   claim result.sum(award => award.over_allotment)
     == min(bids.sum(bid => declined_by(bid)), bids.sum(bid => would_take_up(bid)))
   claim every at, bid in bids { result[at].over_allotment <= would_take_up(bid) }
+  claim every at, bid in bids { result[at].minimum_stake <= bid.needed_for_stake }
   claim every at, bid in bids { is_acceptable(bid, total_of(result[at]), unsold) }
 
   // The lead is only cut if nothing is left for anyone who comes after them.
