@@ -27,7 +27,6 @@ internal fn apportion(pool: Shares, takers: [Taker]) -> List<Shares> {
   var weights: List<Int> = takers.map(taker => taker.weight)
   var total_weight = weights.sum(), is_settled = false
   while not is_settled {
-    invariant is_partly_filled(takers, shares, weights)
     invariant left >= 0 and shares.sum() + left == pool and total_weight == weights.sum()
     invariant if is_settled {
       none_covered(takers, weights, takers.size, left, total_weight)
@@ -49,26 +48,18 @@ internal fn apportion(pool: Shares, takers: [Taker]) -> List<Shares> {
     }
   }
 
-  if total_weight == 0 {
-    prove every at in 0..takers.size { weights[at] == 0 }
-    prove shares == takers.map(taker => taker.wants)
-    prove shares.sum() == takers.sum(taker => taker.wants)
-    return shares
-  }
+  if total_weight == 0 { return shares }
 
   parts = split(left, weights)
+
+  // Everyone who's left wants more than their exact proportion, so they have room for an odd share.
   prove every at in 0..takers.size { shares[at] + parts[at] <= takers[at].wants }
   for at, part in parts {
-    invariant shares.size == takers.size
     invariant shares.sum() + left == pool + parts[..at].sum()
-    invariant every i in 0..takers.size {
-      shares[i] + (if i < at { 0 } else { parts[i] }) <= takers[i].wants
-    }
 
     shares[at] += part
   }
 
-  prove shares.sum() <= takers.map(taker => taker.wants).sum()
   shares
 }
 

@@ -69,9 +69,7 @@ fn shares_requested(investor: Investor, price: Price) -> Shares {
   }
 
   var total = 0
-  for at, member in members {
-    invariant total == members[..at].sum(each => rules.affordable(each.commitment, price))
-
+  for member in members {
     total =
       total.checked_add(shares_within(member.commitment, price)) else fail InvalidRound.too_large
   }

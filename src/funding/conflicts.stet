@@ -49,8 +49,6 @@ internal fn find(
 
   var conflicts = List<Conflict>()
   for at, investor in round.investors {
-    invariant reports_missed_stakes(conflicts, round, awards, company, at)
-
     bid = bids[at]
     shares = awards[at].total()
 

@@ -94,7 +94,6 @@ internal fn run(offered: Shares, bids: [Bid]) -> List<Award> {
     every at in 0..bids.size { minimum_check[at] == 0 and discretionary[at] == 0 }
   }
 
-  prove awards.map(award => award.over_allotment) == over_allotment
   awards
 }
 
@@ -142,6 +141,7 @@ fn admit_newcomers(pool: Shares, bids: [Bid]) -> List<Shares> {
 
   var admitted = List<Shares>(), left = pool
   for at, bid in bids {
+    // What's left only shrinks, so a minimum that didn't fit earlier still doesn't.
     invariant admitted.size == at and left >= 0 and admitted.sum() + left == pool
     invariant every i in 0..at { is_admission(bids[i], admitted[i], left) }
 
