@@ -40,10 +40,16 @@ pub fn allocate(round: FundingRound) -> Outcome fails InvalidRound {
       == round.shares_offered
   }
 
+  // The founders are told to expect just what the investors are billed.
+  claim if succeeds {
+    result.amount_raised.units == result.allocations.sum(allocation => allocation.amount_due.units)
+  }
+
   claim if succeeds {
     every at, investor in round.investors {
       allocation = result.allocations[at]
       allocation.name == investor.name
+        and allocation.shares_requested == rules.requested_by(investor, round.price)
         and is_explained_by_passes(allocation, investor, round)
         and is_within_request(allocation, investor, round.price)
         and is_divided_exactly(allocation, investor, round.price)
@@ -165,6 +171,7 @@ fn allocation_for(
 ) -> Allocation {
   proved require total_of(award) <= rules.requested_by(investor, price)
   claim result.shares == total_of(award) and result.by_pass == award
+  claim result.shares_requested == shares_requested
   claim result.name == investor.name and is_within_request(result, investor, price)
   claim is_divided_exactly(result, investor, price)
 
