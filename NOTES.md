@@ -11,6 +11,8 @@ SPEC.md doesn't settle these. Each says what the program does for now.
 - **What if a newcomer's minimum equals their request, and the price doesn't divide it?** At $3 a
   share, exactly $1,000 can't be spent: 333 shares are under the minimum, and 334 are over the
   request. They get nothing, and the report gives the check that would work.
+- **Is a pro rata right rounded up or down?** Down, since rights that were rounded up could add up to
+  more than the round. So a holder's percentage can slip by less than one share.
 - **Is the round's size in shares or money?** Shares. Requests and minimum checks are money.
 
 ## Rules that must always hold
@@ -21,3 +23,21 @@ SPEC.md doesn't settle these. Each says what the program does for now.
 5. The lead gets their minimum stake, or the founders are told that they don't, and why.
 6. A group's members get exactly the group's shares, and owe exactly the group's bill.
 7. No share is left unsold while somebody could still take it.
+
+## Other rules
+- When a division in proportion leaves odd shares, they go to the largest remainders. A tie goes to
+  whoever is listed first.
+- What the lead holds already, and what they buy by right, count toward their stake.
+- A stake is only reported as missed if it's missed among the shares that were really sold. The
+  shares that the report says it needs are for a full round.
+- The shares that holders "would have to waive" are a net figure. If one holder asks for less and
+  another takes those shares up, the lead gains nothing.
+- A newcomer who finds no room was promised nothing, so that isn't reported as a conflict.
+- Any investor may be a group. Its minimum applies to the group, and not to each member.
+- A group asks for the whole shares that each member's commitment buys. Their change isn't pooled.
+- A group's members are all scaled back by the same fraction.
+- A round needs no lead, and no investors. It's refused if it has two leads, if its investors hold
+  more than is outstanding, or if its shares or cents add up to 2^63 or more.
+- A name can't be blank, or be listed twice among the investors or within one group, even in another
+  case or with spaces around it. One person may be in several groups.
+- A field that the command doesn't know is refused, so that a misspelling can't cost anyone a right.
