@@ -141,8 +141,9 @@ fn admit_newcomers(pool: Shares, bids: [Bid]) -> List<Shares> {
 
   var admitted = List<Shares>(), left = pool
   for at, bid in bids {
-    // What's left only shrinks, so a minimum that didn't fit earlier still doesn't.
     invariant admitted.size == at and left >= 0 and admitted.sum() + left == pool
+
+    // What's left only shrinks, so a minimum that didn't fit earlier still doesn't.
     invariant every i in 0..at { is_admission(bids[i], admitted[i], left) }
 
     shares = if bid.minimum <= min(bid.requested, left) { bid.minimum } else { 0 }
