@@ -104,8 +104,7 @@ fn main() {
 
 **Only tested:**
 - The proportions in passes 2 and 5 and within a group, and which newcomers get in. These are
-  compared with a plain model on generated rounds. So is looking up an investor's holding and right,
-  which the proofs take on trust.
+  compared with a plain model on generated rounds.
 - That a valid round is accepted, and an invalid one refused.
 - That no conflict is reported falsely, the figures and obstacles in each, and that a minimum above
   its request is reported.

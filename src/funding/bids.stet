@@ -10,7 +10,7 @@ internal spec fn is_bid_of(bid: Bid, investor: Investor, round: FundingRound) ->
   company_shares = round.shares_outstanding + round.shares_offered
   bid.requested == rules.requested_by(investor, round.price)
     and bid.entitlement == rules.entitlement_of(investor, round)
-    and (bid.over_allotment_weight > 0) == (investor.right() is :over_allotment)
+    and (bid.over_allotment_weight > 0) == rules.has_right(investor, :over_allotment)
     and not rules.misses_stake(investor, bid.needed_for_stake, company_shares)
     and (bid.needed_for_stake == 0 or investor.role is :lead(_))
     and not rules.is_below_minimum(investor, bid.minimum, round.price)
@@ -104,7 +104,7 @@ internal fn needed_for_stake(investor: Investor, company_shares: Shares) -> Shar
 
 proof fn entitlements_fit(round: FundingRound, investors: [Investor]) {
   claim investors.sum(investor => rules.entitlement_of(investor, round)) * round.shares_outstanding
-    <= round.shares_offered * investors.sum(investor => investor.shares_held())
+    <= round.shares_offered * investors.sum(investor => rules.held_by(investor))
 
   if investors.size > 0 { entitlements_fit(round, investors[1..]) }
 }

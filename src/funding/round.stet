@@ -4,6 +4,7 @@ pub module
 import json { Json }
 import unicode
 import ./money { Money, Price, Shares }
+import ./rules
 
 pub type Name = Text where not it.is_blank(), "can't be blank"
 pub type SomeShares = Int where it >= 1
@@ -71,7 +72,7 @@ pub InvalidRound is Shown {
 // Fails if the round contradicts itself.
 internal fn FundingRound.validate(self) {
   claim if succeeds {
-    @investors.sum(investor => investor.shares_held()) <= @shares_outstanding
+    @investors.sum(investor => rules.held_by(investor)) <= @shares_outstanding
   }
 
   reject_repeats(@investors.map(investor => investor.name))

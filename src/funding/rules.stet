@@ -1,8 +1,9 @@
 // The terms that the claims use, worked out from the round as it was given. None of this runs.
+// It calls none of the library's functions, so that a slip in one of them can't change a claim too.
 pub module
 
 import ./money { Money, Price }
-import ./round { FundingRound, Investor }
+import ./round { FundingRound, Investor, Right }
 
 pub spec fn affordable(budget: Money, price: Price) -> Int { budget.units * 10_000 / price.units }
 
@@ -13,10 +14,23 @@ pub spec fn requested_by(investor: Investor, price: Price) -> Int {
   }
 }
 
+pub spec fn held_by(investor: Investor) -> Int {
+  match investor.role {
+    :existing(holding) => holding.shares
+    :lead(lead) => if lead.holding is some(holding) { holding.shares } else { 0 }
+    :newcomer(_) => 0
+  }
+}
+
+pub spec fn has_right(investor: Investor, right: Right) -> Bool {
+  (investor.role is :existing(holding) and holding.right == right)
+    or (investor.role is :lead(lead) and lead.holding is some(own) and own.right == right)
+}
+
 // The same fraction of the round as they hold of the company, rounded down.
 pub spec fn entitlement_of(investor: Investor, round: FundingRound) -> Int {
-  if investor.right() is :no_right { return 0 }
-  round.shares_offered * investor.shares_held() / round.shares_outstanding
+  if not has_right(investor, :pro_rata) and not has_right(investor, :over_allotment) { return 0 }
+  round.shares_offered * held_by(investor) / round.shares_outstanding
 }
 
 pub spec fn exercised_by(investor: Investor, round: FundingRound) -> Int {
@@ -28,15 +42,14 @@ pub spec fn declined_by(investor: Investor, round: FundingRound) -> Int {
 }
 
 pub spec fn would_take_up(investor: Investor, round: FundingRound) -> Int {
-  if investor.right() is not :over_allotment { return 0 }
+  if not has_right(investor, :over_allotment) { return 0 }
   requested_by(investor, round.price) - exercised_by(investor, round)
 }
 
 // Only a lead can miss a stake. A stake's units are millionths of the company.
 pub spec fn misses_stake(investor: Investor, new_shares: Int, company_shares: Int) -> Bool {
   investor.role is :lead(lead)
-    and (investor.shares_held() + new_shares) * 1_000_000
-      < lead.minimum_stake.units * company_shares
+    and (held_by(investor) + new_shares) * 1_000_000 < lead.minimum_stake.units * company_shares
 }
 
 pub spec fn is_below_minimum(investor: Investor, shares: Int, price: Price) -> Bool {
