@@ -75,15 +75,19 @@ test "a group buys no share that none of its members could pay for" {
   expect shares_of(round_of([new_group("Club", [10, 10, 10], minimum: 0)], price: 3)) == [9]
 }
 
-test "matches the plain model" (sketch: RoundSketch) {
-  terms = round_from(sketch)
-  allocations = allocate(terms).allocations
+fn expect_as_modeled(terms: FundingRound) {
+  outcome = allocate(terms)
+  allocations = outcome.allocations
+  expect allocations.map(allocation => allocation.by_pass) == model.expected_awards(terms)
+  expect outcome.conflicts == model.expected_conflicts(terms)
   expect allocations.map(allocation => Int(allocation.shares)) == model.expected_shares(terms)
   for at, allocation in allocations {
     expect allocation.members.map(portion => Int(portion.shares))
       == model.expected_portions(terms.investors[at], allocation.shares, terms)
   }
 }
+
+test "matches the plain model" (sketch: RoundSketch) { expect_as_modeled(round_from(sketch)) }
 
 test "rights get the same whether or not anyone else asks for shares" (sketch: RoundSketch) {
   crowded = round_from(sketch)

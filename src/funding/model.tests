@@ -1,21 +1,30 @@
 // A slow, plain version of the allocation. It counts a share at a time, and calls none of the
 // library's functions.
-import ./money { Money }
-import ./round { FundingRound, Investor, Right }
+import ./conflicts {
+  Conflict, ExercisedRight, MinimumAboveRequest, Obstacle, PriorRights, StakeNotMet,
+}
+import ./money { Amount, Money }
+import ./passes { Award }
+import ./round { FundingRound, Investor, Right, Stake }
 
-// Returns each investor's shares.
-pub fn expected_shares(round: FundingRound) -> List<Int> {
+// Returns what each investor gets in each pass.
+pub fn expected_awards(round: FundingRound) -> List<Award> {
   var unmet = round.investors.map(investor => member_requests(investor, round).sum())
-  requested = copy unmet
   var left = Int(round.shares_offered), declined = 0
+  var awards = List.filled(unmet.size, Award {
+    pro_rata: 0,
+    over_allotment: 0,
+    minimum_stake: 0,
+    minimum_check: 0,
+    discretionary: 0,
+  })
 
   for at, investor in round.investors {
     (held, right) = standing(investor)
     if right is :no_right { continue }
     entitled = count_until(n => (n + 1) * round.shares_outstanding > held * round.shares_offered)
-    taken = min(entitled, unmet[at])
-    declined += entitled - taken
-    grant(taken, edit unmet[at], edit left)
+    awards[at].pro_rata = grant(min(entitled, unmet[at]), edit unmet[at], edit left)
+    declined += entitled - awards[at].pro_rata
   }
 
   holdings = round.investors.map(investor => if standing(investor) is (held, :over_allotment) {
@@ -24,30 +33,97 @@ pub fn expected_shares(round: FundingRound) -> List<Int> {
     0
   })
 
-  for at, shares in divide(declined, holdings, unmet) { grant(shares, edit unmet[at], edit left) }
+  for at, shares in divide(declined, holdings, unmet) {
+    awards[at].over_allotment = grant(shares, edit unmet[at], edit left)
+  }
 
   company = round.shares_outstanding + round.shares_offered
   for at, investor in round.investors {
     :lead(lead) = investor.role else continue
-    owned = standing(investor).0 + requested[at] - unmet[at]
-    needed = count_until(n => (owned + n) * 1_000_000 >= lead.minimum_stake.units * company)
-    grant(min(needed, min(unmet[at], left)), edit unmet[at], edit left)
+    owned = standing(investor).0 + by_right(awards[at])
+    needed = count_until(n => is_stake(owned + n, lead.minimum_stake, company))
+    awards[at].minimum_stake = grant(min(needed, min(unmet[at], left)), edit unmet[at], edit left)
   }
 
   var passed_over = Set<Int>()
   for at, investor in round.investors {
     :newcomer(newcomer) = investor.role else continue
-    needed = count_until(n => n * round.price.units >= newcomer.minimum_check.units * 10_000)
+    needed = shares_for(newcomer.minimum_check, round)
     if needed <= min(unmet[at], left) {
-      grant(needed, edit unmet[at], edit left)
+      awards[at].minimum_check = grant(needed, edit unmet[at], edit left)
     } else {
       _ = passed_over.add(at)
     }
   }
 
   weights = List.filled_by(unmet.size, at => if passed_over.has(at) { 0 } else { unmet[at] })
-  last = divide(left, weights, unmet)
-  List.filled_by(unmet.size, at => requested[at] - unmet[at] + last[at])
+  for at, shares in divide(left, weights, unmet) { awards[at].discretionary = shares }
+  awards
+}
+
+pub fn expected_shares(round: FundingRound) -> List<Int> {
+  expected_awards(round).map(award => {
+    by_right(award) + award.minimum_stake + award.minimum_check + award.discretionary
+  })
+}
+
+pub fn expected_conflicts(round: FundingRound) -> List<Conflict> {
+  shares = expected_shares(round)
+  var conflicts = List<Conflict>()
+  for at, investor in round.investors {
+    requested = member_requests(investor, round).sum()
+    match investor.role {
+      :existing(_) => {}
+      :lead(lead) => {
+        stake = lead.minimum_stake
+        held = standing(investor).0
+        if is_stake(held + shares[at], stake, round.shares_outstanding + shares.sum()) { continue }
+        company = round.shares_outstanding + round.shares_offered
+        needed = count_until(n => is_stake(held + n, stake, company))
+        conflicts.push(:stake_not_met(StakeNotMet {
+          lead: investor.name,
+          minimum_stake: stake,
+          shares_needed: needed,
+          shares_allocated: shares[at],
+          obstacles: expected_obstacles(round, needed, requested),
+        }))
+      }
+      :newcomer(newcomer) => {
+        needed = shares_for(newcomer.minimum_check, round)
+        if needed <= requested { continue }
+        cents = count_until(n => n * 10_000 >= needed * round.price.units)
+        conflicts.push(:minimum_above_request(MinimumAboveRequest {
+          newcomer: investor.name,
+          shares_requested: requested,
+          shares_needed: needed,
+          amount_needed: Amount.units(cents),
+        }))
+      }
+    }
+  }
+
+  conflicts
+}
+
+fn expected_obstacles(round: FundingRound, needed: Int, requested: Int) -> List<Obstacle> {
+  var obstacles = List<Obstacle>()
+  if requested < needed { obstacles.push(:request_too_small) }
+  if round.shares_offered < needed { return obstacles + [:round_too_small] }
+
+  var holders = List<ExercisedRight>(), spoken_for = needed
+  for at, award in expected_awards(round) {
+    investor = round.investors[at]
+    if investor.role is not :existing(_) or by_right(award) == 0 { continue }
+    holders.push(ExercisedRight { name: investor.name, shares: by_right(award) })
+    spoken_for += by_right(award)
+  }
+
+  shares_to_waive = count_until(n => spoken_for - n <= round.shares_offered)
+  if shares_to_waive > 0 {
+    obstacles.push(:prior_rights(PriorRights { shares_to_waive, holders }))
+  }
+
+  obstacles
 }
 
 pub fn expected_portions(investor: Investor, shares: Int, round: FundingRound) -> List<Int> {
@@ -71,9 +147,20 @@ fn standing(investor: Investor) -> (Int, Right) {
   (0, :no_right)
 }
 
-fn grant(shares: Int, edit unmet: Int, edit left: Int) {
+fn by_right(award: Award) -> Int { award.pro_rata + award.over_allotment }
+
+fn is_stake(owned: Int, stake: Stake, company: Int) -> Bool {
+  owned * 1_000_000 >= stake.units * company
+}
+
+fn shares_for(minimum: Money, round: FundingRound) -> Int {
+  count_until(n => n * round.price.units >= minimum.units * 10_000)
+}
+
+fn grant(shares: Int, edit unmet: Int, edit left: Int) -> Int {
   unmet -= shares
   left -= shares
+  shares
 }
 
 fn count_until(is_reached: fn(Int) -> Bool) -> Int {
