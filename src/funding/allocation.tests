@@ -1,9 +1,14 @@
+import ./lifelike { lifelike_round }
 import ./model
 import ./round { Holding }
 import ./samples { RoundSketch, holder, lead, new_group, newcomer, round_from, round_of }
 
 fn shares_of(round: FundingRound) -> List<Shares> {
   allocate(round).allocations.map(allocation => allocation.shares)
+}
+
+fn bills_of(round: FundingRound) -> List<(Shares, Money)> {
+  allocate(round).allocations.map(allocation => (allocation.shares, allocation.amount_due))
 }
 
 test "a round that uses every pass" {
@@ -88,6 +93,55 @@ fn expect_as_modeled(terms: FundingRound) {
 }
 
 test "matches the plain model" (sketch: RoundSketch) { expect_as_modeled(round_from(sketch)) }
+
+test "a round of a real size is accepted, and matches the plain model" (seed: Int) {
+  expect_as_modeled(lifelike_round(seed))
+}
+
+test "the rounds of a real size reach every pass and every kind of conflict" {
+  var awards = List<Award>(), found = List<Conflict>()
+  for seed in 0..300 {
+    terms = lifelike_round(seed)
+    expect_as_modeled(terms)
+    outcome = allocate(terms)
+    awards.extend(outcome.allocations.map(allocation => allocation.by_pass))
+    found.extend(outcome.conflicts)
+  }
+
+  expect awards.any(award => award.over_allotment > 0 and award.minimum_stake > 0)
+  expect awards.any(award => award.minimum_check > 0 and award.discretionary > 0)
+  expect found.any(conflict => conflict is :minimum_above_request(_))
+
+  obstacles = found.flat_map(conflict => match conflict {
+    :stake_not_met(unmet) => unmet.obstacles
+    :minimum_above_request(_) => []
+  })
+
+  expect obstacles.has(:request_too_small) and obstacles.has(:round_too_small)
+  expect obstacles.any(obstacle => obstacle is :prior_rights(rights) and rights.holders.size > 1)
+}
+
+// The figures were worked out apart from both the library and the model.
+test "millions of shares are counted exactly, at prices with four places" {
+  investors = [
+    holder("Ada", 1_500_000, shares: 3_333_333, right: :over_allotment),
+    holder("Bo", 0, shares: 1_234_567, right: :pro_rata),
+    lead("Lee", 5_000_000, stake: 12.5),
+    newcomer("Nia", 250_000, minimum: 100_000),
+  ]
+
+  dear = FundingRound {
+    shares_outstanding: 12_345_678,
+    shares_offered: 2_868_944,
+    price: 1.8734,
+    investors,
+  }
+
+  expect bills_of(dear)
+    == [(800_683, 1_499_999.54), (0, 0), (2_004_197, 3_754_662.66), (64_064, 120_017.50)]
+  expect bills_of(FundingRound { ..dear, shares_offered: 1_351_351_351, price: 0.0037 })
+    == [(405_405_405, 1_500_000.00), (0, 0), (894_076_850, 3_308_084.35), (51_869_096, 191_915.66)]
+}
 
 test "rights get the same whether or not anyone else asks for shares" (sketch: RoundSketch) {
   crowded = round_from(sketch)

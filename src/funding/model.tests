@@ -1,5 +1,5 @@
-// A slow, plain version of the allocation. It counts a share at a time, and calls none of the
-// library's functions.
+// A slow, plain version of the allocation. It searches for each number where the library divides,
+// and calls none of the library's functions.
 import ./conflicts {
   Conflict, ExercisedRight, MinimumAboveRequest, Obstacle, PriorRights, StakeNotMet,
 }
@@ -22,7 +22,10 @@ pub fn expected_awards(round: FundingRound) -> List<Award> {
   for at, investor in round.investors {
     (held, right) = standing(investor)
     if right is :no_right { continue }
-    entitled = count_until(n => (n + 1) * round.shares_outstanding > held * round.shares_offered)
+    entitled = count_until(n => {
+      (n + 1) * round.shares_outstanding > i128(held) * round.shares_offered
+    })
+
     awards[at].pro_rata = grant(min(entitled, unmet[at]), edit unmet[at], edit left)
     declined += entitled - awards[at].pro_rata
   }
@@ -91,7 +94,7 @@ pub fn expected_conflicts(round: FundingRound) -> List<Conflict> {
       :newcomer(newcomer) => {
         needed = shares_for(newcomer.minimum_check, round)
         if needed <= requested { continue }
-        cents = count_until(n => n * 10_000 >= needed * round.price.units)
+        cents = count_until(n => n * 10_000 >= i128(needed) * round.price.units)
         conflicts.push(:minimum_above_request(MinimumAboveRequest {
           newcomer: investor.name,
           shares_requested: requested,
@@ -138,7 +141,7 @@ fn member_requests(investor: Investor, round: FundingRound) -> List<Int> {
     :members(members) => members.map(member => member.commitment)
   }
 
-  budgets.map(budget => count_until(n => (n + 1) * round.price.units > budget.units * 10_000))
+  budgets.map(budget => count_until(n => (n + 1) * round.price.units > i128(budget.units) * 10_000))
 }
 
 fn standing(investor: Investor) -> (Int, Right) {
@@ -149,12 +152,12 @@ fn standing(investor: Investor) -> (Int, Right) {
 
 fn by_right(award: Award) -> Int { award.pro_rata + award.over_allotment }
 
-fn is_stake(owned: Int, stake: Stake, company: Int) -> Bool {
-  owned * 1_000_000 >= stake.units * company
+fn is_stake(owned: i128, stake: Stake, company: Int) -> Bool {
+  owned * 1_000_000 >= i128(stake.units) * company
 }
 
 fn shares_for(minimum: Money, round: FundingRound) -> Int {
-  count_until(n => n * round.price.units >= minimum.units * 10_000)
+  count_until(n => n * round.price.units >= i128(minimum.units) * 10_000)
 }
 
 fn grant(shares: Int, edit unmet: Int, edit left: Int) -> Int {
@@ -163,27 +166,32 @@ fn grant(shares: Int, edit unmet: Int, edit left: Int) -> Int {
   shares
 }
 
-fn count_until(is_reached: fn(Int) -> Bool) -> Int {
-  var count = 0
-  while not is_reached(count) { count += 1 }
-  count
+// Returns the first count that passes a test which all larger counts pass too.
+fn count_until(is_reached: fn(i128) -> Bool) -> Int {
+  var low = 0, high = Int.max_value()
+  while low < high {
+    middle = low + (high - low) / 2
+    if is_reached(middle) { high = middle } else { low = middle + 1 }
+  }
+
+  low
 }
 
 // Sets aside one person whose proportion reaches their limit, and starts again without them.
-fn divide(pool: Int, weights: [Int], limits: [Int]) -> List<Int> {
+fn divide(pool: i128, weights: [Int], limits: [Int]) -> List<Int> {
   total = weights.sum()
   if total == 0 { return List.filled(weights.size, 0) }
   for at, weight in weights {
-    if weight == 0 or pool * weight < limits[at] * total { continue }
+    if weight == 0 or pool * weight < i128(limits[at]) * total { continue }
     others = List.filled_by(weights.size, i => if i == at { 0 } else { weights[i] })
     var shares = divide(pool - limits[at], others, limits)
     shares[at] = limits[at]
     return shares
   }
 
-  var shares = weights.map(weight => pool * weight / total)
+  var shares = weights.map(weight => Int(pool * weight / total))
   by_remainder = List.filled_by(weights.size, at => (-(pool * weights[at] % total), at)).sorted()
-  odd_shares = pool - shares.sum()
+  odd_shares = Int(pool) - shares.sum()
   for (_, at) in by_remainder[..odd_shares] { shares[at] += 1 }
   shares
 }
