@@ -1,7 +1,22 @@
 // Divides a pool of whole shares in proportion, without giving anyone more than they want.
+part proofs/apportion
+
 import ./money { Shares }
 
 internal data Taker { weight: Shares, wants: Shares } where weight > 0 or wants == 0
+
+// What the takers would use in all, times `per`, if each were offered `shares` for every `per` of
+// their weight.
+internal spec fn demand(takers: [Taker], shares: Int, per: Int) -> Int {
+  takers.sum(taker => min(taker.wants * per, shares * taker.weight))
+}
+
+// A part is its exact proportion, rounded up or down. The pool couldn't treat everyone as well as
+// one share more would treat this taker, and would have some to spare at one share fewer.
+internal spec fn is_fair_part(part: Int, taker: Taker, takers: [Taker], pool: Int) -> Bool {
+  (part == taker.wants or demand(takers, part + 1, taker.weight) > pool * taker.weight)
+    and (part == 0 or demand(takers, part - 1, taker.weight) < pool * taker.weight)
+}
 
 // Meets the same fraction of every want, as nearly as whole shares allow.
 internal fn scale_back(pool: Shares, wants: [Shares]) -> List<Shares> {
@@ -20,6 +35,7 @@ internal fn apportion(pool: Shares, takers: [Taker]) -> List<Shares> {
   claim every at in 0..takers.size { result[at] <= takers[at].wants }
   claim result.sum() == min(pool, takers.sum(taker => taker.wants))
   claim result.sum() == pool or every at in 0..takers.size { result[at] == takers[at].wants }
+  claim every at, taker in takers { is_fair_part(result[at], taker, takers, pool) }
 
   var shares = List<Shares>.filled(takers.size, 0), left = pool
 
@@ -28,6 +44,7 @@ internal fn apportion(pool: Shares, takers: [Taker]) -> List<Shares> {
   var total_weight = weights.sum(), is_settled = false
   while not is_settled {
     invariant left >= 0 and shares.sum() + left == pool and total_weight == weights.sum()
+    invariant filled_are_covered(takers, weights, left, total_weight)
     invariant if is_settled {
       none_covered(takers, weights, takers.size, left, total_weight)
     }
@@ -36,9 +53,11 @@ internal fn apportion(pool: Shares, takers: [Taker]) -> List<Shares> {
     for at, taker in takers {
       invariant is_partly_filled(takers, shares, weights)
       invariant left >= 0 and shares.sum() + left == pool and total_weight == weights.sum()
+      invariant filled_are_covered(takers, weights, left, total_weight)
       invariant if is_settled { none_covered(takers, weights, at, left, total_weight) }
 
       if weights[at] > 0 and is_covered(taker, left, total_weight) {
+        proof filling_keeps_covered(takers, weights, left, total_weight, at)
         shares[at] = taker.wants
         left -= taker.wants
         total_weight -= weights[at]
@@ -48,13 +67,29 @@ internal fn apportion(pool: Shares, takers: [Taker]) -> List<Shares> {
     }
   }
 
-  if total_weight == 0 { return shares }
+  if total_weight == 0 {
+    prove every at, taker in takers { is_fair_part(shares[at], taker, takers, pool) } by {
+      filled_is_fair(takers, pool, at)
+    }
+
+    return shares
+  }
 
   parts = split(left, weights)
 
   // Everyone who's left wants more than their exact proportion, so they have room for an odd share.
   prove every at in 0..takers.size { shares[at] + parts[at] <= takers[at].wants }
+  proof demand_at_last_rate(takers, shares, weights, left, total_weight)
+  prove every at, taker in takers { is_fair_part(shares[at] + parts[at], taker, takers, pool) } by {
+    rounded_is_fair(takers, pool, left, total_weight, at, shares[at] + parts[at])
+  }
+
+  spec filled = shares
   for at, part in parts {
+    invariant every i in 0..takers.size {
+      shares[i] == filled[i] + if i < at { parts[i] } else { 0 }
+    }
+
     invariant shares.sum() + left == pool + parts[..at].sum()
 
     shares[at] += part
@@ -80,6 +115,12 @@ spec fn none_covered(takers: [Taker], weights: [Int], end: Int, pool: Int, total
   }
 }
 
+spec fn filled_are_covered(takers: [Taker], weights: [Int], pool: Int, total: Int) -> Bool {
+  every at in 0..min(takers.size, weights.size) {
+    weights[at] != 0 or takers[at].wants * total <= pool * takers[at].weight
+  }
+}
+
 fn is_covered(taker: Taker, pool: Shares, total_weight: Int) -> Bool {
   i128(taker.wants) * total_weight <= i128(pool) * taker.weight
 }
@@ -90,6 +131,7 @@ type WholeShares = Decimal(0)
 fn split(pool: Shares, weights: [Int]) -> List<Int> {
   claim result.size == weights.size and result.sum() == pool
   claim every at in 0..weights.size { (result[at] - 1) * weights.sum() < pool * weights[at] }
+  claim every at in 0..weights.size { (result[at] + 1) * weights.sum() > pool * weights[at] }
 
   parts = WholeShares.units(pool).split_by_weights(weights) else panic("some weight is positive")
   parts.map(part => part.units)
