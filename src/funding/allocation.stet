@@ -1,12 +1,15 @@
 // Divides a funding round among its investors. This is the library's entry point.
 pub module
 
+part proofs/allocation
+
 import json { Json }
-import ./bids { bids_for }
+import ./apportion { demand }
+import ./bids { bids_for, is_bid_of }
 import ./conflicts { Conflict, reports_stake }
 import ./groups { is_portion_of }
 import ./money { Money, Price, Shares }
-import ./passes { total_of }
+import ./passes { Bid, total_of }
 import ./round { FundingRound, InvalidRound, Investor, Name }
 import ./rules
 
@@ -62,9 +65,16 @@ pub fn allocate(round: FundingRound) -> Outcome fails InvalidRound {
   // Declined shares go to nobody else while someone with a right to take them up wants them.
   claim if succeeds {
     result.allocations.sum(allocation => allocation.by_pass.over_allotment) == min(
-      round.investors.sum(investor => rules.declined_by(investor, round)),
+      rules.declined_in(round),
       round.investors.sum(investor => rules.would_take_up(investor, round)),
     )
+  }
+
+  // No holder's part of them goes to another holder, even one who is the lead.
+  claim if succeeds {
+    every at, investor in round.investors {
+      rules.is_part_of_declined(result.allocations[at].by_pass.over_allotment, investor, round)
+    }
   }
 
   // A lead who misses their stake is reported.
@@ -101,6 +111,11 @@ pub fn allocate(round: FundingRound) -> Outcome fails InvalidRound {
     == round.investors.map(investor => rules.declined_by(investor, round))
   prove bids.map(bid => passes.would_take_up(bid))
     == round.investors.map(investor => rules.would_take_up(investor, round))
+  prove every at, investor in round.investors {
+    rules.is_part_of_declined(awards[at].over_allotment, investor, round)
+  } by {
+    fair_take_up_is_part(round, bids, at, awards[at].over_allotment)
+  }
 
   shares_sold = allocations.sum(allocation => allocation.shares)
   Outcome {

@@ -42,6 +42,14 @@ test "the lead's stake is rounded up, and counts what they hold already" {
   expect by_pass.pro_rata == 50 and by_pass.minimum_stake == 251
 }
 
+test "a lead who may take up declined shares gets only their own part, however short they are" {
+  ada = holder("Ada", 900, shares: 1800, right: :over_allotment)
+  bo = holder("Bo", 0, shares: 1600, right: :pro_rata)
+  lee = lead("Lee", 900, stake: 30, holding: Holding { shares: 600, right: :over_allotment })
+  expect shares_of(round_of([ada, bo, lee])) == [750, 0, 250]
+  expect shares_of(round_of([lee, bo, ada])) == [250, 0, 750]
+}
+
 test "a newcomer gets nothing if what's left is worth a cent less than their minimum" {
   expect shares_of(round_of([newcomer("Nia", 5000, minimum: 3000)], price: 3)) == [1000]
   expect shares_of(round_of([newcomer("Nia", 5000, minimum: 3000.01)], price: 3)) == [0]
@@ -152,6 +160,20 @@ test "rights get the same whether or not anyone else asks for shares" (sketch: R
     same = among_others.first_where(other => other.name == allocation.name)
     expect same?.by_pass.by_right() == allocation.by_pass.by_right()
   }
+}
+
+// This covers the odd shares, which the claims let go to any holder.
+test "rights get the same if the lead demands no stake" (sketch: RoundSketch) {
+  led = round_from(sketch)
+  var unled = copy led
+  for edit investor in unled.investors {
+    if investor.role is :lead(own) and own.holding is some(holding) {
+      investor.role = :existing(holding)
+    }
+  }
+
+  expect allocate(led).allocations.map(allocation => allocation.by_pass.by_right())
+    == allocate(unled).allocations.map(allocation => allocation.by_pass.by_right())
 }
 
 test "a stake is only reported if it's missed, and always with an obstacle" (sketch: RoundSketch) {

@@ -10,7 +10,8 @@ internal spec fn is_bid_of(bid: Bid, investor: Investor, round: FundingRound) ->
   company_shares = round.shares_outstanding + round.shares_offered
   bid.requested == rules.requested_by(investor, round.price)
     and bid.entitlement == rules.entitlement_of(investor, round)
-    and (bid.over_allotment_weight > 0) == rules.has_right(investor, :over_allotment)
+    and bid.over_allotment_weight
+      == if rules.has_right(investor, :over_allotment) { rules.held_by(investor) } else { 0 }
     and not rules.misses_stake(investor, bid.needed_for_stake, company_shares)
     and (bid.needed_for_stake == 0 or investor.role is :lead(_))
     and not rules.is_below_minimum(investor, bid.minimum, round.price)

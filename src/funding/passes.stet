@@ -1,5 +1,5 @@
 // The successive passes that divide a round. They count in whole shares, and know nothing of money.
-import ./apportion { Taker, apportion, scale_back }
+import ./apportion { Taker, apportion, is_fair_part, scale_back }
 import ./money { Shares }
 
 // One investor's request and standing. A field that doesn't apply to them is 0.
@@ -42,6 +42,15 @@ internal spec fn would_take_up(bid: Bid) -> Int {
   if bid.over_allotment_weight > 0 { max(bid.requested - bid.entitlement, 0) } else { 0 }
 }
 
+internal spec fn taker_of(bid: Bid) -> Taker {
+  Taker { weight: bid.over_allotment_weight, wants: would_take_up(bid) }
+}
+
+internal spec fn is_fair_take_up(part: Int, bid: Bid, bids: [Bid]) -> Bool {
+  takers = bids.map(other => taker_of(other))
+  is_fair_part(part, taker_of(bid), takers, bids.sum(other => declined_by(other)))
+}
+
 // Returns an award for each bid. Each pass divides only what the earlier ones have left.
 internal fn run(offered: Shares, bids: [Bid]) -> List<Award> {
   proved require bids.sum(bid => bid.entitlement) <= offered
@@ -51,6 +60,7 @@ internal fn run(offered: Shares, bids: [Bid]) -> List<Award> {
   claim result.sum(award => award.over_allotment)
     == min(bids.sum(bid => declined_by(bid)), bids.sum(bid => would_take_up(bid)))
   claim every at, bid in bids { result[at].over_allotment <= would_take_up(bid) }
+  claim every at, bid in bids { is_fair_take_up(result[at].over_allotment, bid, bids) }
   claim every at, bid in bids { result[at].minimum_stake <= bid.needed_for_stake }
   claim every at, bid in bids { is_acceptable(bid, total_of(result[at]), unsold) }
 
@@ -111,13 +121,18 @@ fn exercised(bid: Bid) -> Shares { min(bid.requested, bid.entitlement) }
 fn take_up_declined(bids: [Bid]) -> List<Shares> {
   claim result.size == bids.size
   claim every at, bid in bids { result[at] <= would_take_up(bid) }
+  claim every at, bid in bids { is_fair_take_up(result[at], bid, bids) }
   claim result.sum() == min(bids.sum(bid => declined_by(bid)), bids.sum(bid => would_take_up(bid)))
 
   declined = bids.sum(bid => bid.entitlement - exercised(bid))
-  apportion(declined, bids.map(bid => Taker {
+  takers = bids.map(bid => Taker {
     weight: bid.over_allotment_weight,
     wants: if bid.over_allotment_weight > 0 { bid.requested - exercised(bid) } else { 0 },
-  }))
+  })
+
+  prove takers == bids.map(bid => taker_of(bid))
+  prove declined == bids.sum(bid => declined_by(bid))
+  apportion(declined, takers)
 }
 
 // What the lead has bought by right counts toward their stake.

@@ -46,6 +46,29 @@ pub spec fn would_take_up(investor: Investor, round: FundingRound) -> Int {
   requested_by(investor, round.price) - exercised_by(investor, round)
 }
 
+pub spec fn declined_in(round: FundingRound) -> Int {
+  round.investors.sum(investor => declined_by(investor, round))
+}
+
+// What would be taken up in all, times `per`, if `shares` were offered for every `per` that are
+// held.
+pub spec fn take_up_at_rate(round: FundingRound, shares: Int, per: Int) -> Int {
+  round.investors.sum(investor => {
+    min(would_take_up(investor, round) * per, shares * held_by(investor))
+  })
+}
+
+// The holder's exact part of the declined shares, by holding, rounded up or down. There aren't
+// enough to treat every holder as well as one share more would treat this one, and there would be
+// some to spare at one share fewer. Nobody's role, stake or minimum comes into it.
+pub spec fn is_part_of_declined(part: Int, investor: Investor, round: FundingRound) -> Bool {
+  held = held_by(investor)
+  wanted = would_take_up(investor, round)
+  part <= wanted
+    and (part == wanted or take_up_at_rate(round, part + 1, held) > declined_in(round) * held)
+    and (part == 0 or take_up_at_rate(round, part - 1, held) < declined_in(round) * held)
+}
+
 // Only a lead can miss a stake. A stake's units are millionths of the company.
 pub spec fn misses_stake(investor: Investor, new_shares: Int, company_shares: Int) -> Bool {
   investor.role is :lead(lead)
