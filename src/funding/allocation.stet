@@ -7,6 +7,7 @@ import json { Json }
 import ./apportion { demand }
 import ./bids { bids_for, is_bid_of }
 import ./conflicts { Conflict, reports_stake }
+import ./explanations
 import ./groups { is_portion_of }
 import ./money { Money, Price, Shares }
 import ./passes { Bid, total_of }
@@ -87,6 +88,13 @@ pub fn allocate(round: FundingRound) -> Outcome fails InvalidRound {
     }
   }
 
+  // The conflicts are just the promises that weren't kept, with true figures and obstacles.
+  claim if succeeds {
+    company_shares = round.shares_outstanding + round.shares_offered - result.shares_unsold
+    by_pass = result.allocations.map(allocation => allocation.by_pass)
+    explanations.explains_up_to(result.conflicts, round, by_pass, company_shares, by_pass.size)
+  }
+
   // Only rights can keep a lead from a stake that they asked for.
   claim if succeeds {
     every at, investor in round.investors {
@@ -104,6 +112,7 @@ pub fn allocate(round: FundingRound) -> Outcome fails InvalidRound {
     allocation_for(round.investors[at], bids[at].requested, awards[at], round.price)
   })
 
+  prove allocations.map(allocation => allocation.by_pass) == awards
   prove allocations.map(allocation => allocation.shares) == awards.map(award => total_of(award))
   prove allocations.map(allocation => allocation.by_pass.over_allotment)
     == awards.map(award => award.over_allotment)

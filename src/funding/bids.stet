@@ -12,10 +12,8 @@ internal spec fn is_bid_of(bid: Bid, investor: Investor, round: FundingRound) ->
     and bid.entitlement == rules.entitlement_of(investor, round)
     and bid.over_allotment_weight
       == if rules.has_right(investor, :over_allotment) { rules.held_by(investor) } else { 0 }
-    and not rules.misses_stake(investor, bid.needed_for_stake, company_shares)
-    and (bid.needed_for_stake == 0 or investor.role is :lead(_))
-    and not rules.is_below_minimum(investor, bid.minimum, round.price)
-    and (bid.minimum == 0 or rules.is_below_minimum(investor, bid.minimum - 1, round.price))
+    and rules.is_fewest_for_stake(investor, bid.needed_for_stake, company_shares)
+    and rules.is_fewest_for_minimum(investor, bid.minimum, round.price)
 }
 
 // Returns a bid for each investor, or fails if the round is invalid.
@@ -94,8 +92,7 @@ fn entitlement(investor: Investor, round: FundingRound) -> Shares {
 
 // Returns the fewest new shares that give a lead their stake in a company of `company_shares`.
 internal fn needed_for_stake(investor: Investor, company_shares: Shares) -> Shares {
-  claim not rules.misses_stake(investor, result, company_shares)
-  claim result == 0 or rules.misses_stake(investor, result - 1, company_shares)
+  claim rules.is_fewest_for_stake(investor, result, company_shares)
 
   :lead(lead) = investor.role else return 0
   stake = company_shares.mul_div(lead.minimum_stake.units, whole_company.units, :ceiling)

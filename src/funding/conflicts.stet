@@ -1,9 +1,10 @@
 // Finds the promises that an allocation couldn't keep, and what stood in their way.
 pub module
 
-import ./bids { needed_for_stake }
+import ./bids { is_bid_of, needed_for_stake }
+import ./explanations
 import ./money { Money, Shares }
-import ./passes { Award, Bid, total_of }
+import ./passes { Award, Bid, by_right_of, total_of }
 import ./round { FundingRound, InvalidRound, Name, Stake }
 import ./rules
 
@@ -42,13 +43,21 @@ internal fn find(
   shares_sold: Shares,
 ) -> List<Conflict> {
   require bids.size == round.investors.size and awards.size == round.investors.size
+  proved require every at, investor in round.investors { is_bid_of(bids[at], investor, round) }
   spec company = round.shares_outstanding + shares_sold
   claim if succeeds {
     reports_missed_stakes(result, round, awards, company, awards.size)
   }
 
+  claim if succeeds {
+    explanations.explains_up_to(result, round, awards, company, awards.size)
+  }
+
   var conflicts = List<Conflict>()
   for at, investor in round.investors {
+    invariant reports_missed_stakes(conflicts, round, awards, company, at)
+    invariant explanations.explains_up_to(conflicts, round, awards, company, at)
+
     bid = bids[at]
     shares = awards[at].total()
 
@@ -93,6 +102,12 @@ internal spec fn reports_missed_stakes(
 
 // Lists every obstacle at once, so that the founders don't remove one only to meet the next.
 fn obstacles(lead: Bid, offered: Shares, take holders: List<ExercisedRight>) -> List<Obstacle> {
+  spec left = offered - (old holders).sum(holder => holder.shares)
+  claim explanations.are_obstacles(result, lead.needed_for_stake, lead.requested, offered, left)
+  claim every obstacle in result {
+    if obstacle is :prior_rights(rights) { rights.holders == old holders }
+  }
+
   var found = List<Obstacle>()
   if lead.requested < lead.needed_for_stake { found.push(:request_too_small) }
 
@@ -108,8 +123,18 @@ fn obstacles(lead: Bid, offered: Shares, take holders: List<ExercisedRight>) -> 
 }
 
 fn rights_of_others(round: FundingRound, awards: [Award], lead_at: Size) -> List<ExercisedRight> {
+  require awards.size == round.investors.size and lead_at < awards.size
+  claim explanations.lists_holders(result, round, awards, lead_at, awards.size)
+  claim result.sum(holder => holder.shares)
+    == awards.sum(award => by_right_of(award)) - by_right_of(awards[lead_at])
+
   var holders = List<ExercisedRight>()
   for at, award in awards {
+    invariant explanations.lists_holders(holders, round, awards, lead_at, at)
+    invariant holders.sum(holder => holder.shares)
+      == awards[..at].sum(each => by_right_of(each))
+        - if lead_at < at { by_right_of(awards[lead_at]) } else { 0 }
+
     if at != lead_at and award.by_right() > 0 {
       holders.push(ExercisedRight { name: round.investors[at].name, shares: award.by_right() })
     }

@@ -36,6 +36,8 @@ pub spec fn total_of(award: Award) -> Int {
     + award.discretionary
 }
 
+pub spec fn by_right_of(award: Award) -> Int { award.pro_rata + award.over_allotment }
+
 internal spec fn declined_by(bid: Bid) -> Int { max(bid.entitlement - bid.requested, 0) }
 
 internal spec fn would_take_up(bid: Bid) -> Int {

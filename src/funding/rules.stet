@@ -75,7 +75,17 @@ pub spec fn misses_stake(investor: Investor, new_shares: Int, company_shares: In
     and (held_by(investor) + new_shares) * 1_000_000 < lead.minimum_stake.units * company_shares
 }
 
+pub spec fn is_fewest_for_stake(investor: Investor, new_shares: Int, company_shares: Int) -> Bool {
+  not misses_stake(investor, new_shares, company_shares)
+    and (new_shares == 0 or misses_stake(investor, new_shares - 1, company_shares))
+}
+
 pub spec fn is_below_minimum(investor: Investor, shares: Int, price: Price) -> Bool {
   investor.role is :newcomer(newcomer)
     and shares * price.units < newcomer.minimum_check.units * 10_000
+}
+
+pub spec fn is_fewest_for_minimum(investor: Investor, shares: Int, price: Price) -> Bool {
+  not is_below_minimum(investor, shares, price)
+    and (shares == 0 or is_below_minimum(investor, shares - 1, price))
 }

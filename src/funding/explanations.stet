@@ -1,0 +1,108 @@
+// The terms that the claims on conflicts use: who is told, and what each figure means. None of this
+// runs, and like rules.stet, it calls none of the library's functions.
+pub module
+
+import ./conflicts { Conflict, ExercisedRight, MinimumAboveRequest, Obstacle, StakeNotMet }
+import ./money { Price, is_bill_for }
+import ./passes { by_right_of, total_of }
+import ./round { FundingRound, Investor }
+import ./rules
+
+pub type Award = passes.Award
+
+// There's one conflict for each investor before `end` who was let down, in their order, and no
+// other.
+pub spec fn explains_up_to(
+  conflicts: [Conflict],
+  round: FundingRound,
+  awards: [Award],
+  company_shares: Int,
+  end: Int,
+) -> Bool {
+  let_down = range_list(0, end).filter(at => is_let_down(round, awards, company_shares, at))
+  conflicts.size == let_down.size
+    and every nth, at in let_down { explains(conflicts[nth], round, awards, at) }
+}
+
+pub spec fn is_let_down(
+  round: FundingRound,
+  awards: [Award],
+  company_shares: Int,
+  at: Int,
+) -> Bool {
+  if not (0 <= at < min(round.investors.size, awards.size)) { return false }
+  investor = round.investors[at]
+  rules.misses_stake(investor, total_of(awards[at]), company_shares)
+    or rules.is_below_minimum(investor, rules.requested_by(investor, round.price), round.price)
+}
+
+pub spec fn explains(conflict: Conflict, round: FundingRound, awards: [Award], at: Int) -> Bool {
+  0 <= at < min(round.investors.size, awards.size) and match conflict {
+    :stake_not_met(unmet) => explains_stake(unmet, round, awards, at)
+    :minimum_above_request(above) => explains_minimum(above, round.investors[at], round.price)
+  }
+}
+
+spec fn explains_minimum(above: MinimumAboveRequest, investor: Investor, price: Price) -> Bool {
+  investor.role is :newcomer(_)
+    and above.newcomer == investor.name
+    and above.shares_requested == rules.requested_by(investor, price)
+    and rules.is_fewest_for_minimum(investor, above.shares_needed, price)
+    and is_bill_for(above.amount_needed.units, above.shares_needed, price)
+}
+
+spec fn explains_stake(unmet: StakeNotMet, round: FundingRound, awards: [Award], at: Int) -> Bool {
+  require 0 <= at < min(round.investors.size, awards.size)
+
+  investor = round.investors[at]
+  offered = round.shares_offered
+  requested = rules.requested_by(investor, round.price)
+  left_by_rights = offered - awards.sum(award => by_right_of(award)) + by_right_of(awards[at])
+  investor.role is :lead(lead)
+    and unmet.lead == investor.name
+    and unmet.minimum_stake == lead.minimum_stake
+    and unmet.shares_allocated == total_of(awards[at])
+    and rules.is_fewest_for_stake(investor, unmet.shares_needed, round.shares_outstanding + offered)
+    and are_obstacles(unmet.obstacles, unmet.shares_needed, requested, offered, left_by_rights)
+    and every obstacle in unmet.obstacles {
+      if obstacle is :prior_rights(rights) {
+        lists_holders(rights.holders, round, awards, at, awards.size)
+      }
+    }
+}
+
+// Each obstacle is listed once if it stands in the way of the `needed` shares, and otherwise not.
+pub spec fn are_obstacles(
+  found: [Obstacle],
+  needed: Int,
+  requested: Int,
+  offered: Int,
+  left_by_rights: Int,
+) -> Bool {
+  found.count(obstacle => obstacle is :request_too_small) == Int(requested < needed)
+    and found.count(obstacle => obstacle is :round_too_small) == Int(offered < needed)
+    and found.count(obstacle => obstacle is :prior_rights(_))
+      == Int(left_by_rights < needed <= offered)
+    and every obstacle in found {
+      if obstacle is :prior_rights(rights) { left_by_rights + rights.shares_to_waive == needed }
+    }
+}
+
+// They're just the investors before `end`, apart from the lead, who got shares by right.
+pub spec fn lists_holders(
+  holders: [ExercisedRight],
+  round: FundingRound,
+  awards: [Award],
+  lead_at: Int,
+  end: Int,
+) -> Bool {
+  others = range_list(0, end).filter(at => {
+    at != lead_at and 0 <= at < awards.size and by_right_of(awards[at]) > 0
+  })
+
+  holders.size == others.size and every nth, at in others {
+    0 <= at < min(round.investors.size, awards.size)
+      and holders[nth].name == round.investors[at].name
+      and holders[nth].shares == by_right_of(awards[at])
+  }
+}
