@@ -23,6 +23,7 @@ SPEC.md doesn't settle these. Each says what the program does for now.
 5. The lead gets their minimum stake, or the founders are told that they don't, and why.
 6. A group's members get exactly the group's shares, and owe exactly the group's bill.
 7. No share is left unsold while somebody could still take it.
+8. A round is only refused for one of the reasons that are given below.
 
 ## Other rules
 - When a division in proportion leaves odd shares, they go to the largest remainders. A tie goes to
@@ -37,7 +38,8 @@ SPEC.md doesn't settle these. Each says what the program does for now.
 - A group asks for the whole shares that each member's commitment buys. Their change isn't pooled.
 - A group's members are all scaled back by the same fraction.
 - A round needs no lead, and no investors. It's refused if it has two leads, if its investors hold
-  more than is outstanding, or if its shares or cents add up to 2^63 or more.
+  more than is outstanding, or if its shares or cents add up to 2^63 or more. So is a round in
+  which the shares for a newcomer's minimum, or the cents that they'd cost, come to that many.
 - A name can't be blank, or be listed twice among the investors or within one group, even in another
   case or with spaces around it. One person may be in several groups.
 - A field that the command doesn't know is refused, so that a misspelling can't cost anyone a right.

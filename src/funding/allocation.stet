@@ -13,6 +13,7 @@ import ./money { Money, Price, Shares }
 import ./passes { Bid, total_of }
 import ./round { FundingRound, InvalidRound, Investor, Name }
 import ./rules
+import ./validity
 
 pub type Award = passes.Award
 pub type Portion = groups.Portion
@@ -36,6 +37,9 @@ pub data Allocation {
 }
 
 pub fn allocate(round: FundingRound) -> Outcome fails InvalidRound {
+  // Every valid round is accepted, and no other.
+  claim succeeds == validity.is_valid(round)
+
   claim if succeeds { result.allocations.size == round.investors.size }
 
   // The company never sells more than it offered.
@@ -107,6 +111,7 @@ pub fn allocate(round: FundingRound) -> Outcome fails InvalidRound {
   }
 
   bids = bids_for(round)
+  proof validity.each_request_is_countable(round.investors)
   awards = passes.run(round.shares_offered, bids)
   allocations = List.filled_by(bids.size, at => {
     allocation_for(round.investors[at], bids[at].requested, awards[at], round.price)
@@ -124,6 +129,14 @@ pub fn allocate(round: FundingRound) -> Outcome fails InvalidRound {
     rules.is_part_of_declined(awards[at].over_allotment, investor, round)
   } by {
     fair_take_up_is_part(round, bids, at, awards[at].over_allotment)
+  }
+
+  spec unsold = round.shares_offered - awards.sum(award => total_of(award))
+  prove every at, investor in round.investors {
+    respects_minimum(allocations[at], investor, round.price)
+      and not could_take_more(allocations[at], investor, round.price, unsold)
+  } by {
+    acceptable_keeps_minimum(allocations[at], bids[at], investor, round, unsold)
   }
 
   shares_sold = allocations.sum(allocation => allocation.shares)

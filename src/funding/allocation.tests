@@ -72,9 +72,35 @@ test "requests for more shares than can be counted are refused" {
   expect allocate(
     round_of([vast, Investor { ..vast, name: "Ned" }], price: 0.000001)
   ) fails :too_large
+  club = new_group("Club", [9_000_000_000_000, 9_000_000_000_000], minimum: 0)
+  expect allocate(round_of([club], price: 0.000001)) fails :too_large
   expect allocate(
     round_of([lead("Lee", 90_000_000_000_000, stake: 1)], price: 0.000001)
   ) fails :too_large
+}
+
+test "the largest totals that can be counted are accepted, and one more is refused" {
+  most_money = money.Amount.units(Int.max_value())
+  nia = newcomer("Nia", most_money, minimum: most_money)
+  whole = FundingRound { ..round_of([nia], price: 0.01), shares_offered: Int.max_value() - 4000 }
+  expect bills_of(whole) == [(0, 0)]
+  expect allocate(FundingRound {
+    ..whole,
+    shares_offered: whole.shares_offered + 1,
+  }) fails :too_large
+
+  expect allocate(round_of([nia, newcomer("Ned", 0.01, minimum: 0)])) fails :too_large
+
+  club = new_group("Club", [most_money - 0.01, 0.01], minimum: 0)
+  expect bills_of(FundingRound { ..whole, investors: [club] })
+    == [(whole.shares_offered, most_money - 40)]
+}
+
+test "a minimum is refused if its shares, or the check for them, can't be counted" {
+  nia = newcomer("Nia", 1, minimum: money.Amount.units(Int.max_value()))
+  expect allocate(round_of([nia], price: 0.01)).conflicts is [:minimum_above_request(_)]
+  expect allocate(round_of([nia], price: 0.009999)) fails :too_large
+  expect allocate(round_of([nia], price: 0.02)) fails :too_large
 }
 
 test "a group's minimum applies to the group, and not to each member" {

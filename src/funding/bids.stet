@@ -3,6 +3,7 @@ import ./money { Money, Price, Shares }
 import ./passes { Bid }
 import ./round { FundingRound, InvalidRound, Investor, Percent, reject_too_large }
 import ./rules
+import ./validity { is_countable, minimum_is_countable }
 
 const whole_company: Percent = 100
 
@@ -18,6 +19,10 @@ internal spec fn is_bid_of(bid: Bid, investor: Investor, round: FundingRound) ->
 
 // Returns a bid for each investor, or fails if the round is invalid.
 internal fn bids_for(round: FundingRound) -> List<Bid> {
+  claim succeeds
+    == (validity.is_consistent(round)
+      and validity.requests_are_countable(round)
+      and every investor in round.investors { minimum_is_countable(investor, round.price) })
   claim if succeeds {
     result.size == round.investors.size
       and every at, investor in round.investors { is_bid_of(result[at], investor, round) }
@@ -37,6 +42,9 @@ internal fn bids_for(round: FundingRound) -> List<Bid> {
 }
 
 fn bid_for(investor: Investor, round: FundingRound) -> Bid {
+  claim succeeds
+    == (is_countable(rules.requested_by(investor, round.price))
+      and minimum_is_countable(investor, round.price))
   claim if succeeds { is_bid_of(result, investor, round) }
 
   requested = shares_requested(investor, round.price)
@@ -60,6 +68,7 @@ fn bid_for(investor: Investor, round: FundingRound) -> Bid {
 
 // Members hold whole shares too, so the change from one's commitment isn't pooled with another's.
 fn shares_requested(investor: Investor, price: Price) -> Shares {
+  claim succeeds == is_countable(rules.requested_by(investor, price))
   claim if succeeds { result == rules.requested_by(investor, price) }
 
   members = match investor.request {
@@ -77,6 +86,7 @@ fn shares_requested(investor: Investor, price: Price) -> Shares {
 }
 
 fn shares_within(budget: Money, price: Price) -> Shares {
+  claim succeeds == is_countable(rules.affordable(budget, price))
   claim if succeeds { result == rules.affordable(budget, price) }
 
   money.shares_within(budget, price) else fail InvalidRound.too_large

@@ -7,6 +7,7 @@ import ./money { Money, Shares }
 import ./passes { Award, Bid, by_right_of, total_of }
 import ./round { FundingRound, InvalidRound, Name, Stake }
 import ./rules
+import ./validity { cents_of, is_countable, minimum_is_billable }
 
 pub type Conflict = stake_not_met(StakeNotMet) | minimum_above_request(MinimumAboveRequest)
 
@@ -44,7 +45,9 @@ internal fn find(
 ) -> List<Conflict> {
   require bids.size == round.investors.size and awards.size == round.investors.size
   proved require every at, investor in round.investors { is_bid_of(bids[at], investor, round) }
+  proved require every investor in round.investors { is_countable(cents_of(investor.request)) }
   spec company = round.shares_outstanding + shares_sold
+  claim succeeds == every investor in round.investors { minimum_is_billable(investor, round.price) }
   claim if succeeds {
     reports_missed_stakes(result, round, awards, company, awards.size)
   }
@@ -55,6 +58,7 @@ internal fn find(
 
   var conflicts = List<Conflict>()
   for at, investor in round.investors {
+    invariant every i in 0..at { minimum_is_billable(round.investors[i], round.price) }
     invariant reports_missed_stakes(conflicts, round, awards, company, at)
     invariant explanations.explains_up_to(conflicts, round, awards, company, at)
 
@@ -73,6 +77,7 @@ internal fn find(
       }))
     }
 
+    proof validity.minimum_is_billable_if_met(investor, bid.minimum, round.price)
     if bid.minimum > bid.requested {
       conflicts.push(:minimum_above_request(MinimumAboveRequest {
         newcomer: investor.name,

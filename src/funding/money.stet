@@ -28,6 +28,7 @@ pub spec fn is_bill_for(cents: Int, shares: Int, price: Price) -> Bool {
 
 // Returns the most shares that `budget` buys, or none if that's too many for an Int.
 internal fn shares_within(budget: Money, price: Price) -> Shares? {
+  claim (result is none) == costs_at_most(1 << 63, price, budget.units)
   claim if result is some(shares) {
     costs_at_most(shares, price, budget.units)
       and not costs_at_most(shares + 1, price, budget.units)
@@ -38,6 +39,7 @@ internal fn shares_within(budget: Money, price: Price) -> Shares? {
 
 // Returns the fewest shares that are worth `minimum`, or none if that's too many for an Int.
 internal fn shares_worth(minimum: Money, price: Price) -> Shares? {
+  claim (result is not none) == costs_at_least(Int.max_value(), price, minimum.units)
   claim if result is some(shares) {
     costs_at_least(shares, price, minimum.units)
       and not costs_at_least(shares - 1, price, minimum.units)
@@ -48,6 +50,7 @@ internal fn shares_worth(minimum: Money, price: Price) -> Shares? {
 
 // Rounds up to a cent, so that every share is fully paid. Returns none if Money can't hold it.
 internal fn bill(shares: Shares, price: Price) -> Money? {
+  claim (result is not none) == costs_at_most(shares, price, Int.max_value())
   claim if result is some(due) { is_bill_for(due.units, shares, price) }
 
   Amount.units(try shares.mul_div(price.units, price_units_per_cent, :ceiling))

@@ -4,7 +4,7 @@ pub module
 import json { Json }
 import unicode
 import ./money { Money, Price, Shares }
-import ./rules
+import ./validity
 
 pub type Name = Text where not it.is_blank(), "can't be blank"
 pub type SomeShares = Int where it >= 1
@@ -71,12 +71,12 @@ pub InvalidRound is Shown {
 
 // Fails if the round contradicts itself.
 internal fn FundingRound.validate(self) {
-  claim if succeeds {
-    @investors.sum(investor => rules.held_by(investor)) <= @shares_outstanding
-  }
+  claim succeeds == validity.is_consistent(self)
 
   reject_repeats(@investors.map(investor => investor.name))
-  for investor in @investors {
+  for at, investor in @investors {
+    invariant every i in 0..at { validity.has_distinct_members(@investors[i]) }
+
     if investor.request is :members(members) { reject_repeats(members.map(member => member.name)) }
   }
 
@@ -90,6 +90,8 @@ internal fn FundingRound.validate(self) {
 }
 
 fn Request.cents(self) -> i128 {
+  claim result == validity.cents_of(self)
+
   match self {
     :amount(amount) => amount.units
     :members(members) => members.sum(member => i128(member.commitment.units))
@@ -97,8 +99,16 @@ fn Request.cents(self) -> i128 {
 }
 
 fn reject_repeats(names: [Name]) {
+  claim succeeds == validity.are_distinct(names)
+
   var seen = Set<Text>()
-  for name in names {
+  for at, name in names {
+    invariant validity.are_distinct(names[..at])
+    invariant every i in 0..at { seen.has(unicode.name_key(names[i])) }
+    invariant every key in seen {
+      any i in 0..at { unicode.name_key(names[i]) == key }
+    }
+
     if not seen.add(unicode.name_key(name)) { fail InvalidRound.repeated_name(name) }
   }
 }

@@ -27,3 +27,16 @@ proof fn demand_is_take_up(round: FundingRound, bids: [Bid], shares: Int, per: I
       min(rules.would_take_up(investor, round) * per, shares * rules.held_by(investor))
     })
 }
+
+proof fn acceptable_keeps_minimum(
+  allocation: Allocation,
+  bid: Bid,
+  investor: Investor,
+  round: FundingRound,
+  unsold: Int,
+) {
+  require is_bid_of(bid, investor, round)
+  require unsold >= 0 and passes.is_acceptable(bid, allocation.shares, unsold)
+  claim respects_minimum(allocation, investor, round.price)
+  claim not could_take_more(allocation, investor, round.price, unsold)
+}

@@ -1,0 +1,32 @@
+// Why no bill in a valid round is too large to count.
+part of validity
+
+internal proof fn each_request_is_countable(investors: [Investor]) {
+  claim every investor in investors {
+    0 <= cents_of(investor.request) <= investors.sum(each => cents_of(each.request))
+  }
+
+  prove every investor in investors { cents_of(investor.request) >= 0 }
+}
+
+internal proof fn request_pays_for_its_shares(investor: Investor, price: Price) {
+  claim costs_at_most(rules.requested_by(investor, price), price, cents_of(investor.request))
+
+  if investor.request is :members(members) { members_pay_for_their_shares(members, price) }
+}
+
+internal proof fn members_pay_for_their_shares(members: [Member], price: Price) {
+  claim members.sum(member => rules.affordable(member.commitment, price)) * price.units
+    <= members.sum(member => member.commitment.units) * 10_000
+
+  if members.size > 0 { members_pay_for_their_shares(members[1..], price) }
+}
+
+internal proof fn minimum_is_billable_if_met(investor: Investor, minimum: Int, price: Price) {
+  require minimum >= 0 and rules.is_fewest_for_minimum(investor, minimum, price)
+  require is_countable(cents_of(investor.request))
+  claim minimum == minimum_shares(investor, price)
+  claim if minimum <= rules.requested_by(investor, price) { minimum_is_billable(investor, price) }
+
+  request_pays_for_its_shares(investor, price)
+}

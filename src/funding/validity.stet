@@ -1,0 +1,66 @@
+// The terms that say which rounds have to be accepted. None of this runs.
+pub module
+
+part proofs/validity
+
+import unicode
+import ./money { Price, costs_at_most }
+import ./round { FundingRound, Investor, Member, Name, Request }
+import ./rules
+
+pub spec fn is_valid(round: FundingRound) -> Bool {
+  is_consistent(round) and requests_are_countable(round) and every investor in round.investors {
+    minimum_is_countable(investor, round.price) and minimum_is_billable(investor, round.price)
+  }
+}
+
+// All that can be told without the price.
+pub spec fn is_consistent(round: FundingRound) -> Bool {
+  investors = round.investors
+  are_distinct(investors.map(investor => investor.name))
+    and every investor in investors { has_distinct_members(investor) }
+    and investors.count(investor => investor.role is :lead(_)) <= 1
+    and investors.sum(investor => rules.held_by(investor)) <= round.shares_outstanding
+    and is_countable(round.shares_outstanding + round.shares_offered)
+    and is_countable(investors.sum(investor => cents_of(investor.request)))
+}
+
+pub spec fn are_distinct(names: [Name]) -> Bool {
+  every later in 0..names.size {
+    every earlier in 0..later {
+      unicode.name_key(names[earlier]) != unicode.name_key(names[later])
+    }
+  }
+}
+
+pub spec fn has_distinct_members(investor: Investor) -> Bool {
+  :members(members) = investor.request else return true
+  are_distinct(members.map(member => member.name))
+}
+
+pub spec fn is_countable(total: Int) -> Bool { total < 1 << 63 }
+
+pub spec fn cents_of(request: Request) -> Int {
+  match request {
+    :amount(amount) => amount.units
+    :members(members) => members.sum(member => member.commitment.units)
+  }
+}
+
+pub spec fn requests_are_countable(round: FundingRound) -> Bool {
+  is_countable(round.investors.sum(investor => rules.requested_by(investor, round.price)))
+}
+
+pub spec fn minimum_is_countable(investor: Investor, price: Price) -> Bool {
+  is_countable(minimum_shares(investor, price))
+}
+
+// A report may have to give the check that would meet a newcomer's minimum.
+pub spec fn minimum_is_billable(investor: Investor, price: Price) -> Bool {
+  is_countable((minimum_shares(investor, price) * price.units).ceil_div(10_000))
+}
+
+pub spec fn minimum_shares(investor: Investor, price: Price) -> Int {
+  :newcomer(newcomer) = investor.role else return 0
+  (newcomer.minimum_check.units * 10_000).ceil_div(price.units)
+}
