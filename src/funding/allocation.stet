@@ -39,6 +39,8 @@ pub data Allocation {
 pub fn allocate(round: FundingRound) -> Outcome fails InvalidRound {
   // Every valid round is accepted, and no other.
   claim succeeds == validity.is_valid(round)
+  claim never panics
+  claim terminates
 
   claim if succeeds { result.allocations.size == round.investors.size }
 
@@ -139,6 +141,9 @@ pub fn allocate(round: FundingRound) -> Outcome fails InvalidRound {
     acceptable_keeps_minimum(allocations[at], bids[at], investor, round, unsold)
   }
 
+  prove allocations.sum(allocation => allocation.shares) <= round.shares_offered
+  prove allocations.sum(allocation => allocation.amount_due.units)
+    <= round.investors.sum(investor => validity.cents_of(investor.request))
   shares_sold = allocations.sum(allocation => allocation.shares)
   Outcome {
     shares_unsold: round.shares_offered - shares_sold,
@@ -207,11 +212,16 @@ fn allocation_for(
   price: Price,
 ) -> Allocation {
   proved require total_of(award) <= rules.requested_by(investor, price)
+  proved require validity.is_countable(rules.requested_by(investor, price))
+  proved require validity.is_countable(validity.cents_of(investor.request))
+  claim never panics
   claim result.shares == total_of(award) and result.by_pass == award
   claim result.shares_requested == shares_requested
+  claim result.amount_due.units <= validity.cents_of(investor.request)
   claim result.name == investor.name and is_within_request(result, investor, price)
   claim is_divided_exactly(result, investor, price)
 
+  proof validity.request_pays_for_its_shares(investor, price)
   shares = award.total()
   amount_due = money.bill(shares, price) else panic("a bill is at most the request")
   members: List<Portion> = match investor.request {

@@ -20,6 +20,8 @@ internal spec fn is_fair_part(part: Int, taker: Taker, takers: [Taker], pool: In
 
 // Meets the same fraction of every want, as nearly as whole shares allow.
 internal fn scale_back(pool: Shares, wants: [Shares]) -> List<Shares> {
+  proved require wants.sum() <= Int.max_value()
+  claim never panics
   claim result.size == wants.size
   claim every at in 0..wants.size { result[at] <= wants[at] }
   claim result.sum() == min(pool, wants.sum())
@@ -31,6 +33,8 @@ internal fn scale_back(pool: Shares, wants: [Shares]) -> List<Shares> {
 // Returns each taker's shares. Those whose proportion covers all they want are filled first, which
 // frees shares for the others, until the pool has to be split among takers who all want more.
 internal fn apportion(pool: Shares, takers: [Taker]) -> List<Shares> {
+  proved require takers.sum(taker => taker.weight) <= Int.max_value()
+  claim never panics
   claim result.size == takers.size
   claim every at in 0..takers.size { result[at] <= takers[at].wants }
   claim result.sum() == min(pool, takers.sum(taker => taker.wants))
@@ -43,15 +47,18 @@ internal fn apportion(pool: Shares, takers: [Taker]) -> List<Shares> {
   var weights: List<Int> = takers.map(taker => taker.weight)
   var total_weight = weights.sum(), is_settled = false
   while not is_settled {
+    decreases total_weight + Int(not is_settled)
     invariant left >= 0 and shares.sum() + left == pool and total_weight == weights.sum()
     invariant filled_are_covered(takers, weights, left, total_weight)
     invariant if is_settled {
       none_covered(takers, weights, takers.size, left, total_weight)
     }
 
+    spec weight_before = total_weight
     is_settled = true
     for at, taker in takers {
       invariant is_partly_filled(takers, shares, weights)
+      invariant total_weight + Int(not is_settled) <= weight_before
       invariant left >= 0 and shares.sum() + left == pool and total_weight == weights.sum()
       invariant filled_are_covered(takers, weights, left, total_weight)
       invariant if is_settled { none_covered(takers, weights, at, left, total_weight) }

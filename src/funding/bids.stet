@@ -19,6 +19,7 @@ internal spec fn is_bid_of(bid: Bid, investor: Investor, round: FundingRound) ->
 
 // Returns a bid for each investor, or fails if the round is invalid.
 internal fn bids_for(round: FundingRound) -> List<Bid> {
+  claim never panics
   claim succeeds
     == (validity.is_consistent(round)
       and validity.requests_are_countable(round)
@@ -28,13 +29,22 @@ internal fn bids_for(round: FundingRound) -> List<Bid> {
       and every at, investor in round.investors { is_bid_of(result[at], investor, round) }
   }
 
+  claim if succeeds {
+    is_countable(result.sum(bid => bid.requested))
+      and is_countable(result.sum(bid => bid.over_allotment_weight))
+  }
+
   // Every pro rata right can be honored at once.
   claim if succeeds { result.sum(bid => bid.entitlement) <= round.shares_offered }
 
   round.validate()
   bids = round.investors.map(investor => bid_for(investor, round))
+  prove bids.map(bid => bid.requested)
+    == round.investors.map(investor => rules.requested_by(investor, round.price))
   reject_too_large(bids.sum(bid => i128(bid.requested)))
 
+  prove bids.sum(bid => bid.over_allotment_weight)
+    <= round.investors.sum(investor => rules.held_by(investor))
   proof entitlements_fit(round, round.investors)
   prove bids.map(bid => bid.entitlement)
     == round.investors.map(investor => rules.entitlement_of(investor, round))
@@ -42,6 +52,9 @@ internal fn bids_for(round: FundingRound) -> List<Bid> {
 }
 
 fn bid_for(investor: Investor, round: FundingRound) -> Bid {
+  proved require rules.held_by(investor) <= round.shares_outstanding
+  proved require is_countable(round.shares_outstanding + round.shares_offered)
+  claim never panics
   claim succeeds
     == (is_countable(rules.requested_by(investor, round.price))
       and minimum_is_countable(investor, round.price))

@@ -46,6 +46,9 @@ internal fn find(
   require bids.size == round.investors.size and awards.size == round.investors.size
   proved require every at, investor in round.investors { is_bid_of(bids[at], investor, round) }
   proved require every investor in round.investors { is_countable(cents_of(investor.request)) }
+  proved require shares_sold == awards.sum(award => total_of(award)) <= round.shares_offered
+  proved require is_countable(round.shares_outstanding + round.shares_offered)
+  claim never panics
   spec company = round.shares_outstanding + shares_sold
   claim succeeds == every investor in round.investors { minimum_is_billable(investor, round.price) }
   claim if succeeds {

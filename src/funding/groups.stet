@@ -19,6 +19,9 @@ pub spec fn is_portion_of(portion: Portion, member: Member, price: Price) -> Boo
 // Scales every member back by the same fraction.
 internal fn portions(members: [Member], group_shares: Shares, price: Price) -> List<Portion> {
   proved require group_shares <= members.sum(member => affordable(member.commitment, price))
+  proved require members.sum(member => affordable(member.commitment, price)) <= Int.max_value()
+  proved require costs_at_most(group_shares, price, Int.max_value())
+  claim never panics
   claim result.size == members.size and result.sum(portion => portion.shares) == group_shares
   claim is_bill_for(result.sum(portion => portion.amount_due.units), group_shares, price)
   claim every at, member in members { is_portion_of(result[at], member, price) }

@@ -56,6 +56,9 @@ internal spec fn is_fair_take_up(part: Int, bid: Bid, bids: [Bid]) -> Bool {
 // Returns an award for each bid. Each pass divides only what the earlier ones have left.
 internal fn run(offered: Shares, bids: [Bid]) -> List<Award> {
   proved require bids.sum(bid => bid.entitlement) <= offered
+  proved require bids.sum(bid => bid.requested) <= Int.max_value()
+  proved require bids.sum(bid => bid.over_allotment_weight) <= Int.max_value()
+  claim never panics
   spec unsold = offered - result.sum(award => total_of(award))
   claim result.size == bids.size and unsold >= 0
   claim every at, bid in bids { result[at].pro_rata == min(bid.requested, bid.entitlement) }
@@ -74,13 +77,17 @@ internal fn run(offered: Shares, bids: [Bid]) -> List<Award> {
 
   pro_rata = bids.map(bid => exercised(bid))
   over_allotment = take_up_declined(bids)
+  prove pro_rata.sum() + bids.sum(bid => declined_by(bid)) == bids.sum(bid => bid.entitlement)
   by_right = plus(pro_rata, over_allotment)
+  prove by_right.sum() <= offered
 
   minimum_stake = top_up_lead(offered - by_right.sum(), bids, by_right)
   with_lead = plus(by_right, minimum_stake)
+  prove with_lead.sum() <= offered
 
   minimum_check = admit_newcomers(offered - with_lead.sum(), bids)
   with_newcomers = plus(with_lead, minimum_check)
+  prove with_newcomers.sum() <= offered
 
   discretionary = share_remainder(offered - with_newcomers.sum(), bids, with_newcomers)
 
@@ -121,6 +128,9 @@ fn exercised(bid: Bid) -> Shares { min(bid.requested, bid.entitlement) }
 // Only entitlements that went unused are on offer here, and not the part of the round that nobody
 // had a right to.
 fn take_up_declined(bids: [Bid]) -> List<Shares> {
+  proved require bids.sum(bid => bid.entitlement) <= Int.max_value()
+  proved require bids.sum(bid => bid.over_allotment_weight) <= Int.max_value()
+  claim never panics
   claim result.size == bids.size
   claim every at, bid in bids { result[at] <= would_take_up(bid) }
   claim every at, bid in bids { is_fair_take_up(result[at], bid, bids) }
@@ -140,15 +150,20 @@ fn take_up_declined(bids: [Bid]) -> List<Shares> {
 // What the lead has bought by right counts toward their stake.
 fn top_up_lead(pool: Shares, bids: [Bid], granted: [Shares]) -> List<Shares> {
   require granted.size == bids.size
+  proved require bids.sum(bid => bid.requested) <= Int.max_value()
+  claim never panics
   claim result.size == bids.size and result.sum() <= pool
   claim every at, bid in bids {
     lacking = max(min(bid.needed_for_stake, bid.requested) - granted[at], 0)
     result[at] <= lacking and (result[at] == lacking or result.sum() == pool)
   }
 
-  scale_back(pool, List.filled_by(bids.size, at => {
+  wants: List<Shares> = List.filled_by(bids.size, at => {
     max(min(bids[at].needed_for_stake, bids[at].requested) - granted[at], 0)
-  }))
+  })
+
+  prove wants.sum() <= bids.sum(bid => bid.requested)
+  scale_back(pool, wants)
 }
 
 // Goes in the order of the list, and passes over anyone whose minimum doesn't fit.
@@ -179,19 +194,26 @@ spec fn is_admission(bid: Bid, shares: Int, left: Int) -> Bool {
 fn share_remainder(pool: Shares, bids: [Bid], granted: [Shares]) -> List<Shares> {
   require granted.size == bids.size
   proved require every at, bid in bids { granted[at] <= bid.requested }
+  proved require bids.sum(bid => bid.requested) <= Int.max_value()
+  claim never panics
   claim result.size == bids.size and result.sum() <= pool
   claim every at, bid in bids {
     lacking = if granted[at] < bid.minimum { 0 } else { bid.requested - granted[at] }
     result[at] <= lacking and (result[at] == lacking or result.sum() == pool)
   }
 
-  scale_back(pool, List.filled_by(bids.size, at => {
+  wants: List<Shares> = List.filled_by(bids.size, at => {
     if granted[at] < bids[at].minimum { 0 } else { bids[at].requested - granted[at] }
-  }))
+  })
+
+  prove wants.sum() <= bids.sum(bid => bid.requested)
+  scale_back(pool, wants)
 }
 
 fn plus(a: [Shares], b: [Shares]) -> List<Shares> {
   require a.size == b.size
+  proved require a.sum() + b.sum() <= Int.max_value()
+  claim never panics
   claim result.size == a.size and result.sum() == a.sum() + b.sum()
   claim every at in 0..a.size { result[at] == a[at] + b[at] }
 

@@ -71,6 +71,7 @@ pub InvalidRound is Shown {
 
 // Fails if the round contradicts itself.
 internal fn FundingRound.validate(self) {
+  claim never panics
   claim succeeds == validity.is_consistent(self)
 
   reject_repeats(@investors.map(investor => investor.name))
@@ -86,19 +87,27 @@ internal fn FundingRound.validate(self) {
   }
 
   reject_too_large(i128(@shares_outstanding) + @shares_offered)
-  reject_too_large(@investors.sum(investor => investor.request.cents()))
+  proof validity.each_request_is_countable(@investors)
+  requests = @investors.map(investor => i128(investor.request.cents()))
+  prove requests == @investors.map(investor => validity.cents_of(investor.request))
+  reject_too_large(requests.sum())
 }
 
-fn Request.cents(self) -> i128 {
-  claim result == validity.cents_of(self)
+fn Request.cents(self) -> Int {
+  claim succeeds == validity.is_countable(validity.cents_of(self))
+  claim if succeeds { result == validity.cents_of(self) }
 
-  match self {
+  total: i128 = match self {
     :amount(amount) => amount.units
     :members(members) => members.sum(member => i128(member.commitment.units))
   }
+
+  reject_too_large(total)
+  Int(total)
 }
 
 fn reject_repeats(names: [Name]) {
+  claim never panics
   claim succeeds == validity.are_distinct(names)
 
   var seen = Set<Text>()
