@@ -101,6 +101,24 @@ pub fn allocate(round: FundingRound) -> Outcome fails InvalidRound {
     explanations.explains_up_to(result.conflicts, round, by_pass, company_shares, by_pass.size)
   }
 
+  // A missed stake never goes without a reason.
+  claim if succeeds {
+    every conflict in result.conflicts {
+      if conflict is :stake_not_met(unmet) { unmet.obstacles.size > 0 }
+    }
+  }
+
+  // A lead who falls short gets all that the rights of others leave.
+  claim if succeeds {
+    by_pass = result.allocations.map(allocation => allocation.by_pass)
+    every at, investor in round.investors {
+      shares = result.allocations[at].shares
+      if is_denied_stake(investor, shares, round) {
+        shares == explanations.left_by_rights(round, by_pass, by_pass[at])
+      }
+    }
+  }
+
   // Only rights can keep a lead from a stake that they asked for.
   claim if succeeds {
     every at, investor in round.investors {
@@ -144,6 +162,14 @@ pub fn allocate(round: FundingRound) -> Outcome fails InvalidRound {
   prove allocations.sum(allocation => allocation.shares) <= round.shares_offered
   prove allocations.sum(allocation => allocation.amount_due.units)
     <= round.investors.sum(investor => validity.cents_of(investor.request))
+  prove every at, investor in round.investors {
+    if is_denied_stake(investor, total_of(awards[at]), round) {
+      total_of(awards[at]) == explanations.left_by_rights(round, awards, awards[at])
+    }
+  } by {
+    only_lead_is_topped_up(round.investors, awards, at)
+  }
+
   shares_sold = allocations.sum(allocation => allocation.shares)
   Outcome {
     shares_unsold: round.shares_offered - shares_sold,

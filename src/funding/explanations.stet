@@ -57,18 +57,23 @@ spec fn explains_stake(unmet: StakeNotMet, round: FundingRound, awards: [Award],
   investor = round.investors[at]
   offered = round.shares_offered
   requested = rules.requested_by(investor, round.price)
-  left_by_rights = offered - awards.sum(award => by_right_of(award)) + by_right_of(awards[at])
+  left = left_by_rights(round, awards, awards[at])
   investor.role is :lead(lead)
     and unmet.lead == investor.name
     and unmet.minimum_stake == lead.minimum_stake
     and unmet.shares_allocated == total_of(awards[at])
     and rules.is_fewest_for_stake(investor, unmet.shares_needed, round.shares_outstanding + offered)
-    and are_obstacles(unmet.obstacles, unmet.shares_needed, requested, offered, left_by_rights)
+    and are_obstacles(unmet.obstacles, unmet.shares_needed, requested, offered, left)
     and every obstacle in unmet.obstacles {
       if obstacle is :prior_rights(rights) {
         lists_holders(rights.holders, round, awards, at, awards.size)
       }
     }
+}
+
+// The part of the round that everyone else's rights leave to the investor whose award is `own`.
+pub spec fn left_by_rights(round: FundingRound, awards: [Award], own: Award) -> Int {
+  round.shares_offered - awards.sum(award => by_right_of(award)) + by_right_of(own)
 }
 
 // Each obstacle is listed once if it stands in the way of the `needed` shares, and otherwise not.
@@ -77,14 +82,13 @@ pub spec fn are_obstacles(
   needed: Int,
   requested: Int,
   offered: Int,
-  left_by_rights: Int,
+  left: Int,
 ) -> Bool {
   found.count(obstacle => obstacle is :request_too_small) == Int(requested < needed)
     and found.count(obstacle => obstacle is :round_too_small) == Int(offered < needed)
-    and found.count(obstacle => obstacle is :prior_rights(_))
-      == Int(left_by_rights < needed <= offered)
+    and found.count(obstacle => obstacle is :prior_rights(_)) == Int(left < needed <= offered)
     and every obstacle in found {
-      if obstacle is :prior_rights(rights) { left_by_rights + rights.shares_to_waive == needed }
+      if obstacle is :prior_rights(rights) { left + rights.shares_to_waive == needed }
     }
 }
 

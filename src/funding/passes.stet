@@ -75,6 +75,12 @@ internal fn run(offered: Shares, bids: [Bid]) -> List<Award> {
       or every award in result { award.minimum_check == 0 and award.discretionary == 0 }
   }
 
+  claim every at, bid in bids {
+    total_of(result[at]) >= min(bid.needed_for_stake, bid.requested)
+      or result.sum(award => by_right_of(award)) + result.sum(award => award.minimum_stake)
+        == offered
+  }
+
   pro_rata = bids.map(bid => exercised(bid))
   over_allotment = take_up_declined(bids)
   prove pro_rata.sum() + bids.sum(bid => declined_by(bid)) == bids.sum(bid => bid.entitlement)
@@ -103,6 +109,8 @@ internal fn run(offered: Shares, bids: [Bid]) -> List<Award> {
     total_of(awards[at]) == with_newcomers[at] + discretionary[at]
   }
 
+  prove awards.map(award => by_right_of(award)) == by_right
+  prove awards.map(award => award.minimum_stake) == minimum_stake
   proof totals_add_up(awards, with_newcomers, discretionary)
   spec left = offered - with_newcomers.sum() - discretionary.sum()
   prove every at, bid in bids {

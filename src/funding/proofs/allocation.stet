@@ -40,3 +40,21 @@ proof fn acceptable_keeps_minimum(
   claim respects_minimum(allocation, investor, round.price)
   claim not could_take_more(allocation, investor, round.price, unsold)
 }
+
+proof fn only_lead_is_topped_up(investors: [Investor], awards: [Award], lead_at: Int) {
+  require awards.size == investors.size
+  require every at, investor in investors {
+    awards[at].minimum_stake == 0 or investor.role is :lead(_)
+  }
+
+  spec leads = investors.count(investor => investor.role is :lead(_))
+  spec topped_up = awards.sum(award => award.minimum_stake)
+  claim if leads == 0 { topped_up == 0 }
+  claim if leads <= 1 and 0 <= lead_at < awards.size and investors[lead_at].role is :lead(_) {
+    topped_up == awards[lead_at].minimum_stake
+  }
+
+  if awards.size > 0 {
+    only_lead_is_topped_up(investors[1..], awards[1..], lead_at - 1)
+  }
+}
