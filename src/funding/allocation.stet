@@ -137,38 +137,11 @@ pub fn allocate(round: FundingRound) -> Outcome fails InvalidRound {
     allocation_for(round.investors[at], bids[at].requested, awards[at], round.price)
   })
 
-  prove allocations.map(allocation => allocation.by_pass) == awards
-  prove allocations.map(allocation => allocation.shares) == awards.map(award => total_of(award))
-  prove allocations.map(allocation => allocation.by_pass.over_allotment)
-    == awards.map(award => award.over_allotment)
-  prove bids.map(bid => passes.declined_by(bid))
-    == round.investors.map(investor => rules.declined_by(investor, round))
-  prove bids.map(bid => passes.would_take_up(bid))
-    == round.investors.map(investor => rules.would_take_up(investor, round))
-  prove every at, investor in round.investors {
-    rules.is_part_of_declined(awards[at].over_allotment, investor, round)
-  } by {
-    fair_take_up_is_part(round, bids, at, awards[at].over_allotment)
-  }
-
-  spec unsold = round.shares_offered - awards.sum(award => total_of(award))
-  prove every at, investor in round.investors {
-    respects_minimum(allocations[at], investor, round.price)
-      and not could_take_more(allocations[at], investor, round.price, unsold)
-  } by {
-    acceptable_keeps_minimum(allocations[at], bids[at], investor, round, unsold)
-  }
-
-  prove allocations.sum(allocation => allocation.shares) <= round.shares_offered
-  prove allocations.sum(allocation => allocation.amount_due.units)
-    <= round.investors.sum(investor => validity.cents_of(investor.request))
-  prove every at, investor in round.investors {
-    if is_denied_stake(investor, total_of(awards[at]), round) {
-      total_of(awards[at]) == explanations.left_by_rights(round, awards, awards[at])
-    }
-  } by {
-    only_lead_is_topped_up(round.investors, awards, at)
-  }
+  proof awards_are_kept(allocations, awards)
+  proof bills_are_within_requests(round.investors, allocations)
+  proof declined_shares_go_by_holding(round, bids, awards)
+  proof minimums_are_kept(round, bids, allocations, awards)
+  proof short_lead_gets_the_rest(round, bids, awards)
 
   shares_sold = allocations.sum(allocation => allocation.shares)
   Outcome {

@@ -72,13 +72,7 @@ internal fn run(offered: Shares, bids: [Bid]) -> List<Award> {
   // The lead is only cut if nothing is left for anyone who comes after them.
   claim every at, bid in bids {
     total_of(result[at]) >= min(bid.needed_for_stake, bid.requested)
-      or every award in result { award.minimum_check == 0 and award.discretionary == 0 }
-  }
-
-  claim every at, bid in bids {
-    total_of(result[at]) >= min(bid.needed_for_stake, bid.requested)
-      or result.sum(award => by_right_of(award)) + result.sum(award => award.minimum_stake)
-        == offered
+      or ends_with_lead(result, offered)
   }
 
   pro_rata = bids.map(bid => exercised(bid))
@@ -121,7 +115,19 @@ internal fn run(offered: Shares, bids: [Bid]) -> List<Award> {
     every at in 0..bids.size { minimum_check[at] == 0 and discretionary[at] == 0 }
   }
 
+  // These two halves make the lead's claim several times quicker to prove.
+  prove if with_lead.sum() == offered { ends_with_lead(awards, offered) }
+  prove every at, bid in bids {
+    with_lead.sum() == offered or total_of(awards[at]) >= min(bid.needed_for_stake, bid.requested)
+  }
+
   awards
+}
+
+// Rights and the lead's stake took the whole round.
+internal spec fn ends_with_lead(awards: [Award], offered: Int) -> Bool {
+  awards.sum(award => by_right_of(award)) + awards.sum(award => award.minimum_stake) == offered
+    and every award in awards { award.minimum_check == 0 and award.discretionary == 0 }
 }
 
 internal spec fn is_acceptable(bid: Bid, shares: Int, unsold: Int) -> Bool {
