@@ -174,6 +174,7 @@ spec fn is_divided_exactly(allocation: Allocation, investor: Investor, price: Pr
   portions = allocation.members
   :members(members) = investor.request else return portions.size == 0
   portions.size == members.size
+    and groups.is_scaled_evenly(portions, members, allocation.shares, price)
     and portions.sum(portion => portion.shares) == allocation.shares
     and portions.sum(portion => portion.amount_due.units) == allocation.amount_due.units
     and every at, member in members { is_portion_of(portions[at], member, price) }

@@ -18,6 +18,11 @@ internal spec fn is_fair_part(part: Int, taker: Taker, takers: [Taker], pool: In
     and (part == 0 or demand(takers, part - 1, taker.weight) < pool * taker.weight)
 }
 
+// The part is `wanted * granted / all_wanted`, rounded up or down.
+internal spec fn is_fraction(part: Int, wanted: Int, granted: Int, all_wanted: Int) -> Bool {
+  all_wanted == 0 or (part - 1) * all_wanted < wanted * granted < (part + 1) * all_wanted
+}
+
 // Meets the same fraction of every want, as nearly as whole shares allow.
 internal fn scale_back(pool: Shares, wants: [Shares]) -> List<Shares> {
   proved require wants.sum() <= Int.max_value()
@@ -26,8 +31,19 @@ internal fn scale_back(pool: Shares, wants: [Shares]) -> List<Shares> {
   claim every at in 0..wants.size { result[at] <= wants[at] }
   claim result.sum() == min(pool, wants.sum())
   claim result.sum() == pool or every at in 0..wants.size { result[at] == wants[at] }
+  claim every at in 0..wants.size {
+    is_fraction(result[at], wants[at], result.sum(), wants.sum())
+  }
 
-  apportion(pool, wants.map(shares => Taker { weight: shares, wants: shares }))
+  takers = wants.map(shares => Taker { weight: shares, wants: shares })
+  parts = apportion(pool, takers)
+  prove every at in 0..wants.size {
+    is_fraction(parts[at], wants[at], parts.sum(), wants.sum())
+  } by {
+    fair_part_is_fraction(takers, pool, at, parts[at])
+  }
+
+  parts
 }
 
 // Returns each taker's shares. Those whose proportion covers all they want are filled first, which

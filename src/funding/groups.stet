@@ -1,5 +1,5 @@
 // Divides what a group was allocated among its members.
-import ./apportion { scale_back }
+import ./apportion { is_fraction, scale_back }
 import ./money { Money, Price, Shares, costs_at_least, costs_at_most, is_bill_for }
 import ./round { Member, Name }
 import ./rules { affordable }
@@ -16,6 +16,19 @@ pub spec fn is_portion_of(portion: Portion, member: Member, price: Price) -> Boo
     and not costs_at_least(portion.shares, price, cents + 1)
 }
 
+// Every member gets the same fraction of what they asked for, rounded up or down.
+pub spec fn is_scaled_evenly(
+  portions: [Portion],
+  members: [Member],
+  shares: Int,
+  price: Price,
+) -> Bool {
+  requested = members.sum(member => affordable(member.commitment, price))
+  portions.size == members.size and every at, member in members {
+    is_fraction(portions[at].shares, affordable(member.commitment, price), shares, requested)
+  }
+}
+
 // Scales every member back by the same fraction.
 internal fn portions(members: [Member], group_shares: Shares, price: Price) -> List<Portion> {
   proved require group_shares <= members.sum(member => affordable(member.commitment, price))
@@ -25,6 +38,7 @@ internal fn portions(members: [Member], group_shares: Shares, price: Price) -> L
   claim result.size == members.size and result.sum(portion => portion.shares) == group_shares
   claim is_bill_for(result.sum(portion => portion.amount_due.units), group_shares, price)
   claim every at, member in members { is_portion_of(result[at], member, price) }
+  claim is_scaled_evenly(result, members, group_shares, price)
 
   requested = members.map(member => {
     money.shares_within(member.commitment, price) else panic("the group's bid counted these")
@@ -41,6 +55,7 @@ internal fn portions(members: [Member], group_shares: Shares, price: Price) -> L
     invariant shares_so_far == shares[..at].sum()
     invariant divided.sum(portion => portion.amount_due.units) == billed.units
     invariant is_bill_for(billed.units, shares_so_far, price)
+    invariant every i in 0..at { divided[i].shares == shares[i] }
     invariant every i in 0..at { is_portion_of(divided[i], members[i], price) }
 
     shares_so_far += shares[at]

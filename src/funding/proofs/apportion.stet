@@ -117,3 +117,24 @@ proof fn demand_within_wants(takers: [Taker], shares: Int, per: Int, at: Int) {
 
   if takers.size > 0 { demand_within_wants(takers[1..], shares, per, at - 1) }
 }
+
+// Where each weight is what its taker wants, they would all be filled at the same rate.
+proof fn fair_part_is_fraction(takers: [Taker], pool: Int, at: Int, part: Int) {
+  spec all_wanted = takers.sum(taker => taker.wants)
+
+  require every taker in takers { taker.weight == taker.wants }
+  require pool >= 0 and 0 <= at < takers.size and 0 <= part <= takers[at].wants
+  require is_fair_part(part, takers[at], takers, pool)
+
+  claim is_fraction(part, takers[at].wants, min(pool, all_wanted), all_wanted)
+
+  demand_is_in_proportion(takers, part + 1, takers[at].weight)
+  demand_is_in_proportion(takers, part - 1, takers[at].weight)
+}
+
+proof fn demand_is_in_proportion(takers: [Taker], shares: Int, per: Int) {
+  require every taker in takers { taker.weight == taker.wants }
+  claim demand(takers, shares, per) == min(shares, per) * takers.sum(taker => taker.wants)
+
+  if takers.size > 0 { demand_is_in_proportion(takers[1..], shares, per) }
+}
