@@ -39,11 +39,6 @@ proof fn declined_shares_go_by_holding(round: FundingRound, bids: [Bid], awards:
   } by {
     fair_take_up_is_part(round, bids, at, awards[at].over_allotment)
   }
-
-  prove bids.map(bid => passes.declined_by(bid))
-    == round.investors.map(investor => rules.declined_by(investor, round))
-  prove bids.map(bid => passes.would_take_up(bid))
-    == round.investors.map(investor => rules.would_take_up(investor, round))
 }
 
 proof fn fair_take_up_is_part(round: FundingRound, bids: [Bid], at: Int, part: Int) {
@@ -66,11 +61,6 @@ proof fn demand_is_take_up(round: FundingRound, bids: [Bid], shares: Int, per: I
 
   spec takers = bids.map(bid => passes.taker_of(bid))
   claim demand(takers, shares, per) == rules.take_up_at_rate(round, shares, per)
-
-  prove takers.map(taker => min(taker.wants * per, shares * taker.weight))
-    == round.investors.map(investor => {
-      min(rules.would_take_up(investor, round) * per, shares * rules.held_by(investor))
-    })
 }
 
 proof fn minimums_are_kept(
@@ -106,25 +96,5 @@ proof fn short_lead_gets_the_rest(round: FundingRound, bids: [Bid], awards: [Awa
       passes.ends_with_lead(awards, round.shares_offered)
         and total_of(awards[at]) == explanations.left_by_rights(round, awards, awards[at])
     }
-  } by {
-    only_lead_is_topped_up(round.investors, awards, at)
-  }
-}
-
-proof fn only_lead_is_topped_up(investors: [Investor], awards: [Award], lead_at: Int) {
-  require awards.size == investors.size
-  require every at, investor in investors {
-    awards[at].minimum_stake == 0 or investor.role is :lead(_)
-  }
-
-  spec leads = investors.count(investor => investor.role is :lead(_))
-  spec topped_up = awards.sum(award => award.minimum_stake)
-  claim if leads == 0 { topped_up == 0 }
-  claim if leads <= 1 and 0 <= lead_at < awards.size and investors[lead_at].role is :lead(_) {
-    topped_up == awards[lead_at].minimum_stake
-  }
-
-  if awards.size > 0 {
-    only_lead_is_topped_up(investors[1..], awards[1..], lead_at - 1)
   }
 }

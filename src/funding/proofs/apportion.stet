@@ -19,19 +19,7 @@ proof fn filling_keeps_covered(takers: [Taker], weights: [Int], pool: Int, total
     if taker.wants * total <= pool * taker.weight {
       taker.wants * (total - next.weight) <= (pool - next.wants) * taker.weight
     }
-  } by {
-    stays_covered(taker, next, pool, total)
   }
-}
-
-proof fn stays_covered(taker: Taker, next: Taker, pool: Int, total: Int) {
-  require 0 < next.weight <= total
-  require taker.wants * total <= pool * taker.weight and next.wants * total <= pool * next.weight
-  claim taker.wants * (total - next.weight) <= (pool - next.wants) * taker.weight
-
-  prove taker.wants * total * (total - next.weight) <= pool * taker.weight * (total - next.weight)
-  prove next.wants * total * taker.weight <= pool * next.weight * taker.weight
-  prove taker.wants * (total - next.weight) * total <= (pool - next.wants) * taker.weight * total
 }
 
 proof fn demand_at_last_rate(

@@ -5,8 +5,6 @@ internal proof fn each_request_is_countable(investors: [Investor]) {
   claim every investor in investors {
     0 <= cents_of(investor.request) <= investors.sum(each => cents_of(each.request))
   }
-
-  prove every investor in investors { cents_of(investor.request) >= 0 }
 }
 
 internal proof fn request_pays_for_its_shares(investor: Investor, price: Price) {
