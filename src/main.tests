@@ -47,6 +47,12 @@ const mistakes: [(Str, Str, Str)] = [
   (`"Bo"`, `" "`, `"investors[1].name": can't be blank`),
   (`"Bo"`, `"first fund"`, `"first fund" is listed twice`),
   ("8000000", "1000", "the investors hold more shares than are outstanding"),
+  (
+    `"newcomer": {"minimum_check": 400000}`,
+    `"lead": {"minimum_stake": 5}`,
+    "a round can have only one lead",
+  ),
+  ("8000000", "9223372036854775807", "the shares or the money add up to more than can be counted"),
   (`12}`, `120}`, `"investors[2].role.lead.minimum_stake": must be a percentage from 0 to 100`),
   (
     `12}`,
