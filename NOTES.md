@@ -19,7 +19,8 @@ SPEC.md doesn't settle these. Each says what the program does for now.
 1. The company never sells more shares than it offered, and only whole ones.
 2. Nobody gets or pays for more than they asked for.
 3. A newcomer gets at least their minimum check's worth, or nothing.
-4. A right that I exercise is never cut to make room for the lead or a newcomer.
+4. A right that I exercise is never cut to make room for the lead or a newcomer. Nor does my
+   part of the declined shares go to another holder.
 5. The lead gets their minimum stake, or the founders are told that they don't, and why.
 6. A group's members get exactly the group's shares, and owe exactly the group's bill.
 7. No share is left unsold while somebody could still take it.

@@ -89,26 +89,45 @@ fn main() {
 ```
 
 ## What's proved, and what's tested
-**Proved** of every outcome that `allocate` returns:
+**Proved** of every call of `allocate`:
+- It accepts every valid round and refuses every other, at any size and price. NOTES.md says what
+  makes a round invalid. It always ends, and never overflows or panics, given enough memory.
+
+**Proved** of every outcome that it returns:
 - Shares are whole, and those sold and unsold add up to the round.
 - Nobody gets or pays for more than they asked for. A bill is the cost of the shares, rounded up to a
   cent, and the amount raised is the sum of the bills.
 - A newcomer gets at least their minimum check's worth, or nothing.
 - Each holder gets all of the pro rata right that they exercise. No declined share goes to anyone
   else while a holder with the right to take it up wants it.
-- A lead who misses their stake is reported. While the lead is short of a stake that their request
-  covers, other investors get shares only by right.
-- A group's members get exactly its shares, and owe exactly its bill. Each stays within their
-  commitment, and pays the cost of their own shares to within a cent.
+- Each holder with that right gets their own part of the declined shares, by holding and up to their
+  request, rounded up or down to a whole share. A lead with that right is treated like any other.
+- While the lead is short of their stake in a full round and of their request, they get all that the
+  rights of others leave, and other investors get shares only by right.
+- The conflicts are just these, once each: a lead who misses their stake, and a newcomer whose
+  minimum is above what their request buys. Every figure in them is true.
+- A missed stake lists each of the three obstacles just when it applies, and always at least one.
+  Where rights are in the way, it names just the other holders who used theirs, and what each took.
+- A group's members get exactly its shares, and owe exactly its bill. Each gets the same fraction of
+  what they asked for, rounded up or down, stays within their commitment, and pays the cost of their
+  own shares to within a cent.
 - No share is left unsold while somebody could still take it.
 
+The claims read holdings, rights and requests from the round for themselves, and share no function
+with the library's code. They rely on Stet's own libraries, including `unicode.name_key` for whether
+two names are the same.
+
 **Only tested:**
-- The proportions in passes 2 and 5 and within a group, and which newcomers get in. These are
-  compared with a plain model on generated rounds.
-- That a valid round is accepted, and an invalid one refused.
-- That no conflict is reported falsely, the figures and obstacles in each, and that a minimum above
-  its request is reported.
+- Whose part is rounded up when a division leaves odd shares. So the proofs would let one share of a
+  holder's part of the declined shares go to another holder.
+- That pass 3 gives the lead no more than their stake, which newcomers get in, and what each
+  investor gets in pass 5.
+- Which reason a refusal gives.
 - The command, its JSON and its report, up to a round of 100,000 investors.
 
-**Checked at run time:** overflow. A round with totals too large to count is refused, and any
-overflow that got past that would stop the program and not give a wrong answer.
+Shares by pass, members' shares and conflicts are also compared with a plain model, which covers the
+first two of those. It runs on small rounds with many ties, and on rounds with millions or billions
+of shares at prices from 0.000001 to 1,000.
+
+**Checked at run time:** the ranges of a round's fields, such as a price above 0, as the round is
+read or built, and overflow in the report's totals.
