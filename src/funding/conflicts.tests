@@ -50,6 +50,25 @@ test "a stake may need more than the lead asked for, or more than the round" {
     == [:request_too_small, ada_must_waive(100, of: 600)]
 }
 
+test "nobody has to waive shares that the lead would get just by asking" {
+  ada = holder("Ada", 1000, shares: 2000, right: :over_allotment)
+  half = Holding { shares: 2000, right: :pro_rata }
+  expect obstacles_in([ada, lead("Lee", 500, stake: 50, holding: half)]) is none
+  expect obstacles_in([ada, lead("Lee", 100, stake: 50, holding: half)]) == [:request_too_small]
+  expect obstacles_in([ada, lead("Lee", 100, stake: 51, holding: half)])
+    == [:request_too_small, ada_must_waive(50, of: 500)]
+}
+
+test "nor the declined shares that the lead could take up" {
+  ada = holder("Ada", 1000, shares: 1000, right: :over_allotment)
+  bo = holder("Bo", 0, shares: 2000, right: :pro_rata)
+  quarter = Holding { shares: 1000, right: :over_allotment }
+  expect obstacles_in([ada, bo, lead("Lee", 250, stake: 30, holding: quarter)])
+    == [:request_too_small]
+  expect obstacles_in([ada, bo, lead("Lee", 250, stake: 32, holding: quarter)])
+    == [:request_too_small, ada_must_waive(100, of: 500)]
+}
+
 test "a stake is measured against the shares that were really sold" {
   expect obstacles_in([lead("Lee", 445, stake: 10)]) is none
   expect obstacles_in([lead("Lee", 444, stake: 10)]) == [:request_too_small]
