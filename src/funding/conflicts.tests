@@ -1,6 +1,7 @@
 import ./allocation { allocate }
+import ./lifelike { lifelike_round }
 import ./round { Holding, Investor }
-import ./samples { holder, lead, new_group, newcomer, round_of }
+import ./samples { RoundSketch, holder, lead, new_group, newcomer, round_from, round_of }
 
 // Returns none if the round has no conflict.
 fn obstacles_in(investors: List<Investor>) -> List<Obstacle>? {
@@ -67,6 +68,37 @@ test "nor the declined shares that the lead could take up" {
     == [:request_too_small]
   expect obstacles_in([ada, bo, lead("Lee", 250, stake: 32, holding: quarter)])
     == [:request_too_small, ada_must_waive(100, of: 500)]
+}
+
+fn unmet_stake(terms: FundingRound) -> StakeNotMet? {
+  for conflict in allocate(terms).conflicts {
+    if conflict is :stake_not_met(unmet) { return unmet }
+  }
+
+  none
+}
+
+// Has the lead ask for the shares that the report says they need.
+fn expect_other_obstacles_to_remain(terms: FundingRound) {
+  unmet = unmet_stake(terms) else return
+  if not unmet.obstacles.has(:request_too_small) { return }
+
+  enough = money.bill(unmet.shares_needed, terms.price) else panic("these rounds aren't vast")
+  var raised = copy terms
+  for edit investor in raised.investors {
+    if investor.role is :lead(_) { investor.request = :amount(enough) }
+  }
+
+  remaining: List<Obstacle> = unmet_stake(raised)?.obstacles else []
+  expect remaining == unmet.obstacles.filter(obstacle => obstacle is not :request_too_small)
+}
+
+test "a lead who asks for enough meets just the other obstacles" (sketch: RoundSketch) {
+  expect_other_obstacles_to_remain(round_from(sketch))
+}
+
+test "a lead who asks for enough meets just the other obstacles, in rounds of a real size" {
+  for seed in 0..5000 { expect_other_obstacles_to_remain(lifelike_round(seed)) }
 }
 
 test "a stake is measured against the shares that were really sold" {
