@@ -32,6 +32,8 @@ SPEC.md doesn't settle these. Each says what the program does for now.
 - What the lead holds already, and what they buy by right, count toward their stake.
 - A stake is only reported as missed if it's missed among the shares that were really sold. The
   shares that the report says it needs are for a full round.
+- Nobody is asked to waive shares that the lead would get just by asking. If the lead's request is
+  too small, the waiver and the holders' shares are given for a request that covers the stake.
 - The shares that holders "would have to waive" are a net figure. If one holder asks for less and
   another takes those shares up, the lead gains nothing.
 - A newcomer who finds no room was promised nothing, so that isn't reported as a conflict.

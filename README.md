@@ -107,7 +107,8 @@ fn main() {
 - The conflicts are just these, once each: a lead who misses their stake, and a newcomer whose
   minimum is above what their request buys. Every figure in them is true.
 - A missed stake lists each of the three obstacles just when it applies, and always at least one.
-  Where rights are in the way, it names just the other holders who used theirs, and what each took.
+  Where rights are in the way, it names just the other holders who use theirs, and what each takes.
+  If the lead asked for too little, rights are judged as they'd stand once the lead asks for enough.
 - A group's members get exactly its shares, and owe exactly its bill. Each gets the same fraction of
   what they asked for, rounded up or down, stays within their commitment, and pays the cost of their
   own shares to within a cent.

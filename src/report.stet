@@ -81,7 +81,8 @@ fn conflict_lines(conflict: Conflict) -> List<Text> {
           + "and gets {unmet.shares_allocated.with_commas()}.",
       ]
 
-      for obstacle in unmet.obstacles { lines.append(obstacle_lines(obstacle)) }
+      asks_too_little = unmet.obstacles.has(:request_too_small)
+      for obstacle in unmet.obstacles { lines.append(obstacle_lines(obstacle, asks_too_little)) }
       lines
     }
     :minimum_above_request(above) => [
@@ -91,16 +92,23 @@ fn conflict_lines(conflict: Conflict) -> List<Text> {
   }
 }
 
-fn obstacle_lines(obstacle: Obstacle) -> List<Text> {
+fn obstacle_lines(obstacle: Obstacle, asks_too_little: Bool) -> List<Text> {
   match obstacle {
     :request_too_small => ["  Their own request doesn't cover that many."]
     :round_too_small => ["  That's more than the whole round."]
     :prior_rights(rights) => {
+      // Until the lead asks for enough, the holders may take more than these figures say.
+      (these, takes) = if asks_too_little {
+        ("Even if it did, these", "would take")
+      } else {
+        ("These", "takes")
+      }
+
       var lines: List<Text> = [
-        "  These holders would have to waive {count_shares(rights.shares_to_waive)} in all:",
+        "  {these} holders would have to waive {count_shares(rights.shares_to_waive)} in all:",
       ]
       for holder in rights.holders {
-        lines.push("    {holder.name} takes {holder.shares.with_commas()} by right.")
+        lines.push("    {holder.name} {takes} {holder.shares.with_commas()} by right.")
       }
 
       lines

@@ -29,10 +29,17 @@ test "each promise that can't be kept is explained" {
     Promises that can't all be kept:
     - Lee needs 500 shares to own 10% after a full round, and gets 100.
       Their own request doesn't cover that many.
-      These holders would have to waive 100 shares in all:
-        Ada takes 600 by right.
+      Even if it did, these holders would have to waive 100 shares in all:
+        Ada would take 600 by right.
     - Nia gets nothing: their request covers 333 shares.
       Their minimum takes 334 shares, for 1,002.00.
+
+    """)
+
+  expect render(allocate(round_of([ada, lead("Lee", 1500, stake: 10)], price: 3))).ends_with("""
+    - Lee needs 500 shares to own 10% after a full round, and gets 400.
+      These holders would have to waive 100 shares in all:
+        Ada takes 600 by right.
 
     """)
 

@@ -4,15 +4,14 @@ pub module
 part proofs/allocation
 
 import json { Json }
-import ./apportion { demand }
-import ./bids { bids_for, is_bid_of }
+import ./bids { bids_for, fair_take_up_is_part, is_bid_of }
 import ./conflicts { Conflict, reports_stake }
 import ./explanations
 import ./groups { is_portion_of }
 import ./money { Money, Price, Shares }
 import ./passes { Bid, total_of }
 import ./round { FundingRound, InvalidRound, Investor, Name }
-import ./rules
+import ./rules { as_given }
 import ./validity
 
 pub type Award = passes.Award
@@ -72,15 +71,20 @@ pub fn allocate(round: FundingRound) -> Outcome fails InvalidRound {
   // Declined shares go to nobody else while someone with a right to take them up wants them.
   claim if succeeds {
     result.allocations.sum(allocation => allocation.by_pass.over_allotment) == min(
-      rules.declined_in(round),
-      round.investors.sum(investor => rules.would_take_up(investor, round)),
+      rules.declined_in(round, as_given),
+      round.investors.sum(investor => rules.would_take_up(investor, round, as_given)),
     )
   }
 
   // No holder's part of them goes to another holder, even one who is the lead.
   claim if succeeds {
     every at, investor in round.investors {
-      rules.is_part_of_declined(result.allocations[at].by_pass.over_allotment, investor, round)
+      rules.is_part_of_declined(
+        result.allocations[at].by_pass.over_allotment,
+        investor,
+        round,
+        as_given,
+      )
     }
   }
 
@@ -160,7 +164,7 @@ spec fn is_explained_by_passes(
 ) -> Bool {
   award = allocation.by_pass
   allocation.shares == total_of(award)
-    and award.pro_rata == rules.exercised_by(investor, round)
+    and award.pro_rata == rules.exercised_by(investor, round, as_given)
     and (award.minimum_stake == 0 or investor.role is :lead(_))
 }
 
@@ -186,8 +190,8 @@ spec fn respects_minimum(allocation: Allocation, investor: Investor, price: Pric
 
 spec fn honors_rights(allocation: Allocation, investor: Investor, round: FundingRound) -> Bool {
   taken_up = allocation.by_pass.over_allotment
-  allocation.shares >= rules.exercised_by(investor, round) + taken_up
-    and taken_up <= rules.would_take_up(investor, round)
+  allocation.shares >= rules.exercised_by(investor, round, as_given) + taken_up
+    and taken_up <= rules.would_take_up(investor, round, as_given)
 }
 
 spec fn is_denied_stake(investor: Investor, shares: Int, round: FundingRound) -> Bool {

@@ -1,15 +1,23 @@
 // Restates each investor's money, holding and percentage as the whole shares that the passes use.
+part proofs/bids
+
+import ./apportion { demand }
 import ./money { Money, Price, Shares }
 import ./passes { Bid }
 import ./round { FundingRound, InvalidRound, Investor, Percent, reject_too_large }
-import ./rules
+import ./rules { as_given }
 import ./validity { is_countable, minimum_is_countable }
 
 const whole_company: Percent = 100
 
-internal spec fn is_bid_of(bid: Bid, investor: Investor, round: FundingRound) -> Bool {
+internal spec fn is_bid_of(
+  bid: Bid,
+  investor: Investor,
+  round: FundingRound,
+  lead_asks: Int,
+) -> Bool {
   company_shares = round.shares_outstanding + round.shares_offered
-  bid.requested == rules.requested_by(investor, round.price)
+  bid.requested == rules.asked_by(investor, round, lead_asks)
     and bid.entitlement == rules.entitlement_of(investor, round)
     and bid.over_allotment_weight
       == if rules.has_right(investor, :over_allotment) { rules.held_by(investor) } else { 0 }
@@ -26,7 +34,7 @@ internal fn bids_for(round: FundingRound) -> List<Bid> {
       and every investor in round.investors { minimum_is_countable(investor, round.price) })
   claim if succeeds {
     result.size == round.investors.size
-      and every at, investor in round.investors { is_bid_of(result[at], investor, round) }
+      and every at, investor in round.investors { is_bid_of(result[at], investor, round, as_given) }
   }
 
   claim if succeeds {
@@ -58,7 +66,7 @@ fn bid_for(investor: Investor, round: FundingRound) -> Bid {
   claim succeeds
     == (is_countable(rules.requested_by(investor, round.price))
       and minimum_is_countable(investor, round.price))
-  claim if succeeds { is_bid_of(result, investor, round) }
+  claim if succeeds { is_bid_of(result, investor, round, as_given) }
 
   requested = shares_requested(investor, round.price)
   if investor.role is :newcomer(newcomer) {

@@ -1,12 +1,12 @@
 // Finds the promises that an allocation couldn't keep, and what stood in their way.
 pub module
 
-import ./bids { is_bid_of, needed_for_stake }
+import ./bids { is_bid_of, needed_for_stake, rights_are_the_investors }
 import ./explanations
 import ./money { Money, Shares }
 import ./passes { Award, Bid, by_right_of, total_of }
 import ./round { FundingRound, InvalidRound, Name, Stake }
-import ./rules
+import ./rules { as_given }
 import ./validity { cents_of, is_countable, minimum_is_billable }
 
 pub type Conflict = stake_not_met(StakeNotMet) | minimum_above_request(MinimumAboveRequest)
@@ -21,7 +21,8 @@ pub data StakeNotMet {
 
 pub type Obstacle = request_too_small | round_too_small | prior_rights(PriorRights)
 
-// The holders would have to give up `shares_to_waive` between them.
+// The holders would have to give up `shares_to_waive` between them. If the lead's request is too
+// small as well, these are the figures for once it covers the stake.
 pub data PriorRights { shares_to_waive: Shares, holders: List<ExercisedRight> }
 pub data ExercisedRight { name: Name, shares: Shares }
 
@@ -44,10 +45,21 @@ internal fn find(
   shares_sold: Shares,
 ) -> List<Conflict> {
   require bids.size == round.investors.size and awards.size == round.investors.size
-  proved require every at, investor in round.investors { is_bid_of(bids[at], investor, round) }
+  proved require every at, investor in round.investors {
+    is_bid_of(bids[at], investor, round, as_given)
+  }
+
   proved require every investor in round.investors { is_countable(cents_of(investor.request)) }
   proved require shares_sold == awards.sum(award => total_of(award)) <= round.shares_offered
   proved require is_countable(round.shares_outstanding + round.shares_offered)
+  proved require round.investors.count(investor => investor.role is :lead(_)) <= 1
+  proved require bids.sum(bid => bid.entitlement) <= round.shares_offered
+  proved require is_countable(bids.sum(bid => bid.over_allotment_weight))
+  proved require every at, bid in bids {
+    total_of(awards[at]) >= min(bid.needed_for_stake, bid.requested)
+      or total_of(awards[at]) == explanations.left_by_rights(round, awards, awards[at])
+  }
+
   claim never panics
   spec company = round.shares_outstanding + shares_sold
   claim succeeds == every investor in round.investors { minimum_is_billable(investor, round.price) }
@@ -59,11 +71,14 @@ internal fn find(
     explanations.explains_up_to(result, round, awards, company, awards.size)
   }
 
+  claim if succeeds { give_reasons(result) }
+
   var conflicts = List<Conflict>()
   for at, investor in round.investors {
     invariant every i in 0..at { minimum_is_billable(round.investors[i], round.price) }
     invariant reports_missed_stakes(conflicts, round, awards, company, at)
     invariant explanations.explains_up_to(conflicts, round, awards, company, at)
+    invariant give_reasons(conflicts)
 
     bid = bids[at]
     shares = awards[at].total()
@@ -71,12 +86,13 @@ internal fn find(
     // Unsold shares are never issued, so they don't dilute the lead.
     if investor.role is :lead(lead)
         and shares < needed_for_stake(investor, round.shares_outstanding + shares_sold) {
+      by_right = rights_once_lead_asks(round, bids, awards, at)
       conflicts.push(:stake_not_met(StakeNotMet {
         lead: investor.name,
         minimum_stake: lead.minimum_stake,
         shares_needed: bid.needed_for_stake,
         shares_allocated: shares,
-        obstacles: obstacles(bid, round.shares_offered, rights_of_others(round, awards, at)),
+        obstacles: obstacles(bid, round.shares_offered, rights_of_others(round, by_right, at)),
       }))
     }
 
@@ -92,6 +108,12 @@ internal fn find(
   }
 
   conflicts
+}
+
+internal spec fn give_reasons(conflicts: [Conflict]) -> Bool {
+  every conflict in conflicts {
+    if conflict is :stake_not_met(unmet) { unmet.obstacles.size > 0 }
+  }
 }
 
 internal spec fn reports_missed_stakes(
@@ -130,21 +152,63 @@ fn obstacles(lead: Bid, offered: Shares, take holders: List<ExercisedRight>) -> 
   found
 }
 
-fn rights_of_others(round: FundingRound, awards: [Award], lead_at: Size) -> List<ExercisedRight> {
-  require awards.size == round.investors.size and lead_at < awards.size
-  claim explanations.lists_holders(result, round, awards, lead_at, awards.size)
-  claim result.sum(holder => holder.shares)
-    == awards.sum(award => by_right_of(award)) - by_right_of(awards[lead_at])
+// Returns what everyone takes by right once the lead asks for their whole stake. Until then, others
+// may take up shares that the lead could have had, and nobody needs to waive those.
+fn rights_once_lead_asks(
+  round: FundingRound,
+  bids: [Bid],
+  awards: [Award],
+  lead_at: Size,
+) -> List<Shares> {
+  require bids.size == round.investors.size and awards.size == bids.size and lead_at < bids.size
+  proved require every at, investor in round.investors {
+    is_bid_of(bids[at], investor, round, as_given)
+  }
+
+  proved require every at, investor in round.investors {
+    (investor.role is :lead(_)) == (at == lead_at)
+  }
+
+  proved require awards.sum(award => total_of(award)) <= round.shares_offered
+  proved require bids.sum(bid => bid.entitlement) <= round.shares_offered
+  proved require is_countable(bids.sum(bid => bid.over_allotment_weight))
+  claim never panics
+  claim result.sum() <= round.shares_offered
+  claim explanations.are_rights_once_lead_asks(
+    result,
+    round,
+    awards,
+    lead_at,
+    bids[lead_at].needed_for_stake,
+  )
+
+  lead = bids[lead_at]
+  if lead.requested >= lead.needed_for_stake { return awards.map(award => award.by_right()) }
+
+  var raised = copy bids
+  raised[lead_at].requested = lead.needed_for_stake
+  by_right = passes.shares_by_right(raised)
+  proof rights_are_the_investors(round, raised, lead.needed_for_stake, by_right)
+  by_right
+}
+
+fn rights_of_others(
+  round: FundingRound,
+  by_right: [Shares],
+  lead_at: Size,
+) -> List<ExercisedRight> {
+  require by_right.size == round.investors.size and lead_at < by_right.size
+  claim explanations.lists_holders(result, round, by_right, lead_at, by_right.size)
+  claim result.sum(holder => holder.shares) == by_right.sum() - by_right[lead_at]
 
   var holders = List<ExercisedRight>()
-  for at, award in awards {
-    invariant explanations.lists_holders(holders, round, awards, lead_at, at)
+  for at, shares in by_right {
+    invariant explanations.lists_holders(holders, round, by_right, lead_at, at)
     invariant holders.sum(holder => holder.shares)
-      == awards[..at].sum(each => by_right_of(each))
-        - if lead_at < at { by_right_of(awards[lead_at]) } else { 0 }
+      == by_right[..at].sum() - if lead_at < at { by_right[lead_at] } else { 0 }
 
-    if at != lead_at and award.by_right() > 0 {
-      holders.push(ExercisedRight { name: round.investors[at].name, shares: award.by_right() })
+    if at != lead_at and shares > 0 {
+      holders.push(ExercisedRight { name: round.investors[at].name, shares })
     }
   }
 

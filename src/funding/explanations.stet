@@ -3,7 +3,7 @@
 pub module
 
 import ./conflicts { Conflict, ExercisedRight, MinimumAboveRequest, Obstacle, StakeNotMet }
-import ./money { Price, is_bill_for }
+import ./money { Price, Shares, is_bill_for }
 import ./passes { by_right_of, total_of }
 import ./round { FundingRound, Investor }
 import ./rules
@@ -55,18 +55,48 @@ spec fn explains_stake(unmet: StakeNotMet, round: FundingRound, awards: [Award],
   require 0 <= at < min(round.investors.size, awards.size)
 
   investor = round.investors[at]
-  offered = round.shares_offered
-  requested = rules.requested_by(investor, round.price)
-  left = left_by_rights(round, awards, awards[at])
+  company_shares = round.shares_outstanding + round.shares_offered
   investor.role is :lead(lead)
     and unmet.lead == investor.name
     and unmet.minimum_stake == lead.minimum_stake
     and unmet.shares_allocated == total_of(awards[at])
-    and rules.is_fewest_for_stake(investor, unmet.shares_needed, round.shares_outstanding + offered)
-    and are_obstacles(unmet.obstacles, unmet.shares_needed, requested, offered, left)
+    and rules.is_fewest_for_stake(investor, unmet.shares_needed, company_shares)
+    and any by_right: List<Shares> {
+      are_rights_once_lead_asks(by_right, round, awards, at, unmet.shares_needed)
+        and explains_obstacles(unmet, round, by_right, at)
+    }
+}
+
+// What everyone takes by right once the lead asks for the `needed` shares.
+pub spec fn are_rights_once_lead_asks(
+  by_right: [Shares],
+  round: FundingRound,
+  awards: [Award],
+  lead_at: Int,
+  needed: Int,
+) -> Bool {
+  0 <= lead_at < round.investors.size
+    and by_right.size == round.investors.size
+    and if rules.requested_by(round.investors[lead_at], round.price) >= needed {
+      by_right == awards.map(award => by_right_of(award))
+    } else {
+      rules.are_taken_by_right(by_right, round, needed)
+    }
+}
+
+pub spec fn explains_obstacles(
+  unmet: StakeNotMet,
+  round: FundingRound,
+  by_right: [Shares],
+  lead_at: Int,
+) -> Bool {
+  if not (0 <= lead_at < min(round.investors.size, by_right.size)) { return false }
+  requested = rules.requested_by(round.investors[lead_at], round.price)
+  left = round.shares_offered - by_right.sum() + by_right[lead_at]
+  are_obstacles(unmet.obstacles, unmet.shares_needed, requested, round.shares_offered, left)
     and every obstacle in unmet.obstacles {
       if obstacle is :prior_rights(rights) {
-        lists_holders(rights.holders, round, awards, at, awards.size)
+        lists_holders(rights.holders, round, by_right, lead_at, by_right.size)
       }
     }
 }
@@ -92,21 +122,21 @@ pub spec fn are_obstacles(
     }
 }
 
-// They're just the investors before `end`, apart from the lead, who got shares by right.
+// They're just the investors before `end`, apart from the lead, who take shares by right.
 pub spec fn lists_holders(
   holders: [ExercisedRight],
   round: FundingRound,
-  awards: [Award],
+  by_right: [Shares],
   lead_at: Int,
   end: Int,
 ) -> Bool {
   others = range_list(0, end).filter(at => {
-    at != lead_at and 0 <= at < awards.size and by_right_of(awards[at]) > 0
+    at != lead_at and 0 <= at < by_right.size and by_right[at] > 0
   })
 
   holders.size == others.size and every nth, at in others {
-    0 <= at < min(round.investors.size, awards.size)
+    0 <= at < min(round.investors.size, by_right.size)
       and holders[nth].name == round.investors[at].name
-      and holders[nth].shares == by_right_of(awards[at])
+      and holders[nth].shares == by_right[at]
   }
 }

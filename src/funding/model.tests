@@ -7,9 +7,15 @@ import ./money { Amount, Money }
 import ./passes { Award }
 import ./round { FundingRound, Investor, Right, Stake }
 
-// Returns what each investor gets in each pass.
-pub fn expected_awards(round: FundingRound) -> List<Award> {
-  var unmet = round.investors.map(investor => member_requests(investor, round).sum())
+// Returns what each investor gets in each pass, if the lead asks for at least `lead_asks` shares.
+pub fn expected_awards(round: FundingRound, lead_asks: Int = 0) -> List<Award> {
+  var unmet = round.investors.map(investor => {
+    max(
+      member_requests(investor, round).sum(),
+      if investor.role is :lead(_) { lead_asks } else { 0 },
+    )
+  })
+
   var left = Int(round.shares_offered), declined = 0
   var awards = List.filled(unmet.size, Award {
     pro_rata: 0,
@@ -114,7 +120,7 @@ fn expected_obstacles(round: FundingRound, needed: Int, requested: Int) -> List<
   if round.shares_offered < needed { return obstacles + [:round_too_small] }
 
   var holders = List<ExercisedRight>(), spoken_for = needed
-  for at, award in expected_awards(round) {
+  for at, award in expected_awards(round, lead_asks: needed) {
     investor = round.investors[at]
     if investor.role is not :existing(_) or by_right(award) == 0 { continue }
     holders.push(ExercisedRight { name: investor.name, shares: by_right(award) })

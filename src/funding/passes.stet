@@ -137,6 +137,29 @@ internal spec fn is_acceptable(bid: Bid, shares: Int, unsold: Int) -> Bool {
     and (unsold == 0 or shares == bid.requested or is_left_out)
 }
 
+// Runs just the first two passes, and returns what each bid gets in both.
+internal fn shares_by_right(bids: [Bid]) -> List<Shares> {
+  proved require bids.sum(bid => bid.entitlement) <= Int.max_value()
+  proved require bids.sum(bid => bid.over_allotment_weight) <= Int.max_value()
+  claim never panics
+  claim are_rights_of(result, bids) and result.sum() <= bids.sum(bid => bid.entitlement)
+
+  pro_rata = bids.map(bid => exercised(bid))
+  prove pro_rata.sum() + bids.sum(bid => declined_by(bid)) == bids.sum(bid => bid.entitlement)
+  plus(pro_rata, take_up_declined(bids))
+}
+
+internal spec fn are_rights_of(shares: [Shares], bids: [Bid]) -> Bool {
+  shares.size == bids.size
+    and shares.sum()
+      == bids.sum(bid => min(bid.requested, bid.entitlement))
+        + min(bids.sum(bid => declined_by(bid)), bids.sum(bid => would_take_up(bid)))
+    and every at, bid in bids {
+      taken_up = shares[at] - min(bid.requested, bid.entitlement)
+      0 <= taken_up <= would_take_up(bid) and is_fair_take_up(taken_up, bid, bids)
+    }
+}
+
 fn exercised(bid: Bid) -> Shares { min(bid.requested, bid.entitlement) }
 
 // Only entitlements that went unused are on offer here, and not the part of the round that nobody

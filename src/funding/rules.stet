@@ -2,7 +2,7 @@
 // It calls none of the library's functions, so that a slip in one of them can't change a claim too.
 pub module
 
-import ./money { Money, Price }
+import ./money { Money, Price, Shares }
 import ./round { FundingRound, Investor, Right }
 
 pub spec fn affordable(budget: Money, price: Price) -> Int { budget.units * 10_000 / price.units }
@@ -33,40 +33,69 @@ pub spec fn entitlement_of(investor: Investor, round: FundingRound) -> Int {
   round.shares_offered * held_by(investor) / round.shares_outstanding
 }
 
-pub spec fn exercised_by(investor: Investor, round: FundingRound) -> Int {
-  min(requested_by(investor, round.price), entitlement_of(investor, round))
+// The terms for rights suppose that the lead asks for at least `lead_asks` shares. Pass this to
+// describe the round as it was given.
+pub const as_given = 0
+
+pub spec fn asked_by(investor: Investor, round: FundingRound, lead_asks: Int) -> Int {
+  requested = requested_by(investor, round.price)
+  if investor.role is :lead(_) and lead_asks > requested { lead_asks } else { requested }
 }
 
-pub spec fn declined_by(investor: Investor, round: FundingRound) -> Int {
-  entitlement_of(investor, round) - exercised_by(investor, round)
+pub spec fn exercised_by(investor: Investor, round: FundingRound, lead_asks: Int) -> Int {
+  min(asked_by(investor, round, lead_asks), entitlement_of(investor, round))
 }
 
-pub spec fn would_take_up(investor: Investor, round: FundingRound) -> Int {
+pub spec fn declined_by(investor: Investor, round: FundingRound, lead_asks: Int) -> Int {
+  entitlement_of(investor, round) - exercised_by(investor, round, lead_asks)
+}
+
+pub spec fn would_take_up(investor: Investor, round: FundingRound, lead_asks: Int) -> Int {
   if not has_right(investor, :over_allotment) { return 0 }
-  requested_by(investor, round.price) - exercised_by(investor, round)
+  asked_by(investor, round, lead_asks) - exercised_by(investor, round, lead_asks)
 }
 
-pub spec fn declined_in(round: FundingRound) -> Int {
-  round.investors.sum(investor => declined_by(investor, round))
+pub spec fn declined_in(round: FundingRound, lead_asks: Int) -> Int {
+  round.investors.sum(investor => declined_by(investor, round, lead_asks))
 }
 
 // What would be taken up in all, times `per`, if `shares` were offered for every `per` that are
 // held.
-pub spec fn take_up_at_rate(round: FundingRound, shares: Int, per: Int) -> Int {
+pub spec fn take_up_at_rate(round: FundingRound, shares: Int, per: Int, lead_asks: Int) -> Int {
   round.investors.sum(investor => {
-    min(would_take_up(investor, round) * per, shares * held_by(investor))
+    min(would_take_up(investor, round, lead_asks) * per, shares * held_by(investor))
   })
 }
 
 // The holder's exact part of the declined shares, by holding, rounded up or down. There aren't
 // enough to treat every holder as well as one share more would treat this one, and there would be
 // some to spare at one share fewer. Nobody's role, stake or minimum comes into it.
-pub spec fn is_part_of_declined(part: Int, investor: Investor, round: FundingRound) -> Bool {
+pub spec fn is_part_of_declined(
+  part: Int,
+  investor: Investor,
+  round: FundingRound,
+  lead_asks: Int,
+) -> Bool {
   held = held_by(investor)
-  wanted = would_take_up(investor, round)
+  wanted = would_take_up(investor, round, lead_asks)
+  declined = declined_in(round, lead_asks)
   part <= wanted
-    and (part == wanted or take_up_at_rate(round, part + 1, held) > declined_in(round) * held)
-    and (part == 0 or take_up_at_rate(round, part - 1, held) < declined_in(round) * held)
+    and (part == wanted or take_up_at_rate(round, part + 1, held, lead_asks) > declined * held)
+    and (part == 0 or take_up_at_rate(round, part - 1, held, lead_asks) < declined * held)
+}
+
+// Each investor has the pro rata right that they exercise and their part of the declined shares,
+// which are all taken up if they're wanted.
+pub spec fn are_taken_by_right(shares: [Shares], round: FundingRound, lead_asks: Int) -> Bool {
+  investors = round.investors
+  exercised = investors.sum(investor => exercised_by(investor, round, lead_asks))
+  wanted = investors.sum(investor => would_take_up(investor, round, lead_asks))
+  shares.size == investors.size
+    and shares.sum() == exercised + min(declined_in(round, lead_asks), wanted)
+    and every at, investor in investors {
+      taken_up = shares[at] - exercised_by(investor, round, lead_asks)
+      taken_up >= 0 and is_part_of_declined(taken_up, investor, round, lead_asks)
+    }
 }
 
 // Only a lead can miss a stake. A stake's units are millionths of the company.

@@ -25,42 +25,20 @@ proof fn bills_are_within_requests(investors: [Investor], allocations: [Allocati
 
 proof fn declined_shares_go_by_holding(round: FundingRound, bids: [Bid], awards: [Award]) {
   require bids.size == round.investors.size and awards.size == bids.size
-  require every at, investor in round.investors { is_bid_of(bids[at], investor, round) }
+  require every at, investor in round.investors { is_bid_of(bids[at], investor, round, as_given) }
   require every at, bid in bids {
     awards[at].over_allotment <= passes.would_take_up(bid)
       and passes.is_fair_take_up(awards[at].over_allotment, bid, bids)
   }
 
-  claim bids.sum(bid => passes.declined_by(bid)) == rules.declined_in(round)
+  claim bids.sum(bid => passes.declined_by(bid)) == rules.declined_in(round, as_given)
   claim bids.sum(bid => passes.would_take_up(bid))
-    == round.investors.sum(investor => rules.would_take_up(investor, round))
+    == round.investors.sum(investor => rules.would_take_up(investor, round, as_given))
   claim every at, investor in round.investors {
-    rules.is_part_of_declined(awards[at].over_allotment, investor, round)
+    rules.is_part_of_declined(awards[at].over_allotment, investor, round, as_given)
   } by {
-    fair_take_up_is_part(round, bids, at, awards[at].over_allotment)
+    fair_take_up_is_part(round, bids, as_given, at, awards[at].over_allotment)
   }
-}
-
-proof fn fair_take_up_is_part(round: FundingRound, bids: [Bid], at: Int, part: Int) {
-  require bids.size == round.investors.size and 0 <= at < bids.size
-  require every i, investor in round.investors { is_bid_of(bids[i], investor, round) }
-  require bids.sum(bid => passes.declined_by(bid)) == rules.declined_in(round)
-  require 0 <= part <= passes.would_take_up(bids[at])
-    and passes.is_fair_take_up(part, bids[at], bids)
-  claim rules.is_part_of_declined(part, round.investors[at], round)
-
-  demand_is_take_up(round, bids, part + 1, bids[at].over_allotment_weight)
-  if part > 0 {
-    demand_is_take_up(round, bids, part - 1, bids[at].over_allotment_weight)
-  }
-}
-
-proof fn demand_is_take_up(round: FundingRound, bids: [Bid], shares: Int, per: Int) {
-  require bids.size == round.investors.size and shares >= 0
-  require every at, investor in round.investors { is_bid_of(bids[at], investor, round) }
-
-  spec takers = bids.map(bid => passes.taker_of(bid))
-  claim demand(takers, shares, per) == rules.take_up_at_rate(round, shares, per)
 }
 
 proof fn minimums_are_kept(
@@ -72,7 +50,7 @@ proof fn minimums_are_kept(
   spec unsold = round.shares_offered - awards.sum(award => total_of(award))
 
   require bids.size == round.investors.size and allocations.size == bids.size and unsold >= 0
-  require every at, investor in round.investors { is_bid_of(bids[at], investor, round) }
+  require every at, investor in round.investors { is_bid_of(bids[at], investor, round, as_given) }
   require every at, bid in bids { passes.is_acceptable(bid, allocations[at].shares, unsold) }
 
   claim every at, investor in round.investors {
@@ -84,7 +62,7 @@ proof fn minimums_are_kept(
 proof fn short_lead_gets_the_rest(round: FundingRound, bids: [Bid], awards: [Award]) {
   require bids.size == round.investors.size and awards.size == bids.size
   require round.investors.count(investor => investor.role is :lead(_)) <= 1
-  require every at, investor in round.investors { is_bid_of(bids[at], investor, round) }
+  require every at, investor in round.investors { is_bid_of(bids[at], investor, round, as_given) }
   require every at, bid in bids { awards[at].minimum_stake <= bid.needed_for_stake }
   require every at, bid in bids {
     total_of(awards[at]) >= min(bid.needed_for_stake, bid.requested)

@@ -1,0 +1,65 @@
+// Carries what the passes claim about rights over to the investors who made the bids.
+part of bids
+
+internal proof fn rights_are_the_investors(
+  round: FundingRound,
+  bids: [Bid],
+  lead_asks: Int,
+  shares: [Shares],
+) {
+  require bids.size == round.investors.size and passes.are_rights_of(shares, bids)
+  require every at, investor in round.investors { is_bid_of(bids[at], investor, round, lead_asks) }
+  claim rules.are_taken_by_right(shares, round, lead_asks)
+
+  prove bids.sum(bid => passes.declined_by(bid)) == rules.declined_in(round, lead_asks)
+  prove bids.sum(bid => min(bid.requested, bid.entitlement))
+    == round.investors.sum(investor => rules.exercised_by(investor, round, lead_asks))
+  prove bids.sum(bid => passes.would_take_up(bid))
+    == round.investors.sum(investor => rules.would_take_up(investor, round, lead_asks))
+  prove every at, investor in round.investors {
+    taken_up = shares[at] - rules.exercised_by(investor, round, lead_asks)
+    rules.is_part_of_declined(taken_up, investor, round, lead_asks)
+  } by {
+    fair_take_up_is_part(
+      round,
+      bids,
+      lead_asks,
+      at,
+      shares[at] - rules.exercised_by(investor, round, lead_asks),
+    )
+  }
+}
+
+internal proof fn fair_take_up_is_part(
+  round: FundingRound,
+  bids: [Bid],
+  lead_asks: Int,
+  at: Int,
+  part: Int,
+) {
+  require bids.size == round.investors.size and 0 <= at < bids.size
+  require every i, investor in round.investors { is_bid_of(bids[i], investor, round, lead_asks) }
+  require bids.sum(bid => passes.declined_by(bid)) == rules.declined_in(round, lead_asks)
+  require 0 <= part <= passes.would_take_up(bids[at])
+    and passes.is_fair_take_up(part, bids[at], bids)
+  claim rules.is_part_of_declined(part, round.investors[at], round, lead_asks)
+
+  demand_is_take_up(round, bids, lead_asks, part + 1, bids[at].over_allotment_weight)
+  if part > 0 {
+    demand_is_take_up(round, bids, lead_asks, part - 1, bids[at].over_allotment_weight)
+  }
+}
+
+proof fn demand_is_take_up(
+  round: FundingRound,
+  bids: [Bid],
+  lead_asks: Int,
+  shares: Int,
+  per: Int,
+) {
+  require bids.size == round.investors.size and shares >= 0
+  require every at, investor in round.investors { is_bid_of(bids[at], investor, round, lead_asks) }
+
+  spec takers = bids.map(bid => passes.taker_of(bid))
+  claim demand(takers, shares, per) == rules.take_up_at_rate(round, shares, per, lead_asks)
+}
