@@ -47,6 +47,16 @@ test "each promise that can't be kept is explained" {
     .ends_with("  That's more than the whole round.\n")
 }
 
+test "a group that falls short only by its members' change is told what to add" {
+  club = new_group("Club", [1000, 1000, 1001], minimum: 3000)
+  expect render(allocate(round_of([club], price: 3))).ends_with("""
+    - Club gets nothing: their request covers 999 shares.
+      Their minimum takes 1,000 shares, for 3,000.00.
+      Members don't pool their change. Adding 3.00 to any one commitment would be enough.
+
+    """)
+}
+
 test "a name can't forge a line of the report" {
   expect not render(allocate(round_of([lead("Lee\nForged", 1, stake: 50)]))).contains("\nForged")
 }
