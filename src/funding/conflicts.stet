@@ -31,7 +31,8 @@ pub data MinimumAboveRequest {
   newcomer: Name,
   shares_requested: Shares,
   shares_needed: Shares,
-  amount_needed: Money,
+  amount_needed: Money,  // What those shares cost. For a group, that much may not be enough.
+  member_top_up: Money? = none,  // For a group, it's enough to add this to any one commitment.
 }
 
 pub spec fn reports_stake(conflict: Conflict, name: Name) -> Bool {

@@ -1,6 +1,6 @@
 import ./allocation { allocate }
 import ./lifelike { lifelike_round }
-import ./round { Holding, Investor }
+import ./round { Holding, Investor, Request }
 import ./samples { RoundSketch, holder, lead, new_group, newcomer, round_from, round_of }
 
 // Returns none if the round has no conflict.
@@ -122,6 +122,32 @@ test "a check that the price doesn't divide is reported, with one that would wor
 test "a group whose commitments fall short of its minimum is reported" {
   outcome = allocate(round_of([new_group("Club", [30, 40], minimum: 100)]))
   expect outcome.conflicts is [:minimum_above_request(_)]
+}
+
+// Returns the request once the advice is followed. A group has a way to do so for each member.
+fn as_advised(request: Request, above: MinimumAboveRequest) -> List<Request> {
+  :members(members) = request else return [:amount(above.amount_needed)]
+  top_up = above.member_top_up else panic("a group is told what to add")
+  List.filled_by(members.size, at => {
+    var raised = copy members
+    raised[at].commitment += top_up
+    Request.members(raised)
+  })
+}
+
+test "a newcomer who follows the report's advice can meet their minimum" {
+  for seed in 0..1000 {
+    terms = lifelike_round(seed)
+    for conflict in allocate(terms).conflicts {
+      :minimum_above_request(above) = conflict else continue
+      investor = terms.investors.first_where(each => each.name == above.newcomer)
+        else panic("no such newcomer")
+      for request in as_advised(investor.request, above) {
+        alone = FundingRound { ..terms, investors: [Investor { ..investor, request }] }
+        expect allocate(alone).conflicts.is_empty()
+      }
+    }
+  }
 }
 
 test "a newcomer who finds no room was promised nothing" {

@@ -3,7 +3,7 @@
 pub module
 
 import ./conflicts { Conflict, ExercisedRight, MinimumAboveRequest, Obstacle, StakeNotMet }
-import ./money { Price, Shares, is_bill_for }
+import ./money { Price, Shares, costs_at_most, is_bill_for }
 import ./passes { by_right_of, total_of }
 import ./round { FundingRound, Investor }
 import ./rules
@@ -49,6 +49,19 @@ spec fn explains_minimum(above: MinimumAboveRequest, investor: Investor, price: 
     and above.shares_requested == rules.requested_by(investor, price)
     and rules.is_fewest_for_minimum(investor, above.shares_needed, price)
     and is_bill_for(above.amount_needed.units, above.shares_needed, price)
+    and explains_top_up(above, investor, price)
+}
+
+// A group is told the cost of the shares that it lacks. Whichever member adds that much can then
+// pay for those shares as well as their own.
+spec fn explains_top_up(above: MinimumAboveRequest, investor: Investor, price: Price) -> Bool {
+  :members(members) = investor.request else return above.member_top_up is none
+  top_up = above.member_top_up else return false
+  lacking = above.shares_needed - above.shares_requested
+  is_bill_for(top_up.units, lacking, price) and every member in members {
+    own = rules.affordable(member.commitment, price)
+    costs_at_most(own + lacking, price, member.commitment.units + top_up.units)
+  }
 }
 
 spec fn explains_stake(unmet: StakeNotMet, round: FundingRound, awards: [Award], at: Int) -> Bool {
