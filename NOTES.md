@@ -39,6 +39,8 @@ SPEC.md doesn't settle these. Each says what the program does for now.
 - A newcomer who finds no room was promised nothing, so that isn't reported as a conflict.
 - Any investor may be a group. Its minimum applies to the group, and not to each member.
 - A group asks for the whole shares that each member's commitment buys. Their change isn't pooled.
+  So a group that's short of its minimum is told what any one member could add: the cost of the
+  shares that it lacks.
 - A group's members are all scaled back by the same fraction.
 - A round needs no lead, and no investors. It's refused if it has two leads, if its investors hold
   more than is outstanding, or if its shares or cents add up to 2^63 or more. So is a round in

@@ -106,6 +106,7 @@ fn main() {
   rights of others leave, and other investors get shares only by right.
 - The conflicts are just these, once each: a lead who misses their stake, and a newcomer whose
   minimum is above what their request buys. Every figure in them is true.
+- A group that's short of its minimum is given an amount that's enough for any one member to add.
 - A missed stake lists each of the three obstacles just when it applies, and always at least one.
   Where rights are in the way, it names just the other holders who use theirs, and what each takes.
   If the lead asked for too little, rights are judged as they'd stand once the lead asks for enough.

@@ -85,10 +85,21 @@ fn conflict_lines(conflict: Conflict) -> List<Text> {
       for obstacle in unmet.obstacles { lines.append(obstacle_lines(obstacle, asks_too_little)) }
       lines
     }
-    :minimum_above_request(above) => [
-      "- {above.newcomer} gets nothing: their request covers {count_shares(above.shares_requested)}.",
-      "  Their minimum takes {count_shares(above.shares_needed)}, for {above.amount_needed.text().with_commas()}.",
-    ]
+    :minimum_above_request(above) => {
+      var lines: List<Text> = [
+        "- {above.newcomer} gets nothing: their request covers {count_shares(above.shares_requested)}.",
+        "  Their minimum takes {count_shares(above.shares_needed)}, for {above.amount_needed.text().with_commas()}.",
+      ]
+
+      if above.member_top_up is some(top_up) {
+        lines.push(
+          "  Members don't pool their change. "
+            + "Adding {top_up.text().with_commas()} to any one commitment would be enough."
+        )
+      }
+
+      lines
+    }
   }
 }
 

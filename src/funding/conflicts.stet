@@ -3,9 +3,9 @@ pub module
 
 import ./bids { is_bid_of, needed_for_stake, rights_are_the_investors }
 import ./explanations
-import ./money { Money, Shares }
+import ./money { Money, Price, Shares }
 import ./passes { Award, Bid, by_right_of, total_of }
-import ./round { FundingRound, InvalidRound, Name, Stake }
+import ./round { FundingRound, InvalidRound, Investor, Name, Stake }
 import ./rules { as_given }
 import ./validity { cents_of, is_countable, minimum_is_billable }
 
@@ -99,11 +99,13 @@ internal fn find(
 
     proof validity.minimum_is_billable_if_met(investor, bid.minimum, round.price)
     if bid.minimum > bid.requested {
+      amount_needed = money.bill(bid.minimum, round.price) else fail InvalidRound.too_large
       conflicts.push(:minimum_above_request(MinimumAboveRequest {
         newcomer: investor.name,
         shares_requested: bid.requested,
         shares_needed: bid.minimum,
-        amount_needed: money.bill(bid.minimum, round.price) else fail InvalidRound.too_large,
+        amount_needed,
+        member_top_up: member_top_up(investor, bid.minimum - bid.requested, round.price),
       }))
     }
   }
@@ -129,6 +131,12 @@ internal spec fn reports_missed_stakes(
       conflicts.any(conflict => reports_stake(conflict, round.investors[at].name))
     }
   }
+}
+
+// Members don't pool their change, so a group is told what one of them could add by themselves.
+fn member_top_up(investor: Investor, lacking: Shares, price: Price) -> Money? {
+  if investor.request is :amount(_) { return none }
+  money.bill(lacking, price) else panic("these cost no more than the whole minimum")
 }
 
 // Lists every obstacle at once, so that the founders don't remove one only to meet the next.
