@@ -30,6 +30,20 @@ test "it prints the report unless JSON is asked for" with scenarios {
   })
 }
 
+test "each pass is printed under its own heading" with scenarios {
+  with_tool(() => {
+    expect run_command("seed.json").stdout.ends_with("""
+      Shares by pass   Pro rata  Over-allotment  Minimum stake  Minimum check  Discretionary
+      First Fund        300,000          60,000              -              -         72,000
+      Bo                 40,000               -              -              -              -
+      Harbor Ventures         -               -      1,200,000              -        120,000
+      Founders Circle         -               -              -        160,000         48,000
+      Late Capital            -               -              -              -              -
+
+      """)
+  })
+}
+
 test "a promise that can't be kept exits with 3, and the allocation is still printed"
     with scenarios {
   with_tool(() => {
