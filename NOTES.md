@@ -7,10 +7,25 @@ SPEC.md doesn't settle these. Each says what the program does for now.
   are contracts and the stake is a demand, so the rights come first. A lead who falls short gets all
   that the rights leave, up to their request, and the shortfall is reported.
 - **Which newcomers get in when their minimums don't all fit?** Those listed first. One who doesn't
-  fit is passed over, and a later one with a smaller minimum may still get in.
+  fit is passed over, and a later one with a smaller minimum may still get in. That can leave most of
+  an oversubscribed round unsold: of 1,000 shares, a check for exactly 100 shuts out a later one for
+  exactly 1,000. No conflict is reported, since a newcomer was promised nothing.
 - **What if a newcomer's minimum equals their request, and the price doesn't divide it?** At $3 a
   share, exactly $1,000 can't be spent: 333 shares are under the minimum, and 334 are over the
-  request. They get nothing, and the report gives the check that would work.
+  request. They get nothing, and the report gives the check that would work. At a price such as
+  $1.8734, that happens to almost every fixed check. It happens even if the bill, rounded up to a
+  cent, would be exactly the minimum. The alternative is to let a minimum round down to whole shares.
+- **Can a holder waive shares in the lead's favor?** No, they can only ask for less, and other
+  holders may then take those shares up. So the shares that holders "would have to waive" are a net
+  figure, and one holder giving up that many may gain the lead nothing. The alternative is a field
+  for a waiver that passes the other holders by.
+- **Does a lead who misses their stake still invest?** Yes. They're allocated and billed, and the
+  shortfall is reported. The alternative is all or nothing, as for a newcomer.
+- **May a group's members pool their change?** No. At $3 a share, three commitments of $250 ask for
+  249 shares. So a group that commits just the cost of its pro rata right or its minimum can fall
+  short of it. The alternative has some member pay more than they committed.
+- **Are two names the same if they differ only by an invisible character,** such as a zero-width
+  space, or by the spaces inside them? No, so both are accepted.
 - **Is a pro rata right rounded up or down?** Down, since rights that were rounded up could add up to
   more than the round. So a holder's percentage can slip by less than one share.
 - **Is the round's size in shares or money?** Shares. Requests and minimum checks are money.
@@ -34,9 +49,6 @@ SPEC.md doesn't settle these. Each says what the program does for now.
   shares that the report says it needs are for a full round.
 - Nobody is asked to waive shares that the lead would get just by asking. If the lead's request is
   too small, the waiver and the holders' shares are given for a request that covers the stake.
-- The shares that holders "would have to waive" are a net figure. If one holder asks for less and
-  another takes those shares up, the lead gains nothing.
-- A newcomer who finds no room was promised nothing, so that isn't reported as a conflict.
 - Any investor may be a group. Its minimum applies to the group, and not to each member.
 - A group asks for the whole shares that each member's commitment buys. Their change isn't pooled.
   So a group that's short of its minimum is told what any one member could add: the cost of the

@@ -121,15 +121,18 @@ two names are the same.
 
 **Only tested:**
 - Whose part is rounded up when a division leaves odd shares. So the proofs would let one share of a
-  holder's part of the declined shares go to another holder.
+  holder's part of the declined shares go to another holder. The same goes for the parts that a
+  waiver is worked out from, when the lead asked for too little.
 - That pass 3 gives the lead no more than their stake, which newcomers get in, and what each
   investor gets in pass 5.
+- That doing what a conflict advises, and allocating again, turns out as it said. That's tested for
+  a lead who asks for enough, and for a newcomer who raises their request.
 - Which reason a refusal gives.
 - The command, its JSON and its report, up to a round of 100,000 investors.
 
 Shares by pass, members' shares and conflicts are also compared with a plain model, which covers the
-first two of those. It runs on small rounds with many ties, and on rounds with millions or billions
-of shares at prices from 0.000001 to 1,000.
+odd shares and passes 3 to 5. It runs on small rounds with many ties, and on rounds with millions or
+billions of shares at prices from 0.000001 to 1,000.
 
 **Checked at run time:** the ranges of a round's fields, such as a price above 0, as the round is
 read or built, and overflow in the report's totals.
