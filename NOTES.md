@@ -1,62 +1,73 @@
 # Notes
 
 ## Open questions
-SPEC.md doesn't settle these. Each says what the program does for now.
-
-- **Does the lead's minimum stake outrank the right to take up declined shares?** No. Both rights
-  are contracts and the stake is a demand, so the rights come first. A lead who falls short gets all
-  that the rights leave, up to their request, and the shortfall is reported.
-- **Which newcomers get in when their minimums don't all fit?** Those listed first. One who doesn't
-  fit is passed over, and a later one with a smaller minimum may still get in. That can leave most of
-  an oversubscribed round unsold: of 1,000 shares, a check for exactly 100 shuts out a later one for
-  exactly 1,000. No conflict is reported, since a newcomer was promised nothing.
-- **What if a newcomer's minimum equals their request, and the price doesn't divide it?** At $3 a
-  share, exactly $1,000 can't be spent: 333 shares are under the minimum, and 334 are over the
-  request. They get nothing, and the report gives the check that would work. At a price such as
-  $1.8734, that happens to almost every fixed check. It happens even if the bill, rounded up to a
-  cent, would be exactly the minimum. The alternative is to let a minimum round down to whole shares.
-- **Can a holder waive shares in the lead's favor?** No, they can only ask for less, and other
-  holders may then take those shares up. So the shares that holders "would have to waive" are a net
-  figure, and one holder giving up that many may gain the lead nothing. The alternative is a field
-  for a waiver that passes the other holders by.
-- **Does a lead who misses their stake still invest?** Yes. They're allocated and billed, and the
-  shortfall is reported. The alternative is all or nothing, as for a newcomer.
-- **May a group's members pool their change?** No. At $3 a share, three commitments of $250 ask for
-  249 shares. So a group that commits just the cost of its pro rata right or its minimum can fall
-  short of it. The alternative has some member pay more than they committed.
-- **Are two names the same if they differ only by an invisible character,** such as a zero-width
-  space, or by the spaces inside them? No, so both are accepted.
-- **Is a pro rata right rounded up or down?** Down, since rights that were rounded up could add up to
-  more than the round. So a holder's percentage can slip by less than one share.
-- **Is the round's size in shares or money?** Shares. Requests and minimum checks are money.
+None.
 
 ## Rules that must always hold
 1. The company never sells more shares than it offered, and only whole ones.
 2. Nobody gets or pays for more than they asked for.
-3. A newcomer gets at least their minimum check's worth, or nothing.
+3. A newcomer gets at least their minimum check's worth, or nothing. The one exception is a request
+   that reaches the minimum in money and is filled in full.
 4. A right that I exercise is never cut to make room for the lead or a newcomer. Nor does my
    part of the declined shares go to another holder.
 5. The lead gets their minimum stake, or the founders are told that they don't, and why.
 6. A group's members get exactly the group's shares, and owe exactly the group's bill.
 7. No share is left unsold while somebody could still take it.
 8. A round is only refused for one of the reasons that are given below.
+9. A newcomer whose request buys a share, and who is left out for their minimum, is reported exactly
+   once, with true figures.
+10. Adding a `top_up` to the request, or to any one member's commitment, removes the shortfall in the
+    request that it was given for.
 
 ## Other rules
+### Rights and the lead
+- A pro rata right is rounded down, since rights that were rounded up could add up to more than the
+  round. So a holder's percentage can slip by less than one share.
 - When a division in proportion leaves odd shares, they go to the largest remainders. A tie goes to
   whoever is listed first.
+- Both rights outrank the lead's stake, since they're contracts and it's a demand. A lead who falls
+  short gets all that the rights leave, up to their request, and is billed for it.
 - What the lead holds already, and what they buy by right, count toward their stake.
 - A stake is only reported as missed if it's missed among the shares that were really sold. The
   shares that the report says it needs are for a full round.
+- A lead whose request is too small is given a `top_up`, the least money that makes it cover those
+  shares. For a group, it's the cost of the shares that it lacks, rounded up to a cent. If the needed
+  shares cost 2^63 cents or more, there's no `top_up`, and the round is still accepted.
 - Nobody is asked to waive shares that the lead would get just by asking. If the lead's request is
   too small, the waiver and the holders' shares are given for a request that covers the stake.
-- Any investor may be a group. Its minimum applies to the group, and not to each member.
-- A group asks for the whole shares that each member's commitment buys. Their change isn't pooled.
-  So a group that's short of its minimum is told what any one member could add: the cost of the
-  shares that it lacks.
+- A holder can't waive shares in the lead's favor. They can only ask for less, and other holders may
+  take those shares up. So a waiver is a net figure, and the report always says so.
+
+### Newcomers
+- A minimum rounds up to whole shares. But if a request reaches the minimum in money and buys fewer
+  shares than that, the newcomer gets all of them in pass 4, or nothing if they don't fit. If it
+  buys no share, there's nothing to report.
+- A request that's below the minimum in money gets nothing, and is a conflict even if it buys no
+  share. Its `top_up` is the difference, for a group too.
+- When the minimums don't all fit, those listed first get in. A newcomer whose request reaches their
+  minimum, but who doesn't fit, is passed over, and a later one with a smaller minimum may still get
+  in. That can leave most of an oversubscribed round unsold.
+- Whoever is passed over is listed, with the shares that they needed and those left at their turn.
+  That's no conflict, since a newcomer was promised nothing.
+
+### Groups
+- Any investor may be a group. Its minimum applies to the group, and not to each member, and the
+  money that has to reach it is the sum of the commitments.
+- A group asks for the whole shares that each member's commitment buys. Their change isn't pooled: at
+  $3 a share, three commitments of $250 ask for 249 shares. So a group that commits just the cost of
+  its pro rata right can fall short of it, and one that commits just its minimum can get in for less.
 - A group's members are all scaled back by the same fraction.
+
+### The round and its names
+- The round's size is in shares. Requests and minimum checks are money.
 - A round needs no lead, and no investors. It's refused if it has two leads, if its investors hold
   more than is outstanding, or if its shares or cents add up to 2^63 or more. So is a round in
-  which the shares for a newcomer's minimum, or the cents that they'd cost, come to that many.
+  which the shares that a newcomer's minimum is worth, or the cents that they'd cost, come to that
+  many.
 - A name can't be blank, or be listed twice among the investors or within one group, even in another
   case or with spaces around it. One person may be in several groups.
+- Names that differ by an invisible character, such as a zero-width space, or by the spaces inside
+  them, are different names.
+- A name is printed the same way everywhere in the report. Its invisible direction marks are left
+  out, and a control character or a direction override becomes U+FFFD.
 - A field that the command doesn't know is refused, so that a misspelling can't cost anyone a right.
