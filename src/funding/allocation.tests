@@ -55,6 +55,40 @@ test "a newcomer gets nothing if what's left is worth a cent less than their min
   expect shares_of(round_of([newcomer("Nia", 5000, minimum: 3000.01)], price: 3)) == [0]
 }
 
+test "a fixed check is filled, though the price doesn't divide it" {
+  outcome = allocate(FundingRound {
+    shares_outstanding: 8_000_000,
+    shares_offered: 1_000_000,
+    price: 1.8734,
+    investors: [newcomer("Angel", 25_000, minimum: 25_000)],
+  })
+
+  angel = outcome.allocations[0]
+  expect angel.shares == 13_344 and angel.by_pass.minimum_check == 13_344
+  expect angel.amount_due == 24_998.65
+  expect outcome.shares_unsold == 986_656 and outcome.conflicts.is_empty()
+}
+
+test "a group whose commitments add up to its minimum is filled" {
+  outcome = allocate(round_of([new_group("Circle", [1000, 1000, 1000], minimum: 3000)], price: 3))
+  circle = outcome.allocations[0]
+  expect circle.shares == 999 and circle.by_pass.minimum_check == 999
+  expect circle.members.all(portion => portion.shares == 333 and portion.amount_due == 999)
+  expect outcome.conflicts.is_empty()
+}
+
+test "a fixed check is filled in full or not at all, and a larger request's minimum rounds up" {
+  investors = [newcomer("Ann", 2000, minimum: 1000), newcomer("Bo", 1000, minimum: 1000)]
+  terms = round_of(investors, price: 3)
+  expect bills_of(FundingRound { ..terms, shares_offered: 333 }) == [(0, 0), (333, 999)]
+  expect bills_of(FundingRound { ..terms, shares_offered: 332 }) == [(0, 0), (0, 0)]
+}
+
+test "a fixed check that buys no share has nothing to report" {
+  outcome = allocate(round_of([newcomer("Cy", 2, minimum: 2)], price: 3))
+  expect outcome.allocations[0].shares == 0 and outcome.conflicts.is_empty()
+}
+
 test "an undersubscribed round fills every request, and rounds each bill up" {
   investors = [newcomer("Nia", 4, minimum: 0), newcomer("Ned", 4, minimum: 0)]
   outcome = allocate(round_of(investors, price: 1.2345))
