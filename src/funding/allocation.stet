@@ -185,7 +185,7 @@ spec fn is_divided_exactly(allocation: Allocation, investor: Investor, price: Pr
 }
 
 spec fn respects_minimum(allocation: Allocation, investor: Investor, price: Price) -> Bool {
-  allocation.shares == 0 or not rules.is_below_minimum(investor, allocation.shares, price)
+  allocation.shares == 0 or rules.meets_minimum(investor, allocation.shares, price)
 }
 
 spec fn honors_rights(allocation: Allocation, investor: Investor, round: FundingRound) -> Bool {
@@ -206,7 +206,7 @@ spec fn could_take_more(
   unsold: Int,
 ) -> Bool {
   most = min(allocation.shares + unsold, rules.requested_by(investor, price))
-  most > allocation.shares and not rules.is_below_minimum(investor, most, price)
+  most > allocation.shares and rules.meets_minimum(investor, most, price)
 }
 
 fn allocation_for(

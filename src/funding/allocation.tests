@@ -1,7 +1,10 @@
 import ./lifelike { lifelike_round }
 import ./model
 import ./round { Holding }
-import ./samples { RoundSketch, holder, lead, new_group, newcomer, round_from, round_of }
+import ./samples {
+  Few, Quarters, RoundSketch, dollars, holder, lead, new_group, newcomer, price_from, round_from,
+  round_of,
+}
 
 fn shares_of(round: FundingRound) -> List<Shares> {
   allocate(round).allocations.map(allocation => allocation.shares)
@@ -87,6 +90,19 @@ test "a fixed check is filled in full or not at all, and a larger request's mini
 test "a fixed check that buys no share has nothing to report" {
   outcome = allocate(round_of([newcomer("Cy", 2, minimum: 2)], price: 3))
   expect outcome.allocations[0].shares == 0 and outcome.conflicts.is_empty()
+}
+
+test "a fixed check is filled in a round with room for it, at any price" (
+  price: Few,
+  commitments: List<Quarters>,
+) {
+  checks = commitments.map(quarters => dollars(quarters))
+  total = checks.sum()
+  investors = [newcomer("Nia", total, minimum: total), new_group("Club", checks, minimum: total)]
+  terms = round_of(investors, price: price_from(price))
+  outcome = allocate(FundingRound { ..terms, shares_offered: 1_000_000_000 })
+  expect outcome.allocations.all(allocation => allocation.shares == allocation.shares_requested)
+  expect outcome.conflicts.is_empty()
 }
 
 test "an undersubscribed round fills every request, and rounds each bill up" {

@@ -33,7 +33,7 @@ pub spec fn is_let_down(
   if not (0 <= at < min(round.investors.size, awards.size)) { return false }
   investor = round.investors[at]
   rules.misses_stake(investor, total_of(awards[at]), company_shares)
-    or rules.is_below_minimum(investor, rules.requested_by(investor, round.price), round.price)
+    or rules.asks_below_minimum(investor)
 }
 
 pub spec fn explains(conflict: Conflict, round: FundingRound, awards: [Award], at: Int) -> Bool {

@@ -57,8 +57,8 @@ pub fn expected_awards(round: FundingRound, lead_asks: Int = 0) -> List<Award> {
   var passed_over = Set<Int>()
   for at, investor in round.investors {
     :newcomer(newcomer) = investor.role else continue
-    needed = shares_for(newcomer.minimum_check, round)
-    if needed <= min(unmet[at], left) {
+    needed = min(shares_for(newcomer.minimum_check, round), unmet[at])
+    if budgets_of(investor).sum() >= newcomer.minimum_check and needed <= left {
       awards[at].minimum_check = grant(needed, edit unmet[at], edit left)
     } else {
       _ = passed_over.add(at)
@@ -98,8 +98,8 @@ pub fn expected_conflicts(round: FundingRound) -> List<Conflict> {
         }))
       }
       :newcomer(newcomer) => {
+        if budgets_of(investor).sum() >= newcomer.minimum_check { continue }
         needed = shares_for(newcomer.minimum_check, round)
-        if needed <= requested { continue }
         is_group = investor.request is :members(_)
         conflicts.push(:minimum_above_request(MinimumAboveRequest {
           newcomer: investor.name,
@@ -143,12 +143,16 @@ pub fn expected_portions(investor: Investor, shares: Int, round: FundingRound) -
 }
 
 fn member_requests(investor: Investor, round: FundingRound) -> List<Int> {
-  budgets: List<Money> = match investor.request {
+  budgets_of(investor).map(budget => {
+    count_until(n => (n + 1) * round.price.units > i128(budget.units) * 10_000)
+  })
+}
+
+fn budgets_of(investor: Investor) -> List<Money> {
+  match investor.request {
     :amount(amount) => [amount]
     :members(members) => members.map(member => member.commitment)
   }
-
-  budgets.map(budget => count_until(n => (n + 1) * round.price.units > i128(budget.units) * 10_000))
 }
 
 fn standing(investor: Investor) -> (Int, Right) {

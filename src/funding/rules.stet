@@ -4,6 +4,7 @@ pub module
 
 import ./money { Money, Price, Shares }
 import ./round { FundingRound, Investor, Right }
+import ./validity { cents_of }
 
 pub spec fn affordable(budget: Money, price: Price) -> Int { budget.units * 10_000 / price.units }
 
@@ -114,7 +115,18 @@ pub spec fn is_below_minimum(investor: Investor, shares: Int, price: Price) -> B
     and shares * price.units < newcomer.minimum_check.units * 10_000
 }
 
-pub spec fn is_fewest_for_minimum(investor: Investor, shares: Int, price: Price) -> Bool {
+// In money, which for a group is the sum of the commitments.
+pub spec fn asks_below_minimum(investor: Investor) -> Bool {
+  investor.role is :newcomer(newcomer) and cents_of(investor.request) < newcomer.minimum_check.units
+}
+
+// The shares are worth the minimum, or they fill a request that reaches it in money.
+pub spec fn meets_minimum(investor: Investor, shares: Int, price: Price) -> Bool {
   not is_below_minimum(investor, shares, price)
-    and (shares == 0 or is_below_minimum(investor, shares - 1, price))
+    or (not asks_below_minimum(investor) and shares >= requested_by(investor, price))
+}
+
+pub spec fn is_fewest_for_minimum(investor: Investor, shares: Int, price: Price) -> Bool {
+  meets_minimum(investor, shares, price)
+    and (shares == 0 or not meets_minimum(investor, shares - 1, price))
 }

@@ -63,7 +63,7 @@ pub fn round_from(sketch: RoundSketch) -> FundingRound {
   FundingRound {
     shares_outstanding: sketch.founders_hold + investors.sum(investor => investor.shares_held()),
     shares_offered: sketch.offered * (1 + investors.size / 3),
-    price: UnitAmount.units(500_000 + sketch.price * 31_250),
+    price: price_from(sketch.price),
     investors,
   }
 }
@@ -77,4 +77,6 @@ fn investor_from(name: Name, request: Money, role: RoleSketch) -> Investor {
   }
 }
 
-fn dollars(quarters: Quarters) -> Money { Amount.units(quarters * 25) }
+pub fn price_from(steps: Few) -> Price { UnitAmount.units(500_000 + steps * 31_250) }
+
+pub fn dollars(quarters: Quarters) -> Money { Amount.units(quarters * 25) }
