@@ -24,7 +24,7 @@ test "the report lists investors, their members, the totals and each pass" {
 
 test "each promise that can't be kept is explained" {
   ada = holder("Ada", 1800, shares: 2400, right: :pro_rata)
-  investors = [ada, lead("Lee", 300, stake: 10), newcomer("Nia", 1000, minimum: 1000)]
+  investors = [ada, lead("Lee", 300, stake: 10), newcomer("Nia", 999, minimum: 1000)]
   expect render(allocate(round_of(investors, price: 3))).ends_with("""
     Promises that can't all be kept:
     - Lee needs 500 shares to own 10% after a full round, and gets 100.
@@ -47,8 +47,8 @@ test "each promise that can't be kept is explained" {
     .ends_with("  That's more than the whole round.\n")
 }
 
-test "a group that falls short only by its members' change is told what to add" {
-  club = new_group("Club", [1000, 1000, 1001], minimum: 3000)
+test "a group that falls short of its minimum is told what to add" {
+  club = new_group("Club", [1000, 1000, 999.50], minimum: 3000)
   expect render(allocate(round_of([club], price: 3))).ends_with("""
     - Club gets nothing: their request covers 999 shares.
       Their minimum takes 1,000 shares, for 3,000.00.

@@ -151,6 +151,10 @@ test "a minimum is refused if its shares, or the check for them, can't be counte
   expect allocate(round_of([nia], price: 0.01)).conflicts is [:minimum_above_request(_)]
   expect allocate(round_of([nia], price: 0.009999)) fails :too_large
   expect allocate(round_of([nia], price: 0.02)) fails :too_large
+
+  most_money = money.Amount.units(Int.max_value())
+  fixed = newcomer("Nia", most_money, minimum: most_money)
+  expect allocate(round_of([fixed], price: 0.02)) fails :too_large
 }
 
 test "a group's minimum applies to the group, and not to each member" {

@@ -6,7 +6,7 @@ import ./money { Money, Price, Shares }
 import ./passes { Bid }
 import ./round { FundingRound, InvalidRound, Investor, Percent, reject_too_large }
 import ./rules { as_given }
-import ./validity { is_countable, minimum_is_countable }
+import ./validity { is_countable, minimum_is_billable, minimum_is_countable }
 
 const whole_company: Percent = 100
 
@@ -31,7 +31,10 @@ internal fn bids_for(round: FundingRound) -> List<Bid> {
   claim succeeds
     == (validity.is_consistent(round)
       and validity.requests_are_countable(round)
-      and every investor in round.investors { minimum_is_countable(investor, round.price) })
+      and every investor in round.investors {
+        minimum_is_countable(investor, round.price) and minimum_is_billable(investor, round.price)
+      })
+
   claim if succeeds {
     result.size == round.investors.size
       and every at, investor in round.investors { is_bid_of(result[at], investor, round, as_given) }
@@ -46,6 +49,7 @@ internal fn bids_for(round: FundingRound) -> List<Bid> {
   claim if succeeds { result.sum(bid => bid.entitlement) <= round.shares_offered }
 
   round.validate()
+  proof validity.each_request_is_countable(round.investors)
   bids = round.investors.map(investor => bid_for(investor, round))
   prove bids.map(bid => bid.requested)
     == round.investors.map(investor => rules.requested_by(investor, round.price))
@@ -62,17 +66,21 @@ internal fn bids_for(round: FundingRound) -> List<Bid> {
 fn bid_for(investor: Investor, round: FundingRound) -> Bid {
   proved require rules.held_by(investor) <= round.shares_outstanding
   proved require is_countable(round.shares_outstanding + round.shares_offered)
+  proved require is_countable(validity.cents_of(investor.request))
   claim never panics
   claim succeeds
     == (is_countable(rules.requested_by(investor, round.price))
-      and minimum_is_countable(investor, round.price))
+      and minimum_is_countable(investor, round.price)
+      and minimum_is_billable(investor, round.price))
   claim if succeeds { is_bid_of(result, investor, round, as_given) }
 
   requested = shares_requested(investor, round.price)
   if investor.role is :newcomer(newcomer) {
-    minimum =
-      money.shares_worth(newcomer.minimum_check, round.price) else fail InvalidRound.too_large
-    return Bid { requested, minimum }
+    worth = shares_worth(newcomer.minimum_check, round.price)
+
+    // A request that reaches the minimum in money meets it when it's filled in full.
+    is_reached = investor.request.total() >= newcomer.minimum_check
+    return Bid { requested, minimum: if is_reached { min(worth, requested) } else { worth } }
   }
 
   Bid {
@@ -111,6 +119,13 @@ fn shares_within(budget: Money, price: Price) -> Shares {
   claim if succeeds { result == rules.affordable(budget, price) }
 
   money.shares_within(budget, price) else fail InvalidRound.too_large
+}
+
+// Fails if the shares, or the cents that they cost, are too many to count.
+fn shares_worth(minimum: Money, price: Price) -> Shares {
+  shares = money.shares_worth(minimum, price) else fail InvalidRound.too_large
+  if money.bill(shares, price) is none { fail InvalidRound.too_large }
+  shares
 }
 
 fn entitlement(investor: Investor, round: FundingRound) -> Shares {

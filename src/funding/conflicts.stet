@@ -5,7 +5,7 @@ import ./bids { is_bid_of, needed_for_stake, rights_are_the_investors }
 import ./explanations
 import ./money { Money, Price, Shares }
 import ./passes { Award, Bid, by_right_of, total_of }
-import ./round { FundingRound, InvalidRound, Investor, Name, Stake }
+import ./round { FundingRound, Investor, Name, Stake }
 import ./rules { as_given }
 import ./validity { cents_of, is_countable, minimum_is_billable }
 
@@ -51,6 +51,7 @@ internal fn find(
   }
 
   proved require every investor in round.investors { is_countable(cents_of(investor.request)) }
+  proved require every investor in round.investors { minimum_is_billable(investor, round.price) }
   proved require shares_sold == awards.sum(award => total_of(award)) <= round.shares_offered
   proved require is_countable(round.shares_outstanding + round.shares_offered)
   proved require round.investors.count(investor => investor.role is :lead(_)) <= 1
@@ -63,20 +64,12 @@ internal fn find(
 
   claim never panics
   spec company = round.shares_outstanding + shares_sold
-  claim succeeds == every investor in round.investors { minimum_is_billable(investor, round.price) }
-  claim if succeeds {
-    reports_missed_stakes(result, round, awards, company, awards.size)
-  }
-
-  claim if succeeds {
-    explanations.explains_up_to(result, round, awards, company, awards.size)
-  }
-
-  claim if succeeds { give_reasons(result) }
+  claim reports_missed_stakes(result, round, awards, company, awards.size)
+  claim explanations.explains_up_to(result, round, awards, company, awards.size)
+  claim give_reasons(result)
 
   var conflicts = List<Conflict>()
   for at, investor in round.investors {
-    invariant every i in 0..at { minimum_is_billable(round.investors[i], round.price) }
     invariant reports_missed_stakes(conflicts, round, awards, company, at)
     invariant explanations.explains_up_to(conflicts, round, awards, company, at)
     invariant give_reasons(conflicts)
@@ -97,9 +90,8 @@ internal fn find(
       }))
     }
 
-    proof validity.minimum_is_billable_if_met(investor, bid.minimum, round.price)
     if bid.minimum > bid.requested {
-      amount_needed = money.bill(bid.minimum, round.price) else fail InvalidRound.too_large
+      amount_needed = money.bill(bid.minimum, round.price) else panic("the bid counted this")
       conflicts.push(:minimum_above_request(MinimumAboveRequest {
         newcomer: investor.name,
         shares_requested: bid.requested,

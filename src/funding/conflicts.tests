@@ -106,8 +106,8 @@ test "a stake is measured against the shares that were really sold" {
   expect obstacles_in([lead("Lee", 444, stake: 10)]) == [:request_too_small]
 }
 
-test "a check that the price doesn't divide is reported, with one that would work" {
-  outcome = allocate(round_of([newcomer("Nia", 1000, minimum: 1000)], price: 3))
+test "a request that's a cent under the minimum is reported, with one that would work" {
+  outcome = allocate(round_of([newcomer("Nia", 999.99, minimum: 1000)], price: 3))
   above = MinimumAboveRequest {
     newcomer: "Nia",
     shares_requested: 333,

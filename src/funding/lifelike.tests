@@ -36,6 +36,9 @@ pub fn lifelike_round(seed: Int) -> FundingRound {
       :existing(holding_from(edit rng, edit unlisted))
     } else if rng.chance(0.2) {
       :newcomer(Newcomer { minimum_check: budget })
+    } else if rng.chance(0.2) {
+      shortfall = Amount.units(of_any_size(edit rng, 1, digits: 6))
+      :newcomer(Newcomer { minimum_check: budget + shortfall })
     } else {
       :newcomer(Newcomer { minimum_check: part_of(edit rng, budget) })
     }

@@ -52,6 +52,18 @@ pub fn Investor.shares_held(self) -> Shares { @holding()?.shares else 0 }
 
 pub fn Investor.right(self) -> Right { @holding()?.right else :no_right }
 
+// For a group, it's the sum of the commitments.
+internal fn Request.total(self) -> Money {
+  proved require validity.is_countable(validity.cents_of(self))
+  claim never panics
+  claim result.units == validity.cents_of(self)
+
+  match self {
+    :amount(amount) => amount
+    :members(members) => members.sum(member => member.commitment)
+  }
+}
+
 pub type InvalidRound =
   | repeated_name(Text)
   | several_leads

@@ -55,7 +55,7 @@ pub spec fn minimum_is_countable(investor: Investor, price: Price) -> Bool {
   is_countable(minimum_shares(investor, price))
 }
 
-// A report may have to give the check that would meet a newcomer's minimum.
+// The check for the shares that a newcomer's minimum is worth can be counted.
 pub spec fn minimum_is_billable(investor: Investor, price: Price) -> Bool {
   is_countable((minimum_shares(investor, price) * price.units).ceil_div(10_000))
 }

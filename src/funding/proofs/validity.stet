@@ -19,12 +19,3 @@ internal proof fn members_pay_for_their_shares(members: [Member], price: Price) 
 
   if members.size > 0 { members_pay_for_their_shares(members[1..], price) }
 }
-
-internal proof fn minimum_is_billable_if_met(investor: Investor, minimum: Int, price: Price) {
-  require minimum >= 0 and rules.is_fewest_for_minimum(investor, minimum, price)
-  require is_countable(cents_of(investor.request))
-  claim minimum == minimum_shares(investor, price)
-  claim if minimum <= rules.requested_by(investor, price) { minimum_is_billable(investor, price) }
-
-  request_pays_for_its_shares(investor, price)
-}
