@@ -10,6 +10,8 @@ fn with_tool(scene: fn()) {
 
 fn seed_with(before: Str, after: Str) -> Text { seed.utf8_lossy().replace(before, after) }
 
+fn compact(output: Str) -> Text { output.words().list().join("") }
+
 test "a round is read from a file or from standard input" with scenarios {
   with_tool(() => {
     ran = run_command("--json seed.json")
@@ -50,6 +52,17 @@ test "a promise that can't be kept exits with 3, and the allocation is still pri
     ran = run_command("--json", input: seed_with(`stake": 12`, `stake": 18`))
     expect ran.exit_code == 3
     expect json.decode<Outcome>(ran.stdout).conflicts is [:stake_not_met(_)]
+  })
+}
+
+test "a request under its minimum exits with 3, and the JSON has the difference" with scenarios {
+  with_tool(() => {
+    ran = run_command("--json", input: seed_with(`"amount": 500000`, `"amount": 399999.50`))
+    expect ran.exit_code == 3
+    expect compact(ran.stdout).contains(
+      `"conflicts":[{"minimum_above_request":{"newcomer":"LateCapital",`
+        + `"amount_requested":399999.50,"minimum_check":400000.00,"top_up":0.50}}]`
+    )
   })
 }
 

@@ -32,7 +32,7 @@ fn allocation_table(outcome: Outcome) -> Text {
 }
 
 fn row(label: Str, requested: Str, shares: Shares, due: Money) -> List<Text> {
-  [label, requested, shares.with_commas(), due.text().with_commas()]
+  [label, requested, shares.with_commas(), money_text(due)]
 }
 
 fn pass_table(allocations: [Allocation]) -> Text {
@@ -85,21 +85,10 @@ fn conflict_lines(conflict: Conflict) -> List<Text> {
       for obstacle in unmet.obstacles { lines.append(obstacle_lines(obstacle, asks_too_little)) }
       lines
     }
-    :minimum_above_request(above) => {
-      var lines: List<Text> = [
-        "- {above.newcomer} gets nothing: their request covers {count_shares(above.shares_requested)}.",
-        "  Their minimum takes {count_shares(above.shares_needed)}, for {above.amount_needed.text().with_commas()}.",
-      ]
-
-      if above.member_top_up is some(top_up) {
-        lines.push(
-          "  Members don't pool their change. "
-            + "Adding {top_up.text().with_commas()} to any one commitment would be enough."
-        )
-      }
-
-      lines
-    }
+    :minimum_above_request(above) => [
+      "- {above.newcomer} gets nothing: they ask for {money_text(above.amount_requested)}, "
+        + "which is {money_text(above.top_up)} under their minimum.",
+    ]
   }
 }
 
@@ -128,3 +117,5 @@ fn obstacle_lines(obstacle: Obstacle, asks_too_little: Bool) -> List<Text> {
 }
 
 fn count_shares(shares: Shares) -> Text { shares.with_noun("share", "shares") }
+
+fn money_text(amount: Money) -> Text { amount.text().with_commas() }

@@ -31,8 +31,7 @@ test "each promise that can't be kept is explained" {
       Their own request doesn't cover that many.
       Even if it did, these holders would have to waive 100 shares in all:
         Ada would take 600 by right.
-    - Nia gets nothing: their request covers 333 shares.
-      Their minimum takes 334 shares, for 1,002.00.
+    - Nia gets nothing: they ask for 999.00, which is 1.00 under their minimum.
 
     """)
 
@@ -48,11 +47,10 @@ test "each promise that can't be kept is explained" {
 }
 
 test "a group that falls short of its minimum is told what to add" {
-  club = new_group("Club", [1000, 1000, 999.50], minimum: 3000)
-  expect render(allocate(round_of([club], price: 3))).ends_with("""
-    - Club gets nothing: their request covers 999 shares.
-      Their minimum takes 1,000 shares, for 3,000.00.
-      Members don't pool their change. Adding 3.00 to any one commitment would be enough.
+  circle = new_group("Circle", [1000, 1000, 999.50], minimum: 3000)
+  expect render(allocate(round_of([circle], price: 3))).ends_with("""
+    Promises that can't all be kept:
+    - Circle gets nothing: they ask for 2,999.50, which is 0.50 under their minimum.
 
     """)
 }

@@ -3,11 +3,11 @@ pub module
 
 import ./bids { is_bid_of, needed_for_stake, rights_are_the_investors }
 import ./explanations
-import ./money { Money, Price, Shares }
+import ./money { Money, Shares }
 import ./passes { Award, Bid, by_right_of, total_of }
 import ./round { FundingRound, Investor, Name, Stake }
 import ./rules { as_given }
-import ./validity { cents_of, is_countable, minimum_is_billable }
+import ./validity { cents_of, is_countable }
 
 pub type Conflict = stake_not_met(StakeNotMet) | minimum_above_request(MinimumAboveRequest)
 
@@ -26,13 +26,12 @@ pub type Obstacle = request_too_small | round_too_small | prior_rights(PriorRigh
 pub data PriorRights { shares_to_waive: Shares, holders: List<ExercisedRight> }
 pub data ExercisedRight { name: Name, shares: Shares }
 
-// No whole number of shares is both worth the minimum and within the request.
+// The request is below the minimum in money.
 pub data MinimumAboveRequest {
   newcomer: Name,
-  shares_requested: Shares,
-  shares_needed: Shares,
-  amount_needed: Money,  // What those shares cost. For a group, that much may not be enough.
-  member_top_up: Money? = none,  // For a group, it's enough to add this to any one commitment.
+  amount_requested: Money,  // For a group, the sum of the commitments.
+  minimum_check: Money,
+  top_up: Money,  // The difference.
 }
 
 pub spec fn reports_stake(conflict: Conflict, name: Name) -> Bool {
@@ -51,7 +50,6 @@ internal fn find(
   }
 
   proved require every investor in round.investors { is_countable(cents_of(investor.request)) }
-  proved require every investor in round.investors { minimum_is_billable(investor, round.price) }
   proved require shares_sold == awards.sum(award => total_of(award)) <= round.shares_offered
   proved require is_countable(round.shares_outstanding + round.shares_offered)
   proved require round.investors.count(investor => investor.role is :lead(_)) <= 1
@@ -90,16 +88,7 @@ internal fn find(
       }))
     }
 
-    if bid.minimum > bid.requested {
-      amount_needed = money.bill(bid.minimum, round.price) else panic("the bid counted this")
-      conflicts.push(:minimum_above_request(MinimumAboveRequest {
-        newcomer: investor.name,
-        shares_requested: bid.requested,
-        shares_needed: bid.minimum,
-        amount_needed,
-        member_top_up: member_top_up(investor, bid.minimum - bid.requested, round.price),
-      }))
-    }
+    if shortfall(investor) is some(above) { conflicts.push(:minimum_above_request(above)) }
   }
 
   conflicts
@@ -125,10 +114,18 @@ internal spec fn reports_missed_stakes(
   }
 }
 
-// Members don't pool their change, so a group is told what one of them could add by themselves.
-fn member_top_up(investor: Investor, lacking: Shares, price: Price) -> Money? {
-  if investor.request is :amount(_) { return none }
-  money.bill(lacking, price) else panic("these cost no more than the whole minimum")
+fn shortfall(investor: Investor) -> MinimumAboveRequest? {
+  proved require is_countable(cents_of(investor.request))
+
+  :newcomer(newcomer) = investor.role else return none
+  amount_requested = investor.request.total()
+  if amount_requested >= newcomer.minimum_check { return none }
+  MinimumAboveRequest {
+    newcomer: investor.name,
+    amount_requested,
+    minimum_check: newcomer.minimum_check,
+    top_up: newcomer.minimum_check - amount_requested,
+  }
 }
 
 // Lists every obstacle at once, so that the founders don't remove one only to meet the next.

@@ -106,13 +106,13 @@ test "a stake is measured against the shares that were really sold" {
   expect obstacles_in([lead("Lee", 444, stake: 10)]) == [:request_too_small]
 }
 
-test "a request that's a cent under the minimum is reported, with one that would work" {
+test "a request that's a cent under the minimum is reported" {
   outcome = allocate(round_of([newcomer("Nia", 999.99, minimum: 1000)], price: 3))
   above = MinimumAboveRequest {
     newcomer: "Nia",
-    shares_requested: 333,
-    shares_needed: 334,
-    amount_needed: 1002,
+    amount_requested: 999.99,
+    minimum_check: 1000,
+    top_up: 0.01,
   }
 
   expect outcome.conflicts == [:minimum_above_request(above)]
@@ -120,14 +120,30 @@ test "a request that's a cent under the minimum is reported, with one that would
 }
 
 test "a group whose commitments fall short of its minimum is reported" {
-  outcome = allocate(round_of([new_group("Club", [30, 40], minimum: 100)]))
-  expect outcome.conflicts is [:minimum_above_request(_)]
+  outcome = allocate(round_of([new_group("Circle", [1000, 1000, 999.50], minimum: 3000)], price: 3))
+  above = MinimumAboveRequest {
+    newcomer: "Circle",
+    amount_requested: 2999.50,
+    minimum_check: 3000,
+    top_up: 0.50,
+  }
+
+  expect outcome.conflicts == [:minimum_above_request(above)]
+  expect outcome.allocations[0].shares == 0
 }
 
-// Returns the request once the advice is followed. A group has a way to do so for each member.
-fn as_advised(request: Request, above: MinimumAboveRequest) -> List<Request> {
-  :members(members) = request else return [:amount(above.amount_needed)]
-  top_up = above.member_top_up else panic("a group is told what to add")
+test "a request under the minimum is reported even if it buys no share" {
+  expect allocate(round_of([newcomer("Cy", 1, minimum: 2)], price: 3)).conflicts
+    is [:minimum_above_request(_)]
+}
+
+// Returns the request once `top_up` is added. A group has a way to do so for each member.
+fn topped_up(request: Request, top_up: Money) -> List<Request> {
+  members = match request {
+    :amount(amount) => return [:amount(amount + top_up)]
+    :members(members) => members
+  }
+
   List.filled_by(members.size, at => {
     var raised = copy members
     raised[at].commitment += top_up
@@ -142,7 +158,7 @@ test "a newcomer who follows the report's advice can meet their minimum" {
       :minimum_above_request(above) = conflict else continue
       investor = terms.investors.first_where(each => each.name == above.newcomer)
         else panic("no such newcomer")
-      for request in as_advised(investor.request, above) {
+      for request in topped_up(investor.request, above.top_up) {
         alone = FundingRound { ..terms, investors: [Investor { ..investor, request }] }
         expect allocate(alone).conflicts.is_empty()
       }

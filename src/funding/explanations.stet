@@ -3,10 +3,11 @@
 pub module
 
 import ./conflicts { Conflict, ExercisedRight, MinimumAboveRequest, Obstacle, StakeNotMet }
-import ./money { Price, Shares, costs_at_most, is_bill_for }
+import ./money { Shares }
 import ./passes { by_right_of, total_of }
 import ./round { FundingRound, Investor }
 import ./rules
+import ./validity { cents_of }
 
 pub type Award = passes.Award
 
@@ -39,29 +40,16 @@ pub spec fn is_let_down(
 pub spec fn explains(conflict: Conflict, round: FundingRound, awards: [Award], at: Int) -> Bool {
   0 <= at < min(round.investors.size, awards.size) and match conflict {
     :stake_not_met(unmet) => explains_stake(unmet, round, awards, at)
-    :minimum_above_request(above) => explains_minimum(above, round.investors[at], round.price)
+    :minimum_above_request(above) => explains_minimum(above, round.investors[at])
   }
 }
 
-spec fn explains_minimum(above: MinimumAboveRequest, investor: Investor, price: Price) -> Bool {
-  investor.role is :newcomer(_)
+spec fn explains_minimum(above: MinimumAboveRequest, investor: Investor) -> Bool {
+  investor.role is :newcomer(newcomer)
     and above.newcomer == investor.name
-    and above.shares_requested == rules.requested_by(investor, price)
-    and rules.is_fewest_for_minimum(investor, above.shares_needed, price)
-    and is_bill_for(above.amount_needed.units, above.shares_needed, price)
-    and explains_top_up(above, investor, price)
-}
-
-// A group is told the cost of the shares that it lacks. Whichever member adds that much can then
-// pay for those shares as well as their own.
-spec fn explains_top_up(above: MinimumAboveRequest, investor: Investor, price: Price) -> Bool {
-  :members(members) = investor.request else return above.member_top_up is none
-  top_up = above.member_top_up else return false
-  lacking = above.shares_needed - above.shares_requested
-  is_bill_for(top_up.units, lacking, price) and every member in members {
-    own = rules.affordable(member.commitment, price)
-    costs_at_most(own + lacking, price, member.commitment.units + top_up.units)
-  }
+    and above.amount_requested.units == cents_of(investor.request)
+    and above.minimum_check == newcomer.minimum_check
+    and cents_of(investor.request) + above.top_up.units == newcomer.minimum_check.units
 }
 
 spec fn explains_stake(unmet: StakeNotMet, round: FundingRound, awards: [Award], at: Int) -> Bool {

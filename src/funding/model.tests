@@ -98,15 +98,13 @@ pub fn expected_conflicts(round: FundingRound) -> List<Conflict> {
         }))
       }
       :newcomer(newcomer) => {
-        if budgets_of(investor).sum() >= newcomer.minimum_check { continue }
-        needed = shares_for(newcomer.minimum_check, round)
-        is_group = investor.request is :members(_)
+        asked = budgets_of(investor).sum()
+        if asked >= newcomer.minimum_check { continue }
         conflicts.push(:minimum_above_request(MinimumAboveRequest {
           newcomer: investor.name,
-          shares_requested: requested,
-          shares_needed: needed,
-          amount_needed: cost_of(needed, round),
-          member_top_up: if is_group { some(cost_of(needed - requested, round)) } else { none },
+          amount_requested: asked,
+          minimum_check: newcomer.minimum_check,
+          top_up: Amount.units(count_until(n => asked.units + n >= newcomer.minimum_check.units)),
         }))
       }
     }
@@ -169,10 +167,6 @@ fn is_stake(owned: i128, stake: Stake, company: Int) -> Bool {
 
 fn shares_for(minimum: Money, round: FundingRound) -> Int {
   count_until(n => n * round.price.units >= i128(minimum.units) * 10_000)
-}
-
-fn cost_of(shares: Int, round: FundingRound) -> Money {
-  Amount.units(count_until(n => n * 10_000 >= i128(shares) * round.price.units))
 }
 
 fn grant(shares: Int, edit unmet: Int, edit left: Int) -> Int {
