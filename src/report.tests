@@ -58,3 +58,11 @@ test "a group that falls short of its minimum is told what to add" {
 test "a name can't forge a line of the report" {
   expect not render(allocate(round_of([lead("Lee\nForged", 1, stake: 50)]))).contains("\nForged")
 }
+
+test "a name that ends in a right-to-left mark isn't garbled" {
+  report =
+    render(allocate(round_of([newcomer("\u{5d3}\u{5e0}\u{5d4}\u{200f}", 100, minimum: 200)])))
+  expect report.contains("\n\u{5d3}\u{5e0}\u{5d4}  ")
+  expect report.contains("\n- \u{5d3}\u{5e0}\u{5d4} gets nothing: ")
+  expect not report.contains("\u{fffd}")
+}
