@@ -66,3 +66,33 @@ test "a name that ends in a right-to-left mark isn't garbled" {
   expect report.contains("\n- \u{5d3}\u{5e0}\u{5d4} gets nothing: ")
   expect not report.contains("\u{fffd}")
 }
+
+// Has a name in every kind of line that can hold one, and each name ends in `ending`.
+fn report_with_names(ending: Str) -> Text {
+  render(allocate(round_of([
+    holder("Ada{ending}", 600, shares: 2400, right: :pro_rata),
+    lead("Lee{ending}", 500, stake: 10),
+    newcomer("Nia{ending}", 100, minimum: 200),
+  ])))
+}
+
+fn after_tables(report: Str) -> Text { report.split_text("\n\n").list()[2..].join("\n\n") }
+
+fn expect_names_as_in_tables(text: Str) {
+  report = report_with_names("{text}|")
+  in_table = report.lines()[1].trim_prefix("Ada").cut_last('|').0
+  expect after_tables(report) == after_tables(report_with_names("|")).replace("|", "{in_table}|")
+}
+
+test "any name is printed everywhere as it is in the tables" (text: Text) {
+  expect_names_as_in_tables(text)
+}
+
+test "so is a name with any control character, direction mark or other invisible character" {
+  for code in 0..0x2100 {
+    c = Char.of(u32(code)) else continue
+    if c.is_unsafe_to_print() or unicode.is_default_ignorable(c) {
+      expect_names_as_in_tables("{c}")
+    }
+  }
+}
