@@ -1,5 +1,4 @@
 // Words an outcome for the founders to read.
-import printf
 import unicode
 import ./funding/allocation { Allocation, Outcome }
 import ./funding/conflicts { Conflict, Obstacle }
@@ -7,7 +6,11 @@ import ./funding/money { Money, Shares }
 
 pub fn render(outcome: Outcome) -> Text {
   var sections: List<Text> = [allocation_table(outcome), pass_table(outcome.allocations)]
-  if not outcome.conflicts.is_empty() { sections.push(conflict_list(outcome.conflicts)) }
+  if not outcome.conflicts.is_empty() {
+    lines = outcome.conflicts.flat_map(conflict => conflict_lines(conflict))
+    sections.push(section("Promises that can't all be kept:", lines))
+  }
+
   sections.join("\n")
 }
 
@@ -63,13 +66,10 @@ fn pass_table(allocations: [Allocation]) -> Text {
   unicode.format_table(rows, [:left, :right, :right, :right, :right, :right])
 }
 
-fn conflict_list(found: [Conflict]) -> Text {
-  var text = "Promises that can't all be kept:\n"
-  for line in found.flat_map(conflict => conflict_lines(conflict)) {
-    text.add("{printf.replace_control_chars(line)}\n")
-  }
-
-  text
+// The lines are a table of one column, so that a name is made safe to print just as in the others.
+fn section(heading: Str, lines: [Text]) -> Text {
+  rows: List<List<Text>> = lines.map(line => [line])
+  "{heading}\n" + unicode.format_table(rows, [:left])
 }
 
 fn conflict_lines(conflict: Conflict) -> List<Text> {
