@@ -66,6 +66,19 @@ test "a request under its minimum exits with 3, and the JSON has the difference"
   })
 }
 
+test "the JSON always says who was passed over, which doesn't change the exit code" with scenarios {
+  with_tool(() => {
+    ran = run_command("--json seed.json")
+    expect ran.exit_code == 0
+    expect compact(ran.stdout).contains(
+      `"passed_over":[{"newcomer":"LateCapital","shares_needed":320000,"shares_left":240000}]`
+    )
+
+    roomy = run_command("--json", input: seed_with("2000000", "3000000"))
+    expect compact(roomy.stdout).contains(`"passed_over":[]`)
+  })
+}
+
 // Each is a piece of the example, what it's changed to, and the message.
 const mistakes: [(Str, Str, Str)] = [
   ("1.25", "0", `"price": must be more than 0`),

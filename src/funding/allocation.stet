@@ -9,6 +9,7 @@ import ./conflicts { Conflict, reports_stake }
 import ./explanations
 import ./groups { is_portion_of }
 import ./money { Money, Price, Shares }
+import ./newcomers { PassedOver }
 import ./passes { Bid, total_of }
 import ./round { FundingRound, InvalidRound, Investor, Name }
 import ./rules { as_given }
@@ -21,7 +22,8 @@ pub data Outcome {
   allocations: List<Allocation>,  // One for each investor, in the same order.
   shares_unsold: Shares,
   amount_raised: Money,
-  conflicts: List<Conflict>,  // The promises that couldn't be kept.
+  passed_over: List<PassedOver>,  // The newcomers whose minimums didn't fit, in the same order.
+  conflicts: List<Conflict>,      // The promises that couldn't be kept.
 }
 
 pub Outcome is Json
@@ -88,6 +90,21 @@ pub fn allocate(round: FundingRound) -> Outcome fails InvalidRound {
     }
   }
 
+  // Newcomers get in by their order in the list, each just if their minimum still fits.
+  claim if succeeds {
+    by_pass = result.allocations.map(allocation => allocation.by_pass)
+    every at, investor in round.investors {
+      left = passes.left_at_turn(round.shares_offered, by_pass, at)
+      had_their_turn(by_pass[at], investor, round.price, left)
+    }
+  }
+
+  // Those who didn't fit are listed, with true figures, and nobody else is.
+  claim if succeeds {
+    by_pass = result.allocations.map(allocation => allocation.by_pass)
+    explanations.lists_passed_over(result.passed_over, round, by_pass, by_pass.size)
+  }
+
   // A lead who misses their stake is reported.
   claim if succeeds {
     company_shares = round.shares_outstanding + round.shares_offered - result.shares_unsold
@@ -150,6 +167,7 @@ pub fn allocate(round: FundingRound) -> Outcome fails InvalidRound {
   shares_sold = allocations.sum(allocation => allocation.shares)
   Outcome {
     shares_unsold: round.shares_offered - shares_sold,
+    passed_over: newcomers.passed_over(round, bids, awards),
     conflicts: conflicts.find(round, bids, awards, shares_sold),
     amount_raised: allocations.sum(allocation => allocation.amount_due),
     allocations,
@@ -186,6 +204,14 @@ spec fn is_divided_exactly(allocation: Allocation, investor: Investor, price: Pr
 
 spec fn respects_minimum(allocation: Allocation, investor: Investor, price: Price) -> Bool {
   allocation.shares == 0 or rules.meets_minimum(investor, allocation.shares, price)
+}
+
+spec fn had_their_turn(award: Award, investor: Investor, price: Price, left: Int) -> Bool {
+  if rules.asks_below_minimum(investor) or not rules.meets_minimum(investor, left, price) {
+    total_of(award) == 0
+  } else {
+    rules.is_fewest_for_minimum(investor, award.minimum_check, price)
+  }
 }
 
 spec fn honors_rights(allocation: Allocation, investor: Investor, round: FundingRound) -> Bool {

@@ -70,6 +70,7 @@ test "a fixed check is filled, though the price doesn't divide it" {
   expect angel.shares == 13_344 and angel.by_pass.minimum_check == 13_344
   expect angel.amount_due == 24_998.65
   expect outcome.shares_unsold == 986_656 and outcome.conflicts.is_empty()
+  expect outcome.passed_over.is_empty()
 }
 
 test "a group whose commitments add up to its minimum is filled" {
@@ -172,6 +173,7 @@ fn expect_as_modeled(terms: FundingRound) {
   outcome = allocate(terms)
   allocations = outcome.allocations
   expect allocations.map(allocation => allocation.by_pass) == model.expected_awards(terms)
+  expect outcome.passed_over == model.expected_passed_over(terms)
   expect outcome.conflicts == model.expected_conflicts(terms)
   expect allocations.map(allocation => Int(allocation.shares)) == model.expected_shares(terms)
   for at, allocation in allocations {
@@ -187,17 +189,19 @@ test "a round of a real size is accepted, and matches the plain model" (seed: In
 }
 
 test "the rounds of a real size reach every pass and every kind of conflict" {
-  var awards = List<Award>(), found = List<Conflict>()
+  var awards = List<Award>(), found = List<Conflict>(), passed_over = 0
   for seed in 0..300 {
     terms = lifelike_round(seed)
     expect_as_modeled(terms)
     outcome = allocate(terms)
     awards.extend(outcome.allocations.map(allocation => allocation.by_pass))
     found.extend(outcome.conflicts)
+    passed_over += outcome.passed_over.size
   }
 
   expect awards.any(award => award.over_allotment > 0 and award.minimum_stake > 0)
   expect awards.any(award => award.minimum_check > 0 and award.discretionary > 0)
+  expect passed_over > 0
   expect found.any(conflict => conflict is :minimum_above_request(_))
 
   obstacles = found.flat_map(conflict => match conflict {

@@ -1,10 +1,11 @@
-// The terms that the claims on conflicts use: who is told, and what each figure means. None of this
-// runs, and like rules.stet, it calls none of the library's functions.
+// The terms that the claims on shortfalls use: who is told, and what each figure means. None of
+// this runs, and like rules.stet, it calls none of the library's functions.
 pub module
 
 import ./conflicts { Conflict, ExercisedRight, MinimumAboveRequest, Obstacle, StakeNotMet }
 import ./money { Shares }
-import ./passes { by_right_of, total_of }
+import ./newcomers { PassedOver }
+import ./passes { by_right_of, left_at_turn, total_of }
 import ./round { FundingRound, Investor }
 import ./rules
 import ./validity { cents_of }
@@ -140,4 +141,35 @@ pub spec fn lists_holders(
       and holders[nth].name == round.investors[at].name
       and holders[nth].shares == by_right[at]
   }
+}
+
+// They're just the newcomers before `end` who were passed over, in their order.
+pub spec fn lists_passed_over(
+  listed: [PassedOver],
+  round: FundingRound,
+  awards: [Award],
+  end: Int,
+) -> Bool {
+  passed = range_list(0, end).filter(at => is_passed_over(round, awards, at))
+  listed.size == passed.size
+    and every nth, at in passed { explains_turn(listed[nth], round, awards, at) }
+}
+
+pub spec fn is_passed_over(round: FundingRound, awards: [Award], at: Int) -> Bool {
+  if not (0 <= at < min(round.investors.size, awards.size)) { return false }
+  investor = round.investors[at]
+  left = left_at_turn(round.shares_offered, awards, at)
+  not rules.asks_below_minimum(investor) and not rules.meets_minimum(investor, left, round.price)
+}
+
+pub spec fn explains_turn(
+  passed: PassedOver,
+  round: FundingRound,
+  awards: [Award],
+  at: Int,
+) -> Bool {
+  0 <= at < min(round.investors.size, awards.size)
+    and passed.newcomer == round.investors[at].name
+    and rules.is_fewest_for_minimum(round.investors[at], passed.shares_needed, round.price)
+    and passed.shares_left == left_at_turn(round.shares_offered, awards, at)
 }

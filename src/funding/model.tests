@@ -4,11 +4,18 @@ import ./conflicts {
   Conflict, ExercisedRight, MinimumAboveRequest, Obstacle, PriorRights, StakeNotMet,
 }
 import ./money { Amount, Money }
+import ./newcomers { PassedOver }
 import ./passes { Award }
 import ./round { FundingRound, Investor, Right, Stake }
 
 // Returns what each investor gets in each pass, if the lead asks for at least `lead_asks` shares.
 pub fn expected_awards(round: FundingRound, lead_asks: Int = 0) -> List<Award> {
+  run_passes(round, lead_asks).0
+}
+
+pub fn expected_passed_over(round: FundingRound) -> List<PassedOver> { run_passes(round, 0).1 }
+
+fn run_passes(round: FundingRound, lead_asks: Int) -> (List<Award>, List<PassedOver>) {
   var unmet = round.investors.map(investor => {
     max(
       member_requests(investor, round).sum(),
@@ -54,20 +61,27 @@ pub fn expected_awards(round: FundingRound, lead_asks: Int = 0) -> List<Award> {
     awards[at].minimum_stake = grant(min(needed, min(unmet[at], left)), edit unmet[at], edit left)
   }
 
-  var passed_over = Set<Int>()
+  var left_out = Set<Int>(), passed_over = List<PassedOver>()
   for at, investor in round.investors {
     :newcomer(newcomer) = investor.role else continue
     needed = min(shares_for(newcomer.minimum_check, round), unmet[at])
-    if budgets_of(investor).sum() >= newcomer.minimum_check and needed <= left {
+    if budgets_of(investor).sum() < newcomer.minimum_check {
+      _ = left_out.add(at)
+    } else if needed <= left {
       awards[at].minimum_check = grant(needed, edit unmet[at], edit left)
     } else {
-      _ = passed_over.add(at)
+      _ = left_out.add(at)
+      passed_over.push(PassedOver {
+        newcomer: investor.name,
+        shares_needed: needed,
+        shares_left: left,
+      })
     }
   }
 
-  weights = List.filled_by(unmet.size, at => if passed_over.has(at) { 0 } else { unmet[at] })
+  weights = List.filled_by(unmet.size, at => if left_out.has(at) { 0 } else { unmet[at] })
   for at, shares in divide(left, weights, unmet) { awards[at].discretionary = shares }
-  awards
+  (awards, passed_over)
 }
 
 pub fn expected_shares(round: FundingRound) -> List<Int> {

@@ -38,6 +38,15 @@ pub spec fn total_of(award: Award) -> Int {
 
 pub spec fn by_right_of(award: Award) -> Int { award.pro_rata + award.over_allotment }
 
+// What the first three passes, and the minimums of those listed before `at`, leave of the round.
+pub spec fn left_at_turn(offered: Int, awards: [Award], at: Int) -> Int {
+  require 0 <= at <= awards.size
+
+  offered
+    - awards.sum(award => by_right_of(award) + award.minimum_stake)
+    - awards[..at].sum(award => award.minimum_check)
+}
+
 internal spec fn declined_by(bid: Bid) -> Int { max(bid.entitlement - bid.requested, 0) }
 
 internal spec fn would_take_up(bid: Bid) -> Int {

@@ -1,0 +1,42 @@
+// Finds the newcomers whose minimum didn't fit when their turn came.
+pub module
+
+import ./bids { is_bid_of }
+import ./explanations
+import ./money { Shares }
+import ./passes { Award, Bid }
+import ./round { FundingRound, Name }
+import ./rules { as_given }
+
+pub data PassedOver {
+  newcomer: Name,
+  shares_needed: Shares,
+  shares_left: Shares,  // At their turn in pass 4. Later passes may sell them.
+}
+
+internal fn passed_over(round: FundingRound, bids: [Bid], awards: [Award]) -> List<PassedOver> {
+  require bids.size == round.investors.size and awards.size == bids.size
+  proved require every at, investor in round.investors {
+    is_bid_of(bids[at], investor, round, as_given)
+  }
+
+  proved require awards.sum(award => passes.total_of(award)) <= round.shares_offered
+  claim never panics
+  claim explanations.lists_passed_over(result, round, awards, awards.size)
+
+  var found = List<PassedOver>()
+  var left = round.shares_offered - awards.sum(award => award.by_right() + award.minimum_stake)
+  for at, bid in bids {
+    invariant left == passes.left_at_turn(round.shares_offered, awards, at)
+    invariant explanations.lists_passed_over(found, round, awards, at)
+
+    if left < bid.minimum <= bid.requested {
+      newcomer = round.investors[at].name
+      found.push(PassedOver { newcomer, shares_needed: bid.minimum, shares_left: left })
+    }
+
+    left -= awards[at].minimum_check
+  }
+
+  found
+}
