@@ -42,6 +42,9 @@ test "each pass is printed under its own heading" with scenarios {
       Founders Circle         -               -              -        160,000         48,000
       Late Capital            -               -              -              -              -
 
+      Passed over:
+      - Late Capital needs 320,000 shares for their minimum, with 240,000 left at their turn.
+
       """)
   })
 }

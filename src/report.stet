@@ -3,9 +3,15 @@ import unicode
 import ./funding/allocation { Allocation, Outcome }
 import ./funding/conflicts { Conflict, Obstacle }
 import ./funding/money { Money, Shares }
+import ./funding/newcomers { PassedOver }
 
 pub fn render(outcome: Outcome) -> Text {
   var sections: List<Text> = [allocation_table(outcome), pass_table(outcome.allocations)]
+  if not outcome.passed_over.is_empty() {
+    lines = outcome.passed_over.map(passed => passed_over_line(passed))
+    sections.push(section("Passed over:", lines))
+  }
+
   if not outcome.conflicts.is_empty() {
     lines = outcome.conflicts.flat_map(conflict => conflict_lines(conflict))
     sections.push(section("Promises that can't all be kept:", lines))
@@ -70,6 +76,11 @@ fn pass_table(allocations: [Allocation]) -> Text {
 fn section(heading: Str, lines: [Text]) -> Text {
   rows: List<List<Text>> = lines.map(line => [line])
   "{heading}\n" + unicode.format_table(rows, [:left])
+}
+
+fn passed_over_line(passed: PassedOver) -> Text {
+  "- {passed.newcomer} needs {count_shares(passed.shares_needed)} for their minimum, "
+    + "with {passed.shares_left.with_commas()} left at their turn."
 }
 
 fn conflict_lines(conflict: Conflict) -> List<Text> {

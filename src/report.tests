@@ -1,6 +1,8 @@
 import ./funding/allocation { allocate }
 import ./funding/samples { holder, lead, new_group, newcomer, round_of }
 
+fn after_tables(report: Str) -> Text { report.split_text("\n\n").list()[2..].join("\n\n") }
+
 test "the report lists investors, their members, the totals and each pass" {
   investors = [
     holder("Ada", 500, shares: 400, right: :pro_rata),
@@ -55,6 +57,32 @@ test "a group that falls short of its minimum is told what to add" {
     """)
 }
 
+test "those who were passed over come after the passes, and before any conflicts" {
+  investors = [newcomer("Small", 100, minimum: 100), newcomer("Big", 1000, minimum: 1000)]
+  expect after_tables(render(allocate(round_of(investors)))) == """
+    Passed over:
+    - Big needs 1,000 shares for their minimum, with 900 left at their turn.
+
+    """
+
+  crowded = [
+    newcomer("Nia", 1, minimum: 2),
+    newcomer("Big", 1000, minimum: 1000),
+    newcomer("Ned", 1, minimum: 1),
+    newcomer("Noa", 50, minimum: 20),
+  ]
+
+  expect after_tables(render(allocate(round_of(crowded)))) == """
+    Passed over:
+    - Ned needs 1 share for their minimum, with 0 left at their turn.
+    - Noa needs 20 shares for their minimum, with 0 left at their turn.
+
+    Promises that can't all be kept:
+    - Nia gets nothing: they ask for 1.00, which is 1.00 under their minimum.
+
+    """
+}
+
 test "a name can't forge a line of the report" {
   expect not render(allocate(round_of([lead("Lee\nForged", 1, stake: 50)]))).contains("\nForged")
 }
@@ -73,10 +101,9 @@ fn report_with_names(ending: Str) -> Text {
     holder("Ada{ending}", 600, shares: 2400, right: :pro_rata),
     lead("Lee{ending}", 500, stake: 10),
     newcomer("Nia{ending}", 100, minimum: 200),
+    newcomer("Ned{ending}", 200, minimum: 200),
   ])))
 }
-
-fn after_tables(report: Str) -> Text { report.split_text("\n\n").list()[2..].join("\n\n") }
 
 fn expect_names_as_in_tables(text: Str) {
   report = report_with_names("{text}|")
