@@ -58,6 +58,18 @@ test "a promise that can't be kept exits with 3, and the allocation is still pri
   })
 }
 
+test "the JSON has a top-up for a lead just if their request is too small" with scenarios {
+  with_tool(() => {
+    ran = run_command("--json", input: seed_with("1750000", "1399975"))
+    expect ran.exit_code == 3
+    expect compact(ran.stdout).contains(`"obstacles":["request_too_small"],"top_up":100025.00}`)
+
+    outbid = seed_with(`stake": 12`, `stake": 18`).replace("1750000", "2250000")
+    blocked = run_command("--json", input: outbid)
+    expect blocked.exit_code == 3 and not blocked.stdout.contains("top_up")
+  })
+}
+
 test "a request under its minimum exits with 3, and the JSON has the difference" with scenarios {
   with_tool(() => {
     ran = run_command("--json", input: seed_with(`"amount": 500000`, `"amount": 399999.50`))

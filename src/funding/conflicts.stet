@@ -3,9 +3,9 @@ pub module
 
 import ./bids { is_bid_of, needed_for_stake, rights_are_the_investors }
 import ./explanations
-import ./money { Money, Shares }
+import ./money { Money, Price, Shares }
 import ./passes { Award, Bid, by_right_of, total_of }
-import ./round { FundingRound, Investor, Name, Stake }
+import ./round { FundingRound, Investor, Name, Request, Stake }
 import ./rules { as_given }
 import ./validity { cents_of, is_countable }
 
@@ -17,6 +17,10 @@ pub data StakeNotMet {
   shares_needed: Shares,  // If the whole round is sold.
   shares_allocated: Shares,
   obstacles: List<Obstacle>,
+
+  // If the request is too small, adding this to it, or to any one of a group's commitments, covers
+  // the needed shares. It's left out if they cost too much to count.
+  top_up: Money? = none,
 }
 
 pub type Obstacle = request_too_small | round_too_small | prior_rights(PriorRights)
@@ -85,6 +89,7 @@ internal fn find(
         shares_needed: bid.needed_for_stake,
         shares_allocated: shares,
         obstacles: obstacles(bid, round.shares_offered, rights_of_others(round, by_right, at)),
+        top_up: top_up_for_stake(investor.request, bid, round.price),
       }))
     }
 
@@ -125,6 +130,17 @@ fn shortfall(investor: Investor) -> MinimumAboveRequest? {
     amount_requested,
     minimum_check: newcomer.minimum_check,
     top_up: newcomer.minimum_check - amount_requested,
+  }
+}
+
+fn top_up_for_stake(request: Request, lead: Bid, price: Price) -> Money? {
+  if lead.requested >= lead.needed_for_stake { return none }
+  cost = try money.bill(lead.needed_for_stake, price)
+  match request {
+    :amount(amount) => cost - amount
+
+    // Members don't pool their change, so one of them has to pay for all that the group lacks.
+    :members(_) => money.bill(lead.needed_for_stake - lead.requested, price)
   }
 }
 

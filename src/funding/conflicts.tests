@@ -1,7 +1,9 @@
 import ./allocation { allocate }
 import ./lifelike { lifelike_round }
 import ./round { Holding, Investor, Request }
-import ./samples { RoundSketch, holder, lead, new_group, newcomer, round_from, round_of }
+import ./samples {
+  RoundSketch, holder, lead, members_of, new_group, newcomer, round_from, round_of,
+}
 
 // Returns none if the round has no conflict.
 fn obstacles_in(investors: List<Investor>) -> List<Obstacle>? {
@@ -78,18 +80,37 @@ fn unmet_stake(terms: FundingRound) -> StakeNotMet? {
   none
 }
 
+// Returns the request once `top_up` is added. A group has a way to do so for each member.
+fn topped_up(request: Request, top_up: Money) -> List<Request> {
+  members = match request {
+    :amount(amount) => return [:amount(amount + top_up)]
+    :members(members) => members
+  }
+
+  List.filled_by(members.size, at => {
+    var raised = copy members
+    raised[at].commitment += top_up
+    Request.members(raised)
+  })
+}
+
+fn with_lead_asking(terms: FundingRound, request: Request) -> FundingRound {
+  var changed = copy terms
+  for edit investor in changed.investors {
+    if investor.role is :lead(_) { investor.request = request }
+  }
+
+  changed
+}
+
 // Has the lead ask for the shares that the report says they need.
 fn expect_other_obstacles_to_remain(terms: FundingRound) {
   unmet = unmet_stake(terms) else return
   if not unmet.obstacles.has(:request_too_small) { return }
 
   enough = money.bill(unmet.shares_needed, terms.price) else panic("these rounds aren't vast")
-  var raised = copy terms
-  for edit investor in raised.investors {
-    if investor.role is :lead(_) { investor.request = :amount(enough) }
-  }
-
-  remaining: List<Obstacle> = unmet_stake(raised)?.obstacles else []
+  remaining: List<Obstacle> =
+    unmet_stake(with_lead_asking(terms, :amount(enough)))?.obstacles else []
   expect remaining == unmet.obstacles.filter(obstacle => obstacle is not :request_too_small)
 }
 
@@ -99,6 +120,75 @@ test "a lead who asks for enough meets just the other obstacles" (sketch: RoundS
 
 test "a lead who asks for enough meets just the other obstacles, in rounds of a real size" {
   for seed in 0..5000 { expect_other_obstacles_to_remain(lifelike_round(seed)) }
+}
+
+test "a lead who is a few dollars short is told how many" {
+  terms = FundingRound {
+    shares_outstanding: 7_200_000,
+    shares_offered: 1_799_964,
+    price: 1.6667,
+    investors: [lead("Lee", 1_500_000, stake: 10), newcomer("Rest", 3_000_000, minimum: 0)],
+  }
+
+  expect unmet_stake(terms) == StakeNotMet {
+    lead: "Lee",
+    minimum_stake: 10,
+    shares_needed: 899_997,
+    shares_allocated: 899_982,
+    obstacles: [:request_too_small],
+    top_up: 25.00,
+  }
+
+  raised = allocate(with_lead_asking(terms, :amount(1_500_025)))
+  expect raised.allocations[0].shares == 899_997 and raised.conflicts.is_empty()
+
+  as_group = with_lead_asking(terms, :members(members_of([750_000, 750_000])))
+  expect unmet_stake(as_group)?.top_up == 25.01
+}
+
+test "there's no top-up if the needed shares cost too much to count, and the round is accepted" {
+  most_money = money.Amount.units(Int.max_value())
+  terms = FundingRound {
+    shares_outstanding: Int.max_value() - 1000,
+    shares_offered: 1000,
+    price: 0.01,
+    investors: [lead("Lee", 1, stake: 100)],
+  }
+
+  expect unmet_stake(terms)?.top_up == most_money - 1
+
+  // The shares that the group lacks could be counted, but not all that it needs.
+  dearer = FundingRound { ..terms, price: 0.010001 }
+  requests: List<Request> = [:amount(1), :members(members_of([most_money - 1, 1]))]
+  for request in requests {
+    unmet = unmet_stake(with_lead_asking(dearer, request)) else panic("the stake is missed")
+    expect unmet.obstacles.has(:request_too_small) and unmet.top_up is none
+  }
+}
+
+fn expect_top_up_to_cover_stake(terms: FundingRound) {
+  unmet = unmet_stake(terms) else return
+  expect (unmet.top_up is not none) == unmet.obstacles.has(:request_too_small)
+  top_up = unmet.top_up else return
+  at = terms.investors.find_where(each => each.name == unmet.lead) else panic("no such lead")
+  request = terms.investors[at].request
+  for raised in topped_up(request, top_up) {
+    outcome = allocate(with_lead_asking(terms, raised))
+    expect outcome.allocations[at].shares_requested >= unmet.shares_needed
+  }
+
+  if request is :amount(amount) {
+    outcome = allocate(with_lead_asking(terms, :amount(amount + top_up - 0.01)))
+    expect outcome.allocations[at].shares_requested < unmet.shares_needed
+  }
+}
+
+test "a lead who adds the top-up asks for enough" (sketch: RoundSketch) {
+  expect_top_up_to_cover_stake(round_from(sketch))
+}
+
+test "a lead who adds the top-up asks for enough, in rounds of a real size" {
+  for seed in 0..1000 { expect_top_up_to_cover_stake(lifelike_round(seed)) }
 }
 
 test "a stake is measured against the shares that were really sold" {
@@ -135,20 +225,6 @@ test "a group whose commitments fall short of its minimum is reported" {
 test "a request under the minimum is reported even if it buys no share" {
   expect allocate(round_of([newcomer("Cy", 1, minimum: 2)], price: 3)).conflicts
     is [:minimum_above_request(_)]
-}
-
-// Returns the request once `top_up` is added. A group has a way to do so for each member.
-fn topped_up(request: Request, top_up: Money) -> List<Request> {
-  members = match request {
-    :amount(amount) => return [:amount(amount + top_up)]
-    :members(members) => members
-  }
-
-  List.filled_by(members.size, at => {
-    var raised = copy members
-    raised[at].commitment += top_up
-    Request.members(raised)
-  })
 }
 
 test "a newcomer who follows the report's advice can meet their minimum" {

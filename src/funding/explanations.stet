@@ -3,7 +3,7 @@
 pub module
 
 import ./conflicts { Conflict, ExercisedRight, MinimumAboveRequest, Obstacle, StakeNotMet }
-import ./money { Shares }
+import ./money { Price, Shares, costs_at_most, is_bill_for }
 import ./newcomers { PassedOver }
 import ./passes { by_right_of, left_at_turn, total_of }
 import ./round { FundingRound, Investor }
@@ -63,10 +63,28 @@ spec fn explains_stake(unmet: StakeNotMet, round: FundingRound, awards: [Award],
     and unmet.minimum_stake == lead.minimum_stake
     and unmet.shares_allocated == total_of(awards[at])
     and rules.is_fewest_for_stake(investor, unmet.shares_needed, company_shares)
+    and explains_top_up(unmet, investor, round.price)
     and any by_right: List<Shares> {
       are_rights_once_lead_asks(by_right, round, awards, at, unmet.shares_needed)
         and explains_obstacles(unmet, round, by_right, at)
     }
+}
+
+// A lead who asks alone is told the least that would cover the needed shares. A group is told the
+// cost of those that it lacks, and whichever member adds that can pay for them as well as their
+// own.
+spec fn explains_top_up(unmet: StakeNotMet, investor: Investor, price: Price) -> Bool {
+  needed = unmet.shares_needed
+  lacking = needed - rules.requested_by(investor, price)
+  is_due = lacking > 0 and costs_at_most(needed, price, Int.max_value())
+  top_up = unmet.top_up else return not is_due
+  is_due and match investor.request {
+    :amount(amount) => is_bill_for(amount.units + top_up.units, needed, price)
+    :members(members) => is_bill_for(top_up.units, lacking, price) and every member in members {
+      own = rules.affordable(member.commitment, price)
+      costs_at_most(own + lacking, price, member.commitment.units + top_up.units)
+    }
+  }
 }
 
 // What everyone takes by right once the lead asks for the `needed` shares.

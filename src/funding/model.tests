@@ -109,6 +109,7 @@ pub fn expected_conflicts(round: FundingRound) -> List<Conflict> {
           shares_needed: needed,
           shares_allocated: shares[at],
           obstacles: expected_obstacles(round, needed, requested),
+          top_up: expected_top_up(investor, round, needed, requested),
         }))
       }
       :newcomer(newcomer) => {
@@ -148,6 +149,14 @@ fn expected_obstacles(round: FundingRound, needed: Int, requested: Int) -> List<
   obstacles
 }
 
+fn expected_top_up(lead: Investor, round: FundingRound, needed: Int, requested: Int) -> Money? {
+  if requested >= needed or not covers(Int.max_value(), needed, round) { return none }
+  Amount.units(match lead.request {
+    :amount(amount) => count_until(n => covers(amount.units + n, needed, round))
+    :members(_) => count_until(n => covers(n, needed - requested, round))
+  })
+}
+
 pub fn expected_portions(investor: Investor, shares: Int, round: FundingRound) -> List<Int> {
   if investor.request is :amount(_) { return [] }
   requests = member_requests(investor, round)
@@ -181,6 +190,10 @@ fn is_stake(owned: i128, stake: Stake, company: Int) -> Bool {
 
 fn shares_for(minimum: Money, round: FundingRound) -> Int {
   count_until(n => n * round.price.units >= i128(minimum.units) * 10_000)
+}
+
+fn covers(cents: i128, shares: Int, round: FundingRound) -> Bool {
+  cents * 10_000 >= i128(shares) * round.price.units
 }
 
 fn grant(shares: Int, edit unmet: Int, edit left: Int) -> Int {
