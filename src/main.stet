@@ -25,14 +25,16 @@ fn main() -> u8 {
   }
 
   // The read is strict, since a misspelled `holding` would otherwise cost a lead their rights.
-  outcome = allocate(json.decode_strict<FundingRound>(input)) catch e {
+  round = json.decode_strict<FundingRound>(input) catch e {
     return io.report(exit_invalid_round, "allot: {e}")
   }
+
+  outcome = allocate(round) catch e { return io.report(exit_invalid_round, "allot: {e}") }
 
   output = if options.as_json {
     json.pretty(json.encode(outcome)) + "\n"
   } else {
-    report.render(outcome)
+    report.render(round, outcome)
   }
 
   io.write_stdout(output) catch e {

@@ -1,11 +1,12 @@
 // Words an outcome for the founders to read.
 import unicode
 import ./funding/allocation { Allocation, Outcome }
-import ./funding/conflicts { Conflict, Obstacle }
+import ./funding/conflicts { Conflict, Obstacle, StakeNotMet }
 import ./funding/money { Money, Shares }
 import ./funding/newcomers { PassedOver }
+import ./funding/round { FundingRound }
 
-pub fn render(outcome: Outcome) -> Text {
+pub fn render(round: FundingRound, outcome: Outcome) -> Text {
   var sections: List<Text> = [allocation_table(outcome), pass_table(outcome.allocations)]
   if not outcome.passed_over.is_empty() {
     lines = outcome.passed_over.map(passed => passed_over_line(passed))
@@ -13,7 +14,7 @@ pub fn render(outcome: Outcome) -> Text {
   }
 
   if not outcome.conflicts.is_empty() {
-    lines = outcome.conflicts.flat_map(conflict => conflict_lines(conflict))
+    lines = outcome.conflicts.flat_map(conflict => conflict_lines(conflict, round))
     sections.push(section("Promises that can't all be kept:", lines))
   }
 
@@ -83,7 +84,7 @@ fn passed_over_line(passed: PassedOver) -> Text {
     + "with {passed.shares_left.with_commas()} left at their turn."
 }
 
-fn conflict_lines(conflict: Conflict) -> List<Text> {
+fn conflict_lines(conflict: Conflict, round: FundingRound) -> List<Text> {
   match conflict {
     :stake_not_met(unmet) => {
       stake = unmet.minimum_stake.text().without_trailing_zeros()
@@ -92,8 +93,9 @@ fn conflict_lines(conflict: Conflict) -> List<Text> {
           + "and gets {unmet.shares_allocated.with_commas()}.",
       ]
 
-      asks_too_little = unmet.obstacles.has(:request_too_small)
-      for obstacle in unmet.obstacles { lines.append(obstacle_lines(obstacle, asks_too_little)) }
+      is_group =
+        round.investors.any(each => each.name == unmet.lead and each.request is :members(_))
+      for obstacle in unmet.obstacles { lines.append(obstacle_lines(obstacle, unmet, is_group)) }
       lines
     }
     :minimum_above_request(above) => [
@@ -103,13 +105,21 @@ fn conflict_lines(conflict: Conflict) -> List<Text> {
   }
 }
 
-fn obstacle_lines(obstacle: Obstacle, asks_too_little: Bool) -> List<Text> {
+fn obstacle_lines(obstacle: Obstacle, unmet: StakeNotMet, is_group: Bool) -> List<Text> {
   match obstacle {
-    :request_too_small => ["  Their own request doesn't cover that many."]
+    :request_too_small => {
+      var lines: List<Text> = ["  Their own request doesn't cover that many."]
+      if unmet.top_up is some(top_up) {
+        target = if is_group { "any one commitment" } else { "their request" }
+        lines.push("  Adding {money_text(top_up)} to {target} would cover them.")
+      }
+
+      lines
+    }
     :round_too_small => ["  That's more than the whole round."]
     :prior_rights(rights) => {
       // Until the lead asks for enough, the holders may take more than these figures say.
-      (these, takes) = if asks_too_little {
+      (these, takes) = if unmet.obstacles.has(:request_too_small) {
         ("Even if it did, these", "would take")
       } else {
         ("These", "takes")

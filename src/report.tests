@@ -1,5 +1,8 @@
 import ./funding/allocation { allocate }
-import ./funding/samples { holder, lead, new_group, newcomer, round_of }
+import ./funding/round { Investor }
+import ./funding/samples { holder, lead, members_of, new_group, newcomer, round_of }
+
+fn report_on(round: FundingRound) -> Text { render(round, allocate(round)) }
 
 fn after_tables(report: Str) -> Text { report.split_text("\n\n").list()[2..].join("\n\n") }
 
@@ -8,7 +11,7 @@ test "the report lists investors, their members, the totals and each pass" {
     holder("Ada", 500, shares: 400, right: :pro_rata),
     new_group("Club", [900, 300], minimum: 1000),
   ]
-  expect render(allocate(round_of(investors, price: 2))) == """
+  expect report_on(round_of(investors, price: 2)) == """
     Investor    Requested  Shares  Amount due
     Ada               250     250      500.00
     Club              600     600    1,200.00
@@ -27,30 +30,67 @@ test "the report lists investors, their members, the totals and each pass" {
 test "each promise that can't be kept is explained" {
   ada = holder("Ada", 1800, shares: 2400, right: :pro_rata)
   investors = [ada, lead("Lee", 300, stake: 10), newcomer("Nia", 999, minimum: 1000)]
-  expect render(allocate(round_of(investors, price: 3))).ends_with("""
+  expect report_on(round_of(investors, price: 3)).ends_with("""
     Promises that can't all be kept:
     - Lee needs 500 shares to own 10% after a full round, and gets 100.
       Their own request doesn't cover that many.
+      Adding 1,200.00 to their request would cover them.
       Even if it did, these holders would have to waive 100 shares in all:
         Ada would take 600 by right.
     - Nia gets nothing: they ask for 999.00, which is 1.00 under their minimum.
 
     """)
 
-  expect render(allocate(round_of([ada, lead("Lee", 1500, stake: 10)], price: 3))).ends_with("""
+  expect report_on(round_of([ada, lead("Lee", 1500, stake: 10)], price: 3)).ends_with("""
     - Lee needs 500 shares to own 10% after a full round, and gets 400.
       These holders would have to waive 100 shares in all:
         Ada takes 600 by right.
 
     """)
 
-  expect render(allocate(round_of([lead("Lee", 9000, stake: 50)])))
+  expect report_on(round_of([lead("Lee", 9000, stake: 50)]))
     .ends_with("  That's more than the whole round.\n")
+}
+
+test "a lead is told what to add to their request, and a group to any one commitment" {
+  lee = lead("Lee", 1_500_000, stake: 10)
+  rest = newcomer("Rest", 3_000_000, minimum: 0)
+  terms = FundingRound {
+    shares_outstanding: 7_200_000,
+    shares_offered: 1_799_964,
+    price: 1.6667,
+    investors: [lee, rest],
+  }
+
+  expect after_tables(report_on(terms)) == """
+    Promises that can't all be kept:
+    - Lee needs 899,997 shares to own 10% after a full round, and gets 899,982.
+      Their own request doesn't cover that many.
+      Adding 25.00 to their request would cover them.
+
+    """
+
+  group = Investor { ..lee, request: :members(members_of([750_000, 750_000])) }
+  expect report_on(FundingRound { ..terms, investors: [group, rest] })
+    .ends_with("  Adding 25.01 to any one commitment would cover them.\n")
+
+  club = new_group("Club", [3_000_000], minimum: 0)
+  expect report_on(FundingRound { ..terms, investors: [club, lee] })
+    .ends_with("  Adding 25.00 to their request would cover them.\n")
+}
+
+test "a lead whose shares cost too much to count is told nothing to add" {
+  terms = FundingRound { ..round_of([lead("Lee", 1, stake: 50)]), shares_outstanding: 1 << 62 }
+  expect report_on(terms).ends_with("""
+      Their own request doesn't cover that many.
+      That's more than the whole round.
+
+    """)
 }
 
 test "a group that falls short of its minimum is told what to add" {
   circle = new_group("Circle", [1000, 1000, 999.50], minimum: 3000)
-  expect render(allocate(round_of([circle], price: 3))).ends_with("""
+  expect report_on(round_of([circle], price: 3)).ends_with("""
     Promises that can't all be kept:
     - Circle gets nothing: they ask for 2,999.50, which is 0.50 under their minimum.
 
@@ -59,7 +99,7 @@ test "a group that falls short of its minimum is told what to add" {
 
 test "those who were passed over come after the passes, and before any conflicts" {
   investors = [newcomer("Small", 100, minimum: 100), newcomer("Big", 1000, minimum: 1000)]
-  expect after_tables(render(allocate(round_of(investors)))) == """
+  expect after_tables(report_on(round_of(investors))) == """
     Passed over:
     - Big needs 1,000 shares for their minimum, with 900 left at their turn.
 
@@ -72,7 +112,7 @@ test "those who were passed over come after the passes, and before any conflicts
     newcomer("Noa", 50, minimum: 20),
   ]
 
-  expect after_tables(render(allocate(round_of(crowded)))) == """
+  expect after_tables(report_on(round_of(crowded))) == """
     Passed over:
     - Ned needs 1 share for their minimum, with 0 left at their turn.
     - Noa needs 20 shares for their minimum, with 0 left at their turn.
@@ -84,12 +124,11 @@ test "those who were passed over come after the passes, and before any conflicts
 }
 
 test "a name can't forge a line of the report" {
-  expect not render(allocate(round_of([lead("Lee\nForged", 1, stake: 50)]))).contains("\nForged")
+  expect not report_on(round_of([lead("Lee\nForged", 1, stake: 50)])).contains("\nForged")
 }
 
 test "a name that ends in a right-to-left mark isn't garbled" {
-  report =
-    render(allocate(round_of([newcomer("\u{5d3}\u{5e0}\u{5d4}\u{200f}", 100, minimum: 200)])))
+  report = report_on(round_of([newcomer("\u{5d3}\u{5e0}\u{5d4}\u{200f}", 100, minimum: 200)]))
   expect report.contains("\n\u{5d3}\u{5e0}\u{5d4}  ")
   expect report.contains("\n- \u{5d3}\u{5e0}\u{5d4} gets nothing: ")
   expect not report.contains("\u{fffd}")
@@ -97,12 +136,12 @@ test "a name that ends in a right-to-left mark isn't garbled" {
 
 // Has a name in every kind of line that can hold one, and each name ends in `ending`.
 fn report_with_names(ending: Str) -> Text {
-  render(allocate(round_of([
+  report_on(round_of([
     holder("Ada{ending}", 600, shares: 2400, right: :pro_rata),
     lead("Lee{ending}", 500, stake: 10),
     newcomer("Nia{ending}", 100, minimum: 200),
     newcomer("Ned{ending}", 200, minimum: 200),
-  ])))
+  ]))
 }
 
 fn expect_names_as_in_tables(text: Str) {
