@@ -132,6 +132,10 @@ fn obstacle_lines(obstacle: Obstacle, unmet: StakeNotMet, is_group: Bool) -> Lis
         lines.push("    {holder.name} {takes} {holder.shares.with_commas()} by right.")
       }
 
+      lines.push(
+        "  That's a net figure: shares that one holder gives up and another takes up don't count."
+      )
+
       lines
     }
   }

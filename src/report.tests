@@ -37,6 +37,7 @@ test "each promise that can't be kept is explained" {
       Adding 1,200.00 to their request would cover them.
       Even if it did, these holders would have to waive 100 shares in all:
         Ada would take 600 by right.
+      That's a net figure: shares that one holder gives up and another takes up don't count.
     - Nia gets nothing: they ask for 999.00, which is 1.00 under their minimum.
 
     """)
@@ -45,11 +46,31 @@ test "each promise that can't be kept is explained" {
     - Lee needs 500 shares to own 10% after a full round, and gets 400.
       These holders would have to waive 100 shares in all:
         Ada takes 600 by right.
+      That's a net figure: shares that one holder gives up and another takes up don't count.
 
     """)
 
   expect report_on(round_of([lead("Lee", 9000, stake: 50)]))
     .ends_with("  That's more than the whole round.\n")
+}
+
+test "a waiver is called a net figure, after the last holder" {
+  terms = round_of([
+    holder("Ada", 1000, shares: 1000, right: :over_allotment),
+    holder("Bo", 250, shares: 1000, right: :pro_rata),
+    lead("Lee", 600, stake: 12),
+  ])
+
+  expect allocate(terms).allocations.map(allocation => allocation.shares) == [250, 250, 500]
+  expect after_tables(report_on(terms)) == """
+    Promises that can't all be kept:
+    - Lee needs 600 shares to own 12% after a full round, and gets 500.
+      These holders would have to waive 100 shares in all:
+        Ada takes 250 by right.
+        Bo takes 250 by right.
+      That's a net figure: shares that one holder gives up and another takes up don't count.
+
+    """
 }
 
 test "a lead is told what to add to their request, and a group to any one commitment" {
