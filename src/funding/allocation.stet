@@ -4,7 +4,7 @@ pub module
 part proofs/allocation
 
 import json { Json }
-import ./bids { bids_for, fair_take_up_is_part, is_bid_of }
+import ./bids { bid_fits_if_minimum_is_met, bids_for, fair_take_up_is_part, is_bid_of }
 import ./conflicts { Conflict, reports_stake }
 import ./explanations
 import ./groups { is_portion_of }
@@ -162,14 +162,16 @@ pub fn allocate(round: FundingRound) -> Outcome fails InvalidRound {
   proof bills_are_within_requests(round.investors, allocations)
   proof declined_shares_go_by_holding(round, bids, awards)
   proof minimums_are_kept(round, bids, allocations, awards)
+  proof newcomers_have_their_turns(round, bids, awards)
   proof short_lead_gets_the_rest(round, bids, awards)
 
   shares_sold = allocations.sum(allocation => allocation.shares)
+  amount_raised = allocations.sum(allocation => allocation.amount_due)
   Outcome {
     shares_unsold: round.shares_offered - shares_sold,
     passed_over: newcomers.passed_over(round, bids, awards),
     conflicts: conflicts.find(round, bids, awards, shares_sold),
-    amount_raised: allocations.sum(allocation => allocation.amount_due),
+    amount_raised,
     allocations,
   }
 }

@@ -1,7 +1,7 @@
 // Finds the newcomers whose minimum didn't fit when their turn came.
 pub module
 
-import ./bids { is_bid_of }
+import ./bids { bid_fits_if_minimum_is_met, is_bid_of }
 import ./explanations
 import ./money { Shares }
 import ./passes { Award, Bid }
@@ -20,9 +20,14 @@ internal fn passed_over(round: FundingRound, bids: [Bid], awards: [Award]) -> Li
     is_bid_of(bids[at], investor, round, as_given)
   }
 
-  proved require awards.sum(award => passes.total_of(award)) <= round.shares_offered
+  proved require passes.left_at_turn(round.shares_offered, awards, awards.size) >= 0
   claim never panics
   claim explanations.lists_passed_over(result, round, awards, awards.size)
+
+  prove every award in awards {
+    passes.by_right_of(award) + award.minimum_stake
+      <= awards.sum(each => passes.by_right_of(each) + each.minimum_stake)
+  }
 
   var found = List<PassedOver>()
   var left = round.shares_offered - awards.sum(award => award.by_right() + award.minimum_stake)
@@ -30,6 +35,8 @@ internal fn passed_over(round: FundingRound, bids: [Bid], awards: [Award]) -> Li
     invariant left == passes.left_at_turn(round.shares_offered, awards, at)
     invariant explanations.lists_passed_over(found, round, awards, at)
 
+    proof bid_fits_if_minimum_is_met(bid, round.investors[at], round, left)
+    prove explanations.is_passed_over(round, awards, at) == (left < bid.minimum <= bid.requested)
     if left < bid.minimum <= bid.requested {
       newcomer = round.investors[at].name
       found.push(PassedOver { newcomer, shares_needed: bid.minimum, shares_left: left })

@@ -77,6 +77,7 @@ internal fn run(offered: Shares, bids: [Bid]) -> List<Award> {
   claim every at, bid in bids { is_fair_take_up(result[at].over_allotment, bid, bids) }
   claim every at, bid in bids { result[at].minimum_stake <= bid.needed_for_stake }
   claim every at, bid in bids { is_acceptable(bid, total_of(result[at]), unsold) }
+  claim every at, bid in bids { is_turn(bid, result[at], left_at_turn(offered, result, at)) }
 
   // The lead is only cut if nothing is left for anyone who comes after them.
   claim every at, bid in bids {
@@ -124,6 +125,8 @@ internal fn run(offered: Shares, bids: [Bid]) -> List<Award> {
     every at in 0..bids.size { minimum_check[at] == 0 and discretionary[at] == 0 }
   }
 
+  proof turns_are_kept(offered, bids, awards, with_lead, minimum_check)
+
   // These two halves make the lead's claim several times quicker to prove.
   prove if with_lead.sum() == offered { ends_with_lead(awards, offered) }
   prove every at, bid in bids {
@@ -137,6 +140,18 @@ internal fn run(offered: Shares, bids: [Bid]) -> List<Award> {
 internal spec fn ends_with_lead(awards: [Award], offered: Int) -> Bool {
   awards.sum(award => by_right_of(award)) + awards.sum(award => award.minimum_stake) == offered
     and every award in awards { award.minimum_check == 0 and award.discretionary == 0 }
+}
+
+// A newcomer gets their minimum in pass 4 if it fits in what's `left`, and otherwise nothing at
+// all.
+internal spec fn is_turn(bid: Bid, award: Award, left: Int) -> Bool {
+  left >= 0
+    and award.minimum_check == admitted_with(bid, left)
+    and (award.minimum_check == bid.minimum or total_of(award) == 0)
+}
+
+spec fn admitted_with(bid: Bid, left: Int) -> Int {
+  if bid.minimum <= min(bid.requested, left) { bid.minimum } else { 0 }
 }
 
 internal spec fn is_acceptable(bid: Bid, shares: Int, unsold: Int) -> Bool {
@@ -216,6 +231,7 @@ fn top_up_lead(pool: Shares, bids: [Bid], granted: [Shares]) -> List<Shares> {
 fn admit_newcomers(pool: Shares, bids: [Bid]) -> List<Shares> {
   claim result.size == bids.size and result.sum() <= pool
   claim every at, bid in bids { is_admission(bid, result[at], pool - result.sum()) }
+  claim every at, bid in bids { result[at] == admitted_with(bid, pool - result[..at].sum()) }
 
   var admitted = List<Shares>(), left = pool
   for at, bid in bids {
@@ -223,6 +239,9 @@ fn admit_newcomers(pool: Shares, bids: [Bid]) -> List<Shares> {
 
     // What's left only shrinks, so a minimum that didn't fit earlier still doesn't.
     invariant every i in 0..at { is_admission(bids[i], admitted[i], left) }
+    invariant every i in 0..at {
+      admitted[i] == admitted_with(bids[i], pool - admitted[..i].sum())
+    }
 
     shares = if bid.minimum <= min(bid.requested, left) { bid.minimum } else { 0 }
     admitted.push(shares)
@@ -272,4 +291,34 @@ proof fn totals_add_up(awards: [Award], a: [Shares], b: [Shares]) {
   claim awards.sum(award => total_of(award)) == a.sum() + b.sum()
 
   if awards.size > 0 { totals_add_up(awards[1..], a[1..], b[1..]) }
+}
+
+proof fn turns_are_kept(
+  offered: Int,
+  bids: [Bid],
+  awards: [Award],
+  with_lead: [Shares],
+  admitted: [Shares],
+) {
+  spec pool = offered - with_lead.sum()
+
+  require awards.size == bids.size and with_lead.size == bids.size and admitted.size == bids.size
+  require admitted.sum() <= pool
+  require every at, award in awards {
+    with_lead[at] == by_right_of(award) + award.minimum_stake
+      and admitted[at] == award.minimum_check
+  }
+
+  require every at, bid in bids {
+    admitted[at] == admitted_with(bid, pool - admitted[..at].sum())
+  }
+
+  require every at, bid in bids { admitted[at] == bid.minimum or total_of(awards[at]) == 0 }
+
+  claim every at, bid in bids { is_turn(bid, awards[at], left_at_turn(offered, awards, at)) } by {
+    prove awards[..at].map(award => award.minimum_check) == admitted[..at]
+    prove admitted[..at].sum() <= admitted.sum()
+  }
+
+  prove awards.map(award => by_right_of(award) + award.minimum_stake) == with_lead
 }

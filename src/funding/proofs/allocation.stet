@@ -59,6 +59,26 @@ proof fn minimums_are_kept(
   }
 }
 
+proof fn newcomers_have_their_turns(round: FundingRound, bids: [Bid], awards: [Award]) {
+  require bids.size == round.investors.size and awards.size == bids.size
+  require every at, investor in round.investors { is_bid_of(bids[at], investor, round, as_given) }
+  require every at, bid in bids {
+    passes.is_turn(bid, awards[at], passes.left_at_turn(round.shares_offered, awards, at))
+  }
+
+  claim every at, investor in round.investors {
+    left = passes.left_at_turn(round.shares_offered, awards, at)
+    had_their_turn(awards[at], investor, round.price, left)
+  } by {
+    bid_fits_if_minimum_is_met(
+      bids[at],
+      investor,
+      round,
+      passes.left_at_turn(round.shares_offered, awards, at),
+    )
+  }
+}
+
 proof fn short_lead_gets_the_rest(round: FundingRound, bids: [Bid], awards: [Award]) {
   require bids.size == round.investors.size and awards.size == bids.size
   require round.investors.count(investor => investor.role is :lead(_)) <= 1

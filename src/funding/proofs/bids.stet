@@ -1,4 +1,4 @@
-// Carries what the passes claim about rights over to the investors who made the bids.
+// Carries what the passes claim about rights and minimums over to the investors who made the bids.
 part of bids
 
 internal proof fn rights_are_the_investors(
@@ -62,4 +62,17 @@ proof fn demand_is_take_up(
 
   spec takers = bids.map(bid => passes.taker_of(bid))
   claim demand(takers, shares, per) == rules.take_up_at_rate(round, shares, per, lead_asks)
+}
+
+internal proof fn bid_fits_if_minimum_is_met(
+  bid: Bid,
+  investor: Investor,
+  round: FundingRound,
+  left: Int,
+) {
+  require is_bid_of(bid, investor, round, as_given) and left >= 0
+  claim (bid.minimum > bid.requested) == rules.asks_below_minimum(investor)
+  claim (bid.minimum <= left) == rules.meets_minimum(investor, left, round.price)
+
+  validity.request_pays_for_its_shares(investor, round.price)
 }
