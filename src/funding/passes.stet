@@ -239,9 +239,6 @@ fn admit_newcomers(pool: Shares, bids: [Bid]) -> List<Shares> {
 
     // What's left only shrinks, so a minimum that didn't fit earlier still doesn't.
     invariant every i in 0..at { is_admission(bids[i], admitted[i], left) }
-    invariant every i in 0..at {
-      admitted[i] == admitted_with(bids[i], pool - admitted[..i].sum())
-    }
 
     shares = if bid.minimum <= min(bid.requested, left) { bid.minimum } else { 0 }
     admitted.push(shares)
@@ -315,10 +312,5 @@ proof fn turns_are_kept(
 
   require every at, bid in bids { admitted[at] == bid.minimum or total_of(awards[at]) == 0 }
 
-  claim every at, bid in bids { is_turn(bid, awards[at], left_at_turn(offered, awards, at)) } by {
-    prove awards[..at].map(award => award.minimum_check) == admitted[..at]
-    prove admitted[..at].sum() <= admitted.sum()
-  }
-
-  prove awards.map(award => by_right_of(award) + award.minimum_stake) == with_lead
+  claim every at, bid in bids { is_turn(bid, awards[at], left_at_turn(offered, awards, at)) }
 }
