@@ -100,6 +100,16 @@ test "a lead is told what to add to their request, and a group to any one commit
     .ends_with("  Adding 25.00 to their request would cover them.\n")
 }
 
+test "the top-up comes straight after its obstacle, even for a group with no members yet" {
+  nobody = Investor { ..lead("Lee", 0, stake: 50), request: :members([]) }
+  expect report_on(round_of([nobody])).ends_with("""
+      Their own request doesn't cover that many.
+      Adding 2,500.00 to any one commitment would cover them.
+      That's more than the whole round.
+
+    """)
+}
+
 test "a lead whose shares cost too much to count is told nothing to add" {
   terms = FundingRound { ..round_of([lead("Lee", 1, stake: 50)]), shares_outstanding: 1 << 62 }
   expect report_on(terms).ends_with("""

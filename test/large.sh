@@ -33,6 +33,14 @@ awk '
   END { exit !(investors == 100002 && sold == 300000000 && group > 0 && portions == group) }
 ' outcome.json
 
+# In a smaller round the lead takes what rights leave, so everyone with a minimum is passed over: the
+# group, and all but 17 of the 50,000 newcomers.
+sed 's/"shares_offered": 300000000/"shares_offered": 100000000/' round.json > small.json
+code=0
+"$PROGRAM" small.json > report || code=$?
+[ "$code" = 3 ]
+[ "$(grep -c ' for their minimum, with 0 left at their turn\.$' report)" = 49984 ]
+
 # Output that can't be written isn't a success.
 if [ -c /dev/full ]; then
   code=0
