@@ -1,7 +1,8 @@
 # Notes
 
 ## Open questions
-None.
+- **What if adding a `top_up` takes the round's cents or shares to 2^63?** The top-up is still given,
+  and the raised round is refused like any other that's too large.
 
 ## Rules that must always hold
 1. The company never sells more shares than it offered, and only whole ones.
@@ -56,6 +57,7 @@ None.
 - A group asks for the whole shares that each member's commitment buys. Their change isn't pooled: at
   $3 a share, three commitments of $250 ask for 249 shares. So a group that commits just the cost of
   its pro rata right can fall short of it, and one that commits just its minimum can get in for less.
+  That's under a share's price for each member, so with many small members it can be far less.
 - A group's members are all scaled back by the same fraction.
 
 ### The round and its names

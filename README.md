@@ -2,8 +2,8 @@
 
 Divides a startup's share offering among existing investors with contractual rights, a lead investor
 and newcomers. It gives each investor's shares and amount due, each member's portion of a group's
-investment, and the promises that can't all be kept. The library is in src/funding, and `allot` is a
-small command that drives it.
+investment, the newcomers who were passed over, and the promises that can't all be kept. The library
+is in src/funding, and `allot` is a small command that drives it.
 
 ## The passes
 Each pass divides what the earlier ones have left, and gives nobody more than they asked for.
@@ -14,8 +14,10 @@ Each pass divides what the earlier ones have left, and gives nobody more than th
    proportion to their holdings.
 3. **Minimum stake.** The lead is brought up to their percentage of the company after a full round.
 4. **Minimum check.** Each newcomer gets their minimum if it still fits, in the order of the list.
+   It's rounded up to whole shares, except that a request that reaches it in money, such as a fixed
+   check, needs only the shares that it buys.
 5. **Discretionary.** The rest meets the same fraction of what everyone still wants, apart from
-   newcomers who were passed over.
+   newcomers who didn't get their minimum.
 
 NOTES.md has the choices behind this order, and the finer rules.
 
@@ -40,6 +42,9 @@ Build it with `stet release -o out/allot`. Then:
     Founders Circle         -               -              -        160,000         48,000
     Late Capital            -               -              -              -              -
 
+    Passed over:
+    - Late Capital needs 320,000 shares for their minimum, with 240,000 left at their turn.
+
 `--json` prints the outcome as JSON. With no file, it reads standard input, so this shows a stake
 that can't be met, and what stands in its way:
 
@@ -47,6 +52,15 @@ that can't be met, and what stands in its way:
 
 It exits with 0 if every promise is kept, 3 if one isn't (the allocation is still printed), 1 for a
 mistake in the round, 2 for a wrong option or a file that can't be read, and 4 if output was lost.
+Passing over a newcomer breaks no promise.
+
+The JSON explains each shortfall in one of these:
+
+| Where | Fields |
+|-|-|
+| `passed_over` | `newcomer`, `shares_needed`, and `shares_left` at their turn |
+| `minimum_above_request`, in `conflicts` | `newcomer`, `amount_requested`, `minimum_check`, and the difference as `top_up` |
+| `stake_not_met`, in `conflicts` | `lead`, `minimum_stake`, `shares_needed`, `shares_allocated`, `obstacles`, and a `top_up` if the request is too small |
 
 To describe your own round, start from [examples/seed.json](examples/seed.json). Money has up to two
 decimal places, a price six and a percentage four.
@@ -97,7 +111,11 @@ fn main() {
 - Shares are whole, and those sold and unsold add up to the round.
 - Nobody gets or pays for more than they asked for. A bill is the cost of the shares, rounded up to a
   cent, and the amount raised is the sum of the bills.
-- A newcomer gets at least their minimum check's worth, or nothing.
+- A newcomer gets at least their minimum check's worth, or nothing. The one exception is a request
+  that reaches the minimum in money and is filled in full.
+- Newcomers get in by their order in the list, each just if their request reaches their minimum and
+  the shares for it still fit. Those whose shares don't fit are listed as passed over, once each, with
+  what they needed and what was left at their turn. Nobody else is.
 - Each holder gets all of the pro rata right that they exercise. No declined share goes to anyone
   else while a holder with the right to take it up wants it.
 - Each holder with that right gets their own part of the declined shares, by holding and up to their
@@ -105,8 +123,11 @@ fn main() {
 - While the lead is short of their stake in a full round and of their request, they get all that the
   rights of others leave, and other investors get shares only by right.
 - The conflicts are just these, once each: a lead who misses their stake, and a newcomer whose
-  minimum is above what their request buys. Every figure in them is true.
-- A group that's short of its minimum is given an amount that's enough for any one member to add.
+  request is below their minimum in money. Every figure in them is true.
+- A newcomer's top-up is just what their request lacks. A lead who misses their stake has one just
+  when their request is too small and the cost of the needed shares can be counted. It's the least
+  that covers those shares, or for a group the cost of those it lacks, which is enough for any one
+  member to add.
 - A missed stake lists each of the three obstacles just when it applies, and always at least one.
   Where rights are in the way, it names just the other holders who use theirs, and what each takes.
   If the lead asked for too little, rights are judged as they'd stand once the lead asks for enough.
@@ -123,16 +144,16 @@ two names are the same.
 - Whose part is rounded up when a division leaves odd shares. So the proofs would let one share of a
   holder's part of the declined shares go to another holder. The same goes for the parts that a
   waiver is worked out from, when the lead asked for too little.
-- That pass 3 gives the lead no more than their stake, which newcomers get in, and what each
-  investor gets in pass 5.
+- That pass 3 gives the lead no more than their stake, and what each investor gets in pass 5.
 - That doing what a conflict advises, and allocating again, turns out as it said. That's tested for
-  a lead who asks for enough, and for a newcomer who raises their request.
+  a lead who asks for enough, and for a lead or a newcomer who adds their top-up.
 - Which reason a refusal gives.
-- The command, its JSON and its report, up to a round of 100,000 investors.
+- The command, its JSON and its report, including how names are printed, up to a round of 100,000
+  investors.
 
-Shares by pass, members' shares and conflicts are also compared with a plain model, which covers the
-odd shares and passes 3 to 5. It runs on small rounds with many ties, and on rounds with millions or
-billions of shares at prices from 0.000001 to 1,000.
+Shares by pass, members' shares, those passed over and conflicts are also compared with a plain
+model, which covers the odd shares and passes 3 to 5. It runs on small rounds with many ties, and on
+rounds with millions or billions of shares at prices from 0.000001 to 1,000.
 
 **Checked at run time:** the ranges of a round's fields, such as a price above 0, as the round is
 read or built, and overflow in the report's totals.
