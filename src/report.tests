@@ -128,6 +128,12 @@ test "a group that falls short of its minimum is told what to add" {
     """)
 }
 
+test "a shortfall of thousands has its commas" {
+  expect report_on(round_of([newcomer("Nia", 10_000, minimum: 25_000)])).ends_with(
+    "- Nia gets nothing: they ask for 10,000.00, which is 15,000.00 under their minimum.\n"
+  )
+}
+
 test "those who were passed over come after the passes, and before any conflicts" {
   investors = [newcomer("Small", 100, minimum: 100), newcomer("Big", 1000, minimum: 1000)]
   expect after_tables(report_on(round_of(investors))) == """
