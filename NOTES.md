@@ -1,8 +1,11 @@
 # Notes
 
 ## Open questions
-- **What if adding a `top_up` takes the round's cents or shares to 2^63?** The top-up is still given,
-  and the raised round is refused like any other that's too large.
+- **Is a conversion `by` its cap if the cap is only better by a fraction that's rounded away?** No.
+  Whole shares are compared, so 62.9 by the cap and 62.5 by the discount is 62 by "discount".
+- **May a holder of no shares take up declined ones?** That's someone who is listed with 0 shares, and
+  whose convertibles are too small to get one. The round is accepted, but declined shares go by
+  holding, so they get none in pass 2, even if nobody else wants them. They take part in pass 5.
 
 ## Rules that must always hold
 1. The company never sells more shares than it offered, and only whole ones.
@@ -19,8 +22,24 @@
    once, with true figures.
 10. Adding a `top_up` to the request, or to any one member's commitment, removes the shortfall in the
     request that it was given for.
+11. Each convertible gets the best of its terms at the reported capitalization, which is exactly the
+    outstanding shares plus the converted ones.
+12. Each of the company's shares is counted exactly once, in `ownership` or `other_holders`.
+13. Converted shares count as held in all of these rules.
 
 ## Other rules
+### Convertibles
+- Each convertible is rounded down by itself, even if its holder has several.
+- Of the capitalizations that fit, the largest is used, up to ten times the outstanding shares.
+- Converted shares come on top of the round, however much of it is sold. They aren't billed, and count
+  toward no request, minimum check or amount raised.
+- A convertible belongs to the investor with the same name, which may be a group, but never to a
+  group's member. Its holder needn't be an investor.
+- Converted shares enlarge a right and count toward the lead's stake, but give nobody a right. A
+  newcomer who has some is still a newcomer.
+- Everyone who is an investor or holds a convertible is listed in `ownership`, even with no shares.
+  Percentages are rounded down, so they can add up to less than 100.
+
 ### Rights and the lead
 - A pro rata right is rounded down, since rights that were rounded up could add up to more than the
   round. So a holder's percentage can slip by less than one share.
@@ -28,7 +47,7 @@
   whoever is listed first.
 - Both rights outrank the lead's stake, since they're contracts and it's a demand. A lead who falls
   short gets all that the rights leave, up to their request, and is billed for it.
-- What the lead holds already, and what they buy by right, count toward their stake.
+- What the lead holds already, what they convert and what they buy by right count toward their stake.
 - A stake is only reported as missed if it's missed among the shares that were really sold. The
   shares that the report says it needs are for a full round.
 - A lead whose request is too small is given a `top_up`, the least money that makes it cover those
@@ -63,11 +82,17 @@
 ### The round and its names
 - The round's size is in shares. Requests and minimum checks are money.
 - A round needs no lead, and no investors. It's refused if it has two leads, if its investors hold
-  more than is outstanding, or if its shares or cents add up to 2^63 or more. So is a round in
-  which the shares that a newcomer's minimum is worth, or the cents that they'd cost, come to that
-  many.
+  more than is outstanding before the conversion, or if its shares or cents add up to 2^63 or more.
+  So is a round in which the shares that a newcomer's minimum is worth, or the cents that they'd
+  cost, come to that many.
+- A `top_up` is given even if adding it would take the round's cents or shares to 2^63. The raised
+  round is then refused like any other that's too large.
+- A holding of 0 is refused, unless that investor has a convertible.
+- A round with convertibles is too large if their cents, or ten times the outstanding shares plus
+  those offered, come to 2^63 or more. Otherwise it's refused if, at a capitalization of ten times
+  the outstanding shares, they would get over nine tenths of it.
 - A name can't be blank, or be listed twice among the investors or within one group, even in another
-  case or with spaces around it. One person may be in several groups.
+  case or with spaces around it. One person may be in several groups, and hold several convertibles.
 - Names that differ by an invisible character, such as a zero-width space, or by the spaces inside
   them, are different names.
 - A name is printed the same way everywhere in the report. Its invisible direction marks are left
