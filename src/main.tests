@@ -125,6 +125,70 @@ test "a mistake in the round exits with 1, and says what it is" with scenarios {
   })
 }
 
+// A round of 4,000 shares that has no investors, and a convertible of Sam's with these fields.
+fn with_convertible(fields: Str) -> Text {
+  `{"shares_outstanding": 4000, "shares_offered": 1000, "price": 1, "investors": [], `
+    + `"convertibles": [{"name": "Sam", `
+    + fields
+    + "}]}"
+}
+
+test "the JSON has the capitalization and the conversions, even if there are none" with scenarios {
+  with_tool(() => {
+    ran = run_command(
+      "--json",
+      input: with_convertible(`"amount": 900, "cap": {"post_money": 1000}`),
+    )
+    expect ran.exit_code == 0
+    expect compact(ran.stdout).contains(
+      `"capitalization":40000,`
+        + `"conversions":[{"name":"Sam","amount":900.00,"shares":36000,"by":"cap"}]`
+    )
+
+    expect compact(run_command("--json seed.json").stdout)
+      .contains(`"capitalization":8000000,"conversions":[]`)
+  })
+}
+
+// Each is a convertible's fields, and the message.
+const convertible_mistakes: [(Str, Str)] = [
+  (
+    `"amount": 901, "cap": {"post_money": 1000}`,
+    "the convertibles would take over 90% of the company",
+  ),
+  (
+    `"amount": 900, "discount": 100`,
+    `"convertibles[0].discount": must be a percentage from 0 to under 100`,
+  ),
+  (
+    `"amount": 900, "discount": -1`,
+    `"convertibles[0].discount": must be a percentage from 0 to under 100`,
+  ),
+  (`"amount": 0`, `"convertibles[0].amount": must be more than 0`),
+  (
+    `"amount": 900, "cap": {"post_money": 0}`,
+    `"convertibles[0].cap.post_money": must be more than 0`,
+  ),
+  (
+    `"amount": 900, "cap": {"pre_money": 0}`,
+    `"convertibles[0].cap.pre_money": must be more than 0`,
+  ),
+  (
+    `"amount": 900, "discont": 20`,
+    `"convertibles[0]": line 1: discont isn't allowed here. Did you mean discount?`,
+  ),
+  (`"amount": 900}, {"name": " ", "amount": 1`, `"convertibles[1].name": can't be blank`),
+]
+
+test "a mistake in a convertible exits with 1, and says what it is" with scenarios {
+  with_tool(() => {
+    for (fields, message) in convertible_mistakes {
+      expect run_command("", input: with_convertible(fields))
+        == CommandResult { exit_code: 1, stderr: "allot: {message}\n" }
+    }
+  })
+}
+
 test "a missing file or an unknown option exits with 2" with scenarios {
   with_tool(() => {
     expect run_command("none.json").exit_code == 2

@@ -6,6 +6,7 @@ part proofs/allocation
 import json { Json }
 import ./bids { bid_fits_if_minimum_is_met, bids_for, fair_take_up_is_part, is_bid_of }
 import ./conflicts { Conflict, reports_stake }
+import ./conversion { Conversion }
 import ./explanations
 import ./groups { is_portion_of }
 import ./money { Money, Price, Shares }
@@ -24,6 +25,8 @@ pub data Outcome {
   amount_raised: Money,
   passed_over: List<PassedOver>,  // The newcomers whose minimums didn't fit, in the same order.
   conflicts: List<Conflict>,      // The promises that couldn't be kept.
+  capitalization: Shares,         // The outstanding shares and the converted ones.
+  conversions: List<Conversion>,  // One for each convertible, in the same order.
 }
 
 pub Outcome is Json
@@ -152,6 +155,8 @@ pub fn allocate(round: FundingRound) -> Outcome fails InvalidRound {
   }
 
   bids = bids_for(round)
+  capitalization = conversion.capitalization(round)
+  conversions = conversion.convert(round, capitalization)
   proof validity.each_request_is_countable(round.investors)
   awards = passes.run(round.shares_offered, bids)
   allocations = List.filled_by(bids.size, at => {
@@ -173,6 +178,8 @@ pub fn allocate(round: FundingRound) -> Outcome fails InvalidRound {
     conflicts: conflicts.find(round, bids, awards, shares_sold),
     amount_raised,
     allocations,
+    capitalization,
+    conversions,
   }
 }
 

@@ -4,11 +4,9 @@ part proofs/bids
 import ./apportion { demand }
 import ./money { Money, Price, Shares }
 import ./passes { Bid }
-import ./round { FundingRound, InvalidRound, Investor, Percent, reject_too_large }
+import ./round { FundingRound, InvalidRound, Investor, hundred_percent, reject_too_large }
 import ./rules { as_given }
 import ./validity { is_countable, minimum_is_billable, minimum_is_countable }
-
-const whole_company: Percent = 100
 
 internal spec fn is_bid_of(
   bid: Bid,
@@ -141,7 +139,7 @@ internal fn needed_for_stake(investor: Investor, company_shares: Shares) -> Shar
   claim rules.is_fewest_for_stake(investor, result, company_shares)
 
   :lead(lead) = investor.role else return 0
-  stake = company_shares.mul_div(lead.minimum_stake.units, whole_company.units, :ceiling)
+  stake = company_shares.mul_div(lead.minimum_stake.units, hundred_percent.units, :ceiling)
     else panic("a stake is at most the whole company")
   max(stake - investor.shares_held(), 0)
 }

@@ -5,12 +5,13 @@ pub type Shares = Int where it >= 0
 
 pub type Amount = Decimal(2)
 pub type Money = Amount where it >= 0, "can't be negative"
+pub type SomeMoney = Amount where it > 0, "must be more than 0"
 
 // A price per share usually has more places than a check does.
 pub type UnitAmount = Decimal(6)
 pub type Price = UnitAmount where it > 0, "must be more than 0"
 
-const price_units_per_cent = 10_000
+internal const price_units_per_cent = 10_000
 
 // Compares before any rounding, in millionths.
 pub spec fn costs_at_most(shares: Int, price: Price, cents: Int) -> Bool {

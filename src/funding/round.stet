@@ -3,7 +3,7 @@ pub module
 
 import json { Json }
 import unicode
-import ./money { Money, Price, Shares }
+import ./money { Money, Price, Shares, SomeMoney }
 import ./validity
 
 pub type Name = Text where not it.is_blank(), "can't be blank"
@@ -11,12 +11,16 @@ pub type SomeShares = Int where it >= 1
 
 pub type Percent = Decimal(4)
 pub type Stake = Percent where 0 <= it <= 100, "must be a percentage from 0 to 100"
+pub type Discount = Percent where 0 <= it < 100, "must be a percentage from 0 to under 100"
+
+internal const hundred_percent: Percent = 100
 
 pub data FundingRound {
   shares_outstanding: SomeShares,  // Before the round, including those of founders and staff.
   shares_offered: SomeShares,
   price: Price,
   investors: List<Investor>,  // In the founders' order of preference.
+  convertibles: List<Convertible> = [],
 }
 
 pub FundingRound is Json
@@ -39,6 +43,12 @@ pub type Right = no_right | pro_rata | over_allotment
 pub data Lead { minimum_stake: Stake, holding: Holding? = none }
 
 pub data Newcomer { minimum_check: Money }
+
+// A SAFE or a note, which becomes shares in this round. Its amount includes any interest.
+pub data Convertible { name: Name, amount: SomeMoney, discount: Discount = 0, cap: Cap? = none }
+
+// A valuation of the company with the converted shares, or without them.
+pub type Cap = post_money(SomeMoney) | pre_money(SomeMoney)
 
 pub fn Investor.holding(self) -> Holding? {
   match @role {
@@ -69,6 +79,7 @@ pub type InvalidRound =
   | several_leads
   | holdings_exceed_outstanding
   | too_large
+  | convertibles_take_too_much
 
 pub InvalidRound is Shown {
   fn text(self) -> LogLine {
@@ -77,6 +88,7 @@ pub InvalidRound is Shown {
       :several_leads => "a round can have only one lead"
       :holdings_exceed_outstanding => "the investors hold more shares than are outstanding"
       :too_large => "the shares or the money add up to more than can be counted"
+      :convertibles_take_too_much => "the convertibles would take over 90% of the company"
     }
   }
 }

@@ -1,12 +1,26 @@
 // Short ways for tests to write a round.
-import ./money { Amount, Money, Price, UnitAmount }
+import ./money { Amount, Money, Price, SomeMoney, UnitAmount }
 import ./round {
-  FundingRound, Holding, Investor, Lead, Member, Name, Newcomer, Percent, Right, SomeShares, Stake,
+  Cap, Convertible, Discount, FundingRound, Holding, Investor, Lead, Member, Name, Newcomer,
+  Percent, Right, SomeShares, Stake,
 }
 
 // A company of 4,000 shares sells 1,000 more.
-pub fn round_of(investors: List<Investor>, price: Price = 1) -> FundingRound {
-  FundingRound { shares_outstanding: 4000, shares_offered: 1000, price, investors }
+pub fn round_of(
+  investors: List<Investor>,
+  price: Price = 1,
+  convertibles: List<Convertible> = [],
+) -> FundingRound {
+  FundingRound { shares_outstanding: 4000, shares_offered: 1000, price, investors, convertibles }
+}
+
+pub fn safe(
+  name: Name,
+  amount: SomeMoney,
+  discount: Discount = 0,
+  cap: Cap? = none,
+) -> Convertible {
+  Convertible { name, amount, discount, cap }
 }
 
 pub fn holder(name: Name, request: Money, shares: SomeShares, right: Right) -> Investor {
