@@ -11,6 +11,7 @@ import ./explanations
 import ./groups { is_portion_of }
 import ./money { Money, Price, Shares }
 import ./newcomers { PassedOver }
+import ./ownership
 import ./passes { Bid, total_of }
 import ./round { FundingRound, InvalidRound, Investor, Name }
 import ./rules { as_given }
@@ -154,9 +155,13 @@ pub fn allocate(round: FundingRound) -> Outcome fails InvalidRound {
     }
   }
 
-  bids = bids_for(round)
+  round.validate()
   capitalization = conversion.capitalization(round)
   conversions = conversion.convert(round, capitalization)
+  holders = ownership.holders(round, conversions)
+  converted = ownership.as_converted(round, capitalization, holders)
+
+  bids = bids_for(converted)
   proof validity.each_request_is_countable(round.investors)
   awards = passes.run(round.shares_offered, bids)
   allocations = List.filled_by(bids.size, at => {
@@ -165,17 +170,17 @@ pub fn allocate(round: FundingRound) -> Outcome fails InvalidRound {
 
   proof awards_are_kept(allocations, awards)
   proof bills_are_within_requests(round.investors, allocations)
-  proof declined_shares_go_by_holding(round, bids, awards)
-  proof minimums_are_kept(round, bids, allocations, awards)
-  proof newcomers_have_their_turns(round, bids, awards)
-  proof short_lead_gets_the_rest(round, bids, awards)
+  proof declined_shares_go_by_holding(converted, bids, awards)
+  proof minimums_are_kept(converted, bids, allocations, awards)
+  proof newcomers_have_their_turns(converted, bids, awards)
+  proof short_lead_gets_the_rest(converted, bids, awards)
 
   shares_sold = allocations.sum(allocation => allocation.shares)
   amount_raised = allocations.sum(allocation => allocation.amount_due)
   Outcome {
     shares_unsold: round.shares_offered - shares_sold,
-    passed_over: newcomers.passed_over(round, bids, awards),
-    conflicts: conflicts.find(round, bids, awards, shares_sold),
+    passed_over: newcomers.passed_over(converted, bids, awards),
+    conflicts: conflicts.find(converted, bids, awards, shares_sold),
     amount_raised,
     allocations,
     capitalization,

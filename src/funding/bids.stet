@@ -23,7 +23,7 @@ internal spec fn is_bid_of(
     and rules.is_fewest_for_minimum(investor, bid.minimum, round.price)
 }
 
-// Returns a bid for each investor, or fails if the round is invalid.
+// Returns a bid for each investor, or fails if their shares are too many to count.
 internal fn bids_for(round: FundingRound) -> List<Bid> {
   claim never panics
   claim succeeds
@@ -46,7 +46,6 @@ internal fn bids_for(round: FundingRound) -> List<Bid> {
   // Every pro rata right can be honored at once.
   claim if succeeds { result.sum(bid => bid.entitlement) <= round.shares_offered }
 
-  round.validate()
   proof validity.each_request_is_countable(round.investors)
   bids = round.investors.map(investor => bid_for(investor, round))
   prove bids.map(bid => bid.requested)

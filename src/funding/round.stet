@@ -34,7 +34,8 @@ pub data Member { name: Name, commitment: Money }
 
 pub type Role = existing(Holding) | lead(Lead) | newcomer(Newcomer)
 
-pub data Holding { shares: SomeShares, right: Right }
+// The shares may be 0 for someone who has a convertible, to give them a right by side letter.
+pub data Holding { shares: Shares, right: Right }
 
 // Whoever may take up what others decline also has the pro rata right.
 pub type Right = no_right | pro_rata | over_allotment
@@ -77,6 +78,7 @@ internal fn Request.total(self) -> Money {
 pub type InvalidRound =
   | repeated_name(Text)
   | several_leads
+  | empty_holding(Text)
   | holdings_exceed_outstanding
   | too_large
   | convertibles_take_too_much
@@ -86,6 +88,7 @@ pub InvalidRound is Shown {
     match self {
       :repeated_name(name) => "{name} is listed twice"
       :several_leads => "a round can have only one lead"
+      :empty_holding(name) => "{name} has a holding of 0 shares, and no convertible"
       :holdings_exceed_outstanding => "the investors hold more shares than are outstanding"
       :too_large => "the shares or the money add up to more than can be counted"
       :convertibles_take_too_much => "the convertibles would take over 90% of the company"
@@ -98,6 +101,7 @@ internal fn FundingRound.validate(self) {
   claim never panics
   claim succeeds == validity.is_consistent(self)
 
+  @reject_empty_holdings()
   reject_repeats(@investors.map(investor => investor.name))
   for at, investor in @investors {
     invariant every i in 0..at { validity.has_distinct_members(@investors[i]) }
@@ -115,6 +119,15 @@ internal fn FundingRound.validate(self) {
   requests = @investors.map(investor => i128(investor.request.cents()))
   prove requests == @investors.map(investor => validity.cents_of(investor.request))
   reject_too_large(requests.sum())
+}
+
+fn FundingRound.reject_empty_holdings(self) {
+  converting = Set.of(@convertibles.map(convertible => unicode.name_key(convertible.name)))
+  for investor in @investors {
+    if investor.holding()?.shares == 0 and not converting.has(unicode.name_key(investor.name)) {
+      fail InvalidRound.empty_holding(investor.name)
+    }
+  }
 }
 
 fn Request.cents(self) -> Int {

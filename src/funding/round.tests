@@ -1,4 +1,4 @@
-import ./samples { holder, lead, members_of, new_group, newcomer, round_of }
+import ./samples { holder, lead, members_of, new_group, newcomer, round_of, safe }
 
 test "a round needs no lead, and no investors at all" {
   round_of([]).validate()
@@ -28,6 +28,18 @@ test "investors may hold the whole company, but no more" {
   lee = lead("Lee", 10, stake: 1, holding: Holding { shares: 1, right: :no_right })
   round_of([ada]).validate()
   expect round_of([ada, lee]).validate() fails :holdings_exceed_outstanding
+}
+
+test "a holding of 0 takes a convertible of the investor's own" {
+  nothing = Holding { shares: 0, right: :pro_rata }
+  for role in [Role.existing(nothing), Role.lead(Lead { minimum_stake: 1, holding: nothing })] {
+    club = Investor { name: "Club", role, request: :members(members_of([5])) }
+    round_of([club], convertibles: [safe("Uma", 1), safe(" CLUB", 1)]).validate()
+    expect round_of([club]).validate() fails :empty_holding("Club")
+    expect round_of([club], convertibles: [safe("Member 0", 1)]).validate() fails :empty_holding(
+      "Club"
+    )
+  }
 }
 
 test "totals that can't be counted are refused" {

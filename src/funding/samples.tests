@@ -1,8 +1,8 @@
 // Short ways for tests to write a round.
-import ./money { Amount, Money, Price, SomeMoney, UnitAmount }
+import ./money { Amount, Money, Price, Shares, SomeMoney, UnitAmount }
 import ./round {
   Cap, Convertible, Discount, FundingRound, Holding, Investor, Lead, Member, Name, Newcomer,
-  Percent, Right, SomeShares, Stake,
+  Percent, Right, Stake,
 }
 
 // A company of 4,000 shares sells 1,000 more.
@@ -23,7 +23,7 @@ pub fn safe(
   Convertible { name, amount, discount, cap }
 }
 
-pub fn holder(name: Name, request: Money, shares: SomeShares, right: Right) -> Investor {
+pub fn holder(name: Name, request: Money, shares: Shares, right: Right) -> Investor {
   Investor { name, role: :existing(Holding { shares, right }), request: :amount(request) }
 }
 
