@@ -151,6 +151,19 @@ test "the JSON has the capitalization and the conversions, even if there are non
   })
 }
 
+test "the JSON says who owns what, with four places to each percentage" with scenarios {
+  with_tool(() => {
+    expect compact(run_command("--json seed.json").stdout).contains(
+      `"ownership":[{"name":"FirstFund","shares":1632000,"percent":16.3200},`
+        + `{"name":"Bo","shares":440000,"percent":4.4000},`
+        + `{"name":"HarborVentures","shares":1320000,"percent":13.2000},`
+        + `{"name":"FoundersCircle","shares":208000,"percent":2.0800},`
+        + `{"name":"LateCapital","shares":0,"percent":0.0000}],`
+        + `"other_holders":{"shares":6400000,"percent":64.0000}`
+    )
+  })
+}
+
 // Each is a convertible's fields, and the message.
 const convertible_mistakes: [(Str, Str)] = [
   (

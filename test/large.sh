@@ -28,6 +28,8 @@ grep -Eq '^Total +[0-9,]+ +300,000,000 ' report
 # The investors' shares add up to the round, and the members' to their group's, which is first.
 "$PROGRAM" --json - < round.json > outcome.json
 awk '
+  /^  "/                 { field = $1 }
+  field !~ /allocations/ { next }
   /^      "shares":/     { sold += $2; if (investors++ == 0) group = $2 + 0 }
   /^          "shares":/ { portions += $2 }
   END { exit !(investors == 100002 && sold == 300000000 && group > 0 && portions == group) }

@@ -11,7 +11,7 @@ import ./explanations
 import ./groups { is_portion_of }
 import ./money { Money, Price, Shares }
 import ./newcomers { PassedOver }
-import ./ownership
+import ./ownership { OtherHolders, Owner }
 import ./passes { Bid, total_of }
 import ./round { FundingRound, InvalidRound, Investor, Name }
 import ./rules { as_given }
@@ -28,6 +28,8 @@ pub data Outcome {
   conflicts: List<Conflict>,      // The promises that couldn't be kept.
   capitalization: Shares,         // The outstanding shares and the converted ones.
   conversions: List<Conversion>,  // One for each convertible, in the same order.
+  ownership: List<Owner>,         // Each investor, and then each other holder of convertibles.
+  other_holders: OtherHolders,
 }
 
 pub Outcome is Json
@@ -177,10 +179,13 @@ pub fn allocate(round: FundingRound) -> Outcome fails InvalidRound {
 
   shares_sold = allocations.sum(allocation => allocation.shares)
   amount_raised = allocations.sum(allocation => allocation.amount_due)
+  company_shares = capitalization + shares_sold
   Outcome {
     shares_unsold: round.shares_offered - shares_sold,
     passed_over: newcomers.passed_over(converted, bids, awards),
     conflicts: conflicts.find(converted, bids, awards, shares_sold),
+    ownership: ownership.owners(holders, awards, company_shares),
+    other_holders: ownership.other_holders(round, company_shares),
     amount_raised,
     allocations,
     capitalization,

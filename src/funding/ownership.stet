@@ -4,7 +4,16 @@ pub module
 import unicode
 import ./conversion { Conversion }
 import ./money { Shares }
-import ./round { FundingRound, Holding, Investor, Lead, Name, Role, SomeShares }
+import ./passes { Award }
+import ./round {
+  FundingRound, Holding, Investor, Lead, Name, Percent, Role, SomeShares, hundred_percent,
+}
+
+// What someone owns after the round. The percentage is of the whole company, rounded down.
+pub data Owner { name: Name, shares: Shares, percent: Percent }
+
+// The outstanding shares that no investor holds.
+pub data OtherHolders { shares: Shares, percent: Percent }
 
 // What someone holds after the conversion, and before anyone buys.
 internal data Holder { name: Name, shares: Shares }
@@ -57,4 +66,23 @@ fn role_holding(investor: Investor, shares: Shares) -> Role {
     // They keep their minimum, and have no right or stake that a holding would count toward.
     :newcomer(newcomer) => :newcomer(newcomer)
   }
+}
+
+// The first holders are the investors, and have an award each.
+internal fn owners(holders: [Holder], awards: [Award], company_shares: SomeShares) -> List<Owner> {
+  List.filled_by(holders.size, at => {
+    bought = if at < awards.size { awards[at].total() } else { 0 }
+    shares = holders[at].shares + bought
+    Owner { name: holders[at].name, shares, percent: percent_of(shares, company_shares) }
+  })
+}
+
+internal fn other_holders(round: FundingRound, company_shares: SomeShares) -> OtherHolders {
+  shares = round.shares_outstanding - round.investors.sum(investor => investor.shares_held())
+  OtherHolders { shares, percent: percent_of(shares, company_shares) }
+}
+
+fn percent_of(shares: Shares, company_shares: SomeShares) -> Percent {
+  hundred_percent.mul_div(shares, company_shares, :floor)
+    else panic("nobody holds more than the whole company")
 }

@@ -2,6 +2,8 @@ import ./allocation { allocate }
 import ./round { Member }
 import ./samples { holder, lead, newcomer, round_of, safe }
 
+fn owner(name: Name, shares: Shares, percent: Percent) -> Owner { Owner { name, shares, percent } }
+
 fn side_letter_round() -> FundingRound {
   investors = [
     holder("Ada", 1000, shares: 1000, right: :over_allotment),
@@ -27,6 +29,18 @@ test "rights are parts of the capitalization, and converted shares enlarge them"
   expect awards.map(award => (award.pro_rata, award.over_allotment, award.discretionary))
     == [(200, 67, 275), (0, 0, 0), (100, 33, 325)]
   expect outcome.amount_raised == 1000 and outcome.conflicts.is_empty()
+}
+
+test "each holder is listed once, as first written, with what they held, converted and bought" {
+  outcome = allocate(side_letter_round())
+  expect outcome.ownership == [
+    owner("Ada", 1542, 25.7),
+    owner("Bo", 500, 8.3333),
+    owner("Sam", 958, 15.9666),
+    owner("Uma", 500, 8.3333),
+  ]
+
+  expect outcome.other_holders == OtherHolders { shares: 2500, percent: 41.6666 }
 }
 
 test "a side letter is refused without a convertible" {
@@ -79,7 +93,7 @@ test "others' converted shares dilute the lead, and the lead's own count toward 
 
   kept = allocate(round_of(investors, convertibles: [safe("Sam", 900), safe("Lee", 100)]))
   expect kept.allocations[0].shares == 500 and kept.allocations[0].by_pass.minimum_stake == 500
-  expect kept.conflicts.is_empty()
+  expect kept.conflicts.is_empty() and kept.ownership[0] == owner("Lee", 600, 10)
 }
 
 fn newcomers_round() -> FundingRound {
@@ -94,4 +108,17 @@ test "a convertible doesn't count toward a minimum check, and isn't billed" {
   expect outcome.allocations[0].shares == 0 and outcome.allocations[0].amount_due == 0
   expect outcome.conflicts is [:minimum_above_request(above)] and above.top_up == 100
   expect outcome.shares_unsold == 900 and outcome.amount_raised == 100
+}
+
+test "a member's convertible isn't their group's, and unsold shares dilute nobody" {
+  outcome = allocate(newcomers_round())
+  expect outcome.ownership == [owner("Cy", 500, 10), owner("Circle", 100, 2), owner("Ana", 400, 8)]
+  expect outcome.other_holders == OtherHolders { shares: 4000, percent: 80 }
+}
+
+test "someone who has no share is still listed, and one investor may own the whole company" {
+  ada = holder("Ada", 1000, shares: 4000, right: :pro_rata)
+  outcome = allocate(round_of([ada], convertibles: [safe("Uma", 0.01)]))
+  expect outcome.ownership == [owner("Ada", 5000, 100), owner("Uma", 0, 0)]
+  expect outcome.other_holders == OtherHolders { shares: 0, percent: 0 }
 }
