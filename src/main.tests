@@ -32,7 +32,7 @@ test "it prints the report unless JSON is asked for" with scenarios {
   })
 }
 
-test "each pass is printed under its own heading" with scenarios {
+test "each pass is printed under its own heading, and then who owns what" with scenarios {
   with_tool(() => {
     expect run_command("seed.json").stdout.ends_with("""
       Shares by pass   Pro rata  Over-allotment  Minimum stake  Minimum check  Discretionary
@@ -41,6 +41,15 @@ test "each pass is printed under its own heading" with scenarios {
       Harbor Ventures         -               -      1,200,000              -        120,000
       Founders Circle         -               -              -        160,000         48,000
       Late Capital            -               -              -              -              -
+
+      After the round      Shares  Percent
+      First Fund        1,632,000  16.3200
+      Bo                  440,000   4.4000
+      Harbor Ventures   1,320,000  13.2000
+      Founders Circle     208,000   2.0800
+      Late Capital              0   0.0000
+      Other holders     6,400,000  64.0000
+      Total            10,000,000
 
       Passed over:
       - Late Capital needs 320,000 shares for their minimum, with 240,000 left at their turn.

@@ -2,12 +2,17 @@
 import unicode
 import ./funding/allocation { Allocation, Outcome }
 import ./funding/conflicts { Conflict, Obstacle, StakeNotMet }
+import ./funding/conversion { Conversion }
 import ./funding/money { Money, Shares }
 import ./funding/newcomers { PassedOver }
 import ./funding/round { FundingRound }
 
 pub fn render(round: FundingRound, outcome: Outcome) -> Text {
-  var sections: List<Text> = [allocation_table(outcome), pass_table(outcome.allocations)]
+  var sections = List<Text>()
+  if not outcome.conversions.is_empty() { sections.push(conversion_table(outcome.conversions)) }
+  sections.push(allocation_table(outcome))
+  sections.push(pass_table(outcome.allocations))
+  sections.push(ownership_table(outcome))
   if not outcome.passed_over.is_empty() {
     lines = outcome.passed_over.map(passed => passed_over_line(passed))
     sections.push(section("Passed over:", lines))
@@ -19,6 +24,15 @@ pub fn render(round: FundingRound, outcome: Outcome) -> Text {
   }
 
   sections.join("\n")
+}
+
+fn conversion_table(conversions: [Conversion]) -> Text {
+  var rows: List<List<Text>> = [["Converting", "Amount", "By", "Shares"]]
+  for each in conversions {
+    rows.push([each.name, money_text(each.amount), each.by.name, each.shares.with_commas()])
+  }
+
+  unicode.format_table(rows, [:left, :right, :right, :right])
 }
 
 fn allocation_table(outcome: Outcome) -> Text {
@@ -71,6 +85,19 @@ fn pass_table(allocations: [Allocation]) -> Text {
   }
 
   unicode.format_table(rows, [:left, :right, :right, :right, :right, :right])
+}
+
+fn ownership_table(outcome: Outcome) -> Text {
+  var rows: List<List<Text>> = [["After the round", "Shares", "Percent"]]
+  for owner in outcome.ownership {
+    rows.push([owner.name, owner.shares.with_commas(), owner.percent.text()])
+  }
+
+  others = outcome.other_holders
+  rows.push(["Other holders", others.shares.with_commas(), others.percent.text()])
+  total = outcome.ownership.sum(owner => owner.shares) + others.shares
+  rows.push(["Total", total.with_commas()])
+  unicode.format_table(rows, [:left, :right, :right])
 }
 
 // The lines are a table of one column, so that a name is made safe to print just as in the others.

@@ -1,12 +1,13 @@
 import ./funding/allocation { allocate }
 import ./funding/round { Investor }
-import ./funding/samples { holder, lead, members_of, new_group, newcomer, round_of }
+import ./funding/samples { holder, lead, members_of, new_group, newcomer, round_of, safe }
 
 fn report_on(round: FundingRound) -> Text { render(round, allocate(round)) }
 
-fn after_tables(report: Str) -> Text { report.split_text("\n\n").list()[2..].join("\n\n") }
+// For a round without convertibles.
+fn after_tables(report: Str) -> Text { report.split_text("\n\n").list()[3..].join("\n\n") }
 
-test "the report lists investors, their members, the totals and each pass" {
+test "the report lists investors, their members, the totals, each pass and who owns what" {
   investors = [
     holder("Ada", 500, shares: 400, right: :pro_rata),
     new_group("Club", [900, 300], minimum: 1000),
@@ -24,7 +25,56 @@ test "the report lists investors, their members, the totals and each pass" {
     Ada                  100               -              -              -            150
     Club                   -               -              -            500            100
 
+    After the round  Shares  Percent
+    Ada                 650  13.4020
+    Club                600  12.3711
+    Other holders     3,600  74.2268
+    Total             4,850
+
     """
+}
+
+test "the report begins with the conversions" {
+  terms = FundingRound {
+    shares_outstanding: 9_000_000,
+    shares_offered: 2_000_000,
+    price: 2,
+    investors: [lead("Lee", 2_400_000, stake: 10), newcomer("Rest", 4_000_000, minimum: 0)],
+    convertibles: [safe("Sam", 500_000, cap: :post_money(5_000_000))],
+  }
+
+  expect report_on(terms) == """
+    Converting      Amount   By     Shares
+    Sam         500,000.00  cap  1,000,000
+
+    Investor  Requested     Shares    Amount due
+    Lee       1,200,000  1,200,000  2,400,000.00
+    Rest      2,000,000    800,000  1,600,000.00
+    Total     3,200,000  2,000,000  4,000,000.00
+
+    Shares by pass  Pro rata  Over-allotment  Minimum stake  Minimum check  Discretionary
+    Lee                    -               -      1,200,000              -              -
+    Rest                   -               -              -              -        800,000
+
+    After the round      Shares  Percent
+    Lee               1,200,000  10.0000
+    Rest                800,000   6.6666
+    Sam               1,000,000   8.3333
+    Other holders     9,000,000  75.0000
+    Total            12,000,000
+
+    """
+}
+
+test "each conversion has its own line, and says which term it's by" {
+  convertibles = [safe("Uma", 1000), safe("uma", 80, discount: 20), safe("Cy", 0.5)]
+  expect report_on(round_of([], convertibles: convertibles)).starts_with("""
+    Converting    Amount        By  Shares
+    Uma         1,000.00     price   1,000
+    uma            80.00  discount     100
+    Cy              0.50     price       0
+
+    """)
 }
 
 test "each promise that can't be kept is explained" {
@@ -134,7 +184,7 @@ test "a shortfall of thousands has its commas" {
   )
 }
 
-test "those who were passed over come after the passes, and before any conflicts" {
+test "those who were passed over come after the tables, and before any conflicts" {
   investors = [newcomer("Small", 100, minimum: 100), newcomer("Big", 1000, minimum: 1000)]
   expect after_tables(report_on(round_of(investors))) == """
     Passed over:
@@ -185,6 +235,10 @@ fn expect_names_as_in_tables(text: Str) {
   report = report_with_names("{text}|")
   in_table = report.lines()[1].trim_prefix("Ada").cut_last('|').0
   expect after_tables(report) == after_tables(report_with_names("|")).replace("|", "{in_table}|")
+
+  // A holder of a convertible is named once in the conversions, and once among the owners.
+  converting = report_on(round_of([], convertibles: [safe("Sam{text}|", 1)]))
+  expect converting.count("\nSam{in_table}|  ") == 2
 }
 
 test "any name is printed everywhere as it is in the tables" (text: Text) {
