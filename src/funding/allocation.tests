@@ -171,11 +171,18 @@ test "a group buys no share that none of its members could pay for" {
 
 fn expect_as_modeled(terms: FundingRound) {
   outcome = allocate(terms)
+  conversions = model.conversions_at(terms, outcome.capitalization)
+  expect outcome.conversions == conversions
+  expect outcome.capitalization == model.capitalization_of(terms, conversions)
+
   allocations = outcome.allocations
-  expect allocations.map(allocation => allocation.by_pass) == model.expected_awards(terms)
-  expect outcome.passed_over == model.expected_passed_over(terms)
-  expect outcome.conflicts == model.expected_conflicts(terms)
-  expect allocations.map(allocation => Int(allocation.shares)) == model.expected_shares(terms)
+  expect allocations.map(allocation => allocation.by_pass)
+    == model.expected_awards(terms, conversions)
+  expect outcome.passed_over == model.expected_passed_over(terms, conversions)
+  expect outcome.conflicts == model.expected_conflicts(terms, conversions)
+  expect (outcome.ownership, outcome.other_holders) == model.expected_ownership(terms, conversions)
+  expect allocations.map(allocation => Int(allocation.shares))
+    == model.expected_shares(terms, conversions)
   for at, allocation in allocations {
     expect allocation.members.map(portion => Int(portion.shares))
       == model.expected_portions(terms.investors[at], allocation.shares, terms)
@@ -188,8 +195,9 @@ test "a round of a real size is accepted, and matches the plain model" (seed: In
   expect_as_modeled(lifelike_round(seed))
 }
 
-test "the rounds of a real size reach every pass and every kind of conflict" {
+test "the rounds of a real size reach every pass, every kind of conflict and every term" {
   var awards = List<Award>(), found = List<Conflict>(), passed_over = 0
+  var conversions = List<Conversion>(), side_letters = 0
   for seed in 0..300 {
     terms = lifelike_round(seed)
     expect_as_modeled(terms)
@@ -197,11 +205,14 @@ test "the rounds of a real size reach every pass and every kind of conflict" {
     awards.extend(outcome.allocations.map(allocation => allocation.by_pass))
     found.extend(outcome.conflicts)
     passed_over += outcome.passed_over.size
+    conversions.extend(outcome.conversions)
+    side_letters += terms.investors.count(investor => investor.holding()?.shares == 0)
   }
 
   expect awards.any(award => award.over_allotment > 0 and award.minimum_stake > 0)
   expect awards.any(award => award.minimum_check > 0 and award.discretionary > 0)
-  expect passed_over > 0
+  expect passed_over > 0 and side_letters > 0
+  expect conversion.Term.all.all(term => conversions.any(each => each.by == term))
   expect found.any(conflict => conflict is :minimum_above_request(_))
 
   obstacles = found.flat_map(conflict => match conflict {
@@ -263,13 +274,12 @@ test "rights get the same if the lead demands no stake" (sketch: RoundSketch) {
 test "a stake is only reported if it's missed, and always with an obstacle" (sketch: RoundSketch) {
   terms = round_from(sketch)
   outcome = allocate(terms)
-  company = terms.shares_outstanding + outcome.allocations.sum(allocation => allocation.shares)
+  company = outcome.capitalization + outcome.allocations.sum(allocation => allocation.shares)
   for conflict in outcome.conflicts {
     :stake_not_met(unmet) = conflict else continue
     at = terms.investors.find_where(investor => investor.name == unmet.lead)
       else panic("no such lead")
-    owned = terms.investors[at].shares_held() + outcome.allocations[at].shares
-    expect owned * 1_000_000 < unmet.minimum_stake.units * company
+    expect outcome.ownership[at].shares * 1_000_000 < unmet.minimum_stake.units * company
     expect not unmet.obstacles.is_empty()
   }
 }

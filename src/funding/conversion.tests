@@ -1,5 +1,8 @@
+import random
 import ./allocation { allocate }
+import ./model
 import ./money { Amount }
+import ./round { Cap, Percent }
 import ./samples { round_of, safe }
 
 fn converted(convertibles: List<Convertible>, price: Price = 1) -> List<(Shares, Term)> {
@@ -86,4 +89,26 @@ test "so does the limit plus the round, but only if there are convertibles" {
 
   plain = FundingRound { ..terms, shares_offered: 8, convertibles: [] }
   expect allocate(plain).capitalization == terms.shares_outstanding
+}
+
+// With so few shares, rounding decides which capitalizations fit, and many rounds are near 90%.
+test "a tiny company has the capitalization that the plain model finds, or is refused" {
+  var rng = random.new(1), refused = 0
+  for _ in 0..1000 {
+    convertibles = List.filled_by(rng.between(1, 8), _ => {
+      valuation = Amount.units(rng.between(100, 5000))
+      cap = if rng.chance(0.7) { Cap.post_money(valuation) } else { Cap.pre_money(valuation) }
+      safe("Sam", Amount.units(rng.between(1, 600)), Percent(rng.below(3) * 20), cap)
+    })
+
+    terms = FundingRound { ..round_of([], 3, convertibles), shares_outstanding: rng.between(1, 20) }
+    if model.expected_capitalization(terms) is some(expected) {
+      expect allocate(terms).capitalization == expected
+    } else {
+      expect allocate(terms) fails :convertibles_take_too_much
+      refused += 1
+    }
+  }
+
+  expect 100 < refused < 900
 }

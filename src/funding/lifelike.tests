@@ -1,8 +1,10 @@
 // Generates valid rounds of a real size, with millions or billions of shares, and prices that use
 // all of their decimal places.
 import random { Rng }
-import ./money { Amount, Money, Price, UnitAmount }
-import ./round { FundingRound, Holding, Investor, Lead, Newcomer, Percent, Request, Right, Role }
+import ./money { Amount, Money, Price, SomeMoney, UnitAmount }
+import ./round {
+  Cap, Convertible, FundingRound, Holding, Investor, Lead, Newcomer, Percent, Request, Right, Role,
+}
 import ./samples { members_of }
 
 const familiar_prices: [Price] = [1.8734, 0.0037, 0.000001, 0.01, 1, 12.5, 417.333333]
@@ -47,7 +49,33 @@ pub fn lifelike_round(seed: Int) -> FundingRound {
     round.investors.push(Investor { name: "Investor {at}", role, request })
   }
 
+  if rng.chance(0.5) {
+    for _ in 0..rng.between(1, 5) { add_convertible(edit rng, edit round) }
+  }
+
   round
+}
+
+// Its holder may be an investor, who may then hold nothing else.
+fn add_convertible(edit rng: Rng, edit round: FundingRound) {
+  at = rng.below(round.investors.size + 2)
+  if at < round.investors.size
+      and round.investors[at].role is :existing(holding)
+      and rng.chance(0.3) {
+    round.investors[at].role = :existing(Holding { ..holding, shares: 0 })
+  }
+
+  outstanding = round.shares_outstanding
+  shares = if rng.chance(0.1) { 0 } else { rng.below(outstanding / 25) }
+  valuation: SomeMoney =
+    cost_near(edit rng, rng.between(outstanding / 2, outstanding * 2), round.price)
+  caps: List<Cap?> = [none, Cap.post_money(valuation), Cap.pre_money(valuation)]
+  round.convertibles.push(Convertible {
+    name: if rng.chance(0.5) { "Investor {at}" } else { "investor {at} " },
+    amount: cost_near(edit rng, shares, round.price) + 0.01,
+    discount: Percent.units(if rng.chance(0.5) { 0 } else { rng.below(500_000) }),
+    cap: caps[rng.below(caps.size)],
+  })
 }
 
 // Each number of digits is as likely as the next.

@@ -1,21 +1,97 @@
 // A slow, plain version of the allocation. It searches for each number where the library divides,
 // and calls none of the library's functions.
+import unicode
 import ./conflicts {
   Conflict, ExercisedRight, MinimumAboveRequest, Obstacle, PriorRights, StakeNotMet,
 }
+import ./conversion { Conversion, Term }
 import ./money { Amount, Money }
 import ./newcomers { PassedOver }
+import ./ownership { OtherHolders, Owner }
 import ./passes { Award }
-import ./round { FundingRound, Investor, Right, Stake }
+import ./round { FundingRound, Investor, Percent, Right, Stake }
 
-// Returns what each investor gets in each pass, if the lead asks for at least `lead_asks` shares.
-pub fn expected_awards(round: FundingRound, lead_asks: Int = 0) -> List<Award> {
-  run_passes(round, lead_asks).0
+// Returns what each convertible would get at a capitalization, whether or not that one fits.
+pub fn conversions_at(round: FundingRound, capitalization: Int) -> List<Conversion> {
+  round.convertibles.map(each => {
+    cents = i128(each.amount.units)
+    lowered = i128(round.price.units) * (1_000_000 - each.discount.units)
+    bought = count_until(n => (n + 1) * lowered > cents * 10_000_000_000)
+    capped = match each.cap {
+      some(:post_money(cap)) => count_until(n => (n + 1) * cap.units > cents * capitalization)
+      some(:pre_money(cap)) =>
+        count_until(n => (n + 1) * cap.units > cents * round.shares_outstanding)
+      none => 0
+    }
+
+    term: Term = if capped > bought {
+      :cap
+    } else if each.discount == 0 {
+      :price
+    } else {
+      :discount
+    }
+
+    Conversion { name: each.name, amount: each.amount, shares: max(bought, capped), by: term }
+  })
 }
 
-pub fn expected_passed_over(round: FundingRound) -> List<PassedOver> { run_passes(round, 0).1 }
+// Tries every capitalization from the limit down, so it's only for small rounds. Returns none if
+// the convertibles take too much.
+pub fn expected_capitalization(round: FundingRound) -> Int? {
+  limit = 10 * round.shares_outstanding
+  if 10 * conversions_at(round, limit).sum(each => each.shares) > 9 * limit { return none }
+  for size in reverse 0..=limit {
+    if capitalization_of(round, conversions_at(round, size)) == size { return size }
+  }
 
-fn run_passes(round: FundingRound, lead_asks: Int) -> (List<Award>, List<PassedOver>) {
+  panic("some capitalization fits")
+}
+
+pub fn capitalization_of(round: FundingRound, conversions: [Conversion]) -> Int {
+  round.shares_outstanding + conversions.sum(each => each.shares)
+}
+
+pub fn expected_ownership(
+  round: FundingRound,
+  conversions: [Conversion],
+) -> (List<Owner>, OtherHolders) {
+  bought = expected_shares(round, conversions)
+  company = capitalization_of(round, conversions) + bought.sum()
+  var owned = List<(Text, Int)>(), unlisted = Int(round.shares_outstanding)
+  for at, investor in round.investors {
+    owned.push((investor.name, standing(investor, conversions).0 + bought[at]))
+    unlisted -= standing(investor, []).0
+  }
+
+  for each in conversions {
+    if owned.any(((name, _)) => is_same(name, each.name)) { continue }
+    owned.push((each.name, converted_to(each.name, conversions)))
+  }
+
+  owners = owned.map(((name, shares)) => Owner { name, shares, percent: percent(shares, company) })
+  (owners, OtherHolders { shares: unlisted, percent: percent(unlisted, company) })
+}
+
+// Returns what each investor gets in each pass, if the lead asks for at least `lead_asks` shares.
+pub fn expected_awards(
+  round: FundingRound,
+  conversions: [Conversion],
+  lead_asks: Int = 0,
+) -> List<Award> {
+  run_passes(round, conversions, lead_asks).0
+}
+
+pub fn expected_passed_over(round: FundingRound, conversions: [Conversion]) -> List<PassedOver> {
+  run_passes(round, conversions, 0).1
+}
+
+fn run_passes(
+  round: FundingRound,
+  conversions: [Conversion],
+  lead_asks: Int,
+) -> (List<Award>, List<PassedOver>) {
+  capitalization = capitalization_of(round, conversions)
   var unmet = round.investors.map(investor => {
     max(
       member_requests(investor, round).sum(),
@@ -33,30 +109,26 @@ fn run_passes(round: FundingRound, lead_asks: Int) -> (List<Award>, List<PassedO
   })
 
   for at, investor in round.investors {
-    (held, right) = standing(investor)
+    (held, right) = standing(investor, conversions)
     if right is :no_right { continue }
-    entitled = count_until(n => {
-      (n + 1) * round.shares_outstanding > i128(held) * round.shares_offered
-    })
+    entitled = count_until(n => { (n + 1) * capitalization > i128(held) * round.shares_offered })
 
     awards[at].pro_rata = grant(min(entitled, unmet[at]), edit unmet[at], edit left)
     declined += entitled - awards[at].pro_rata
   }
 
-  holdings = round.investors.map(investor => if standing(investor) is (held, :over_allotment) {
-    held
-  } else {
-    0
-  })
+  holdings = round.investors.map(
+    investor => if standing(investor, conversions) is (held, :over_allotment) { held } else { 0 }
+  )
 
   for at, shares in divide(declined, holdings, unmet) {
     awards[at].over_allotment = grant(shares, edit unmet[at], edit left)
   }
 
-  company = round.shares_outstanding + round.shares_offered
+  company = capitalization + round.shares_offered
   for at, investor in round.investors {
     :lead(lead) = investor.role else continue
-    owned = standing(investor).0 + by_right(awards[at])
+    owned = standing(investor, conversions).0 + by_right(awards[at])
     needed = count_until(n => is_stake(owned + n, lead.minimum_stake, company))
     awards[at].minimum_stake = grant(min(needed, min(unmet[at], left)), edit unmet[at], edit left)
   }
@@ -84,14 +156,15 @@ fn run_passes(round: FundingRound, lead_asks: Int) -> (List<Award>, List<PassedO
   (awards, passed_over)
 }
 
-pub fn expected_shares(round: FundingRound) -> List<Int> {
-  expected_awards(round).map(award => {
+pub fn expected_shares(round: FundingRound, conversions: [Conversion]) -> List<Int> {
+  expected_awards(round, conversions).map(award => {
     by_right(award) + award.minimum_stake + award.minimum_check + award.discretionary
   })
 }
 
-pub fn expected_conflicts(round: FundingRound) -> List<Conflict> {
-  shares = expected_shares(round)
+pub fn expected_conflicts(round: FundingRound, conversions: [Conversion]) -> List<Conflict> {
+  capitalization = capitalization_of(round, conversions)
+  shares = expected_shares(round, conversions)
   var conflicts = List<Conflict>()
   for at, investor in round.investors {
     requested = member_requests(investor, round).sum()
@@ -99,16 +172,16 @@ pub fn expected_conflicts(round: FundingRound) -> List<Conflict> {
       :existing(_) => {}
       :lead(lead) => {
         stake = lead.minimum_stake
-        held = standing(investor).0
-        if is_stake(held + shares[at], stake, round.shares_outstanding + shares.sum()) { continue }
-        company = round.shares_outstanding + round.shares_offered
+        held = standing(investor, conversions).0
+        if is_stake(held + shares[at], stake, capitalization + shares.sum()) { continue }
+        company = capitalization + round.shares_offered
         needed = count_until(n => is_stake(held + n, stake, company))
         conflicts.push(:stake_not_met(StakeNotMet {
           lead: investor.name,
           minimum_stake: stake,
           shares_needed: needed,
           shares_allocated: shares[at],
-          obstacles: expected_obstacles(round, needed, requested),
+          obstacles: expected_obstacles(round, conversions, needed, requested),
           top_up: expected_top_up(investor, round, needed, requested),
         }))
       }
@@ -128,13 +201,18 @@ pub fn expected_conflicts(round: FundingRound) -> List<Conflict> {
   conflicts
 }
 
-fn expected_obstacles(round: FundingRound, needed: Int, requested: Int) -> List<Obstacle> {
+fn expected_obstacles(
+  round: FundingRound,
+  conversions: [Conversion],
+  needed: Int,
+  requested: Int,
+) -> List<Obstacle> {
   var obstacles = List<Obstacle>()
   if requested < needed { obstacles.push(:request_too_small) }
   if round.shares_offered < needed { return obstacles + [:round_too_small] }
 
   var holders = List<ExercisedRight>(), spoken_for = needed
-  for at, award in expected_awards(round, lead_asks: needed) {
+  for at, award in expected_awards(round, conversions, lead_asks: needed) {
     investor = round.investors[at]
     if investor.role is not :existing(_) or by_right(award) == 0 { continue }
     holders.push(ExercisedRight { name: investor.name, shares: by_right(award) })
@@ -176,10 +254,24 @@ fn budgets_of(investor: Investor) -> List<Money> {
   }
 }
 
-fn standing(investor: Investor) -> (Int, Right) {
-  if investor.role is :existing(holding) { return (holding.shares, holding.right) }
-  if investor.role is :lead(lead) and lead.holding is some(own) { return (own.shares, own.right) }
-  (0, :no_right)
+fn standing(investor: Investor, conversions: [Conversion]) -> (Int, Right) {
+  converted = converted_to(investor.name, conversions)
+  if investor.role is :existing(holding) { return (holding.shares + converted, holding.right) }
+  if investor.role is :lead(lead) and lead.holding is some(own) {
+    return (own.shares + converted, own.right)
+  }
+
+  (converted, :no_right)
+}
+
+fn converted_to(name: Str, conversions: [Conversion]) -> Int {
+  conversions.filter(each => is_same(each.name, name)).sum(each => each.shares)
+}
+
+fn is_same(a: Str, b: Str) -> Bool { unicode.name_key(a) == unicode.name_key(b) }
+
+fn percent(shares: Int, company: Int) -> Percent {
+  Percent.units(count_until(n => (n + 1) * company > i128(shares) * 1_000_000))
 }
 
 fn by_right(award: Award) -> Int { award.pro_rata + award.over_allotment }

@@ -54,14 +54,20 @@ pub type Points = Int where 0 <= it <= 40
 
 pub type RoleSketch = existing(Few, Right) | lead(Points, Few?, Right) | newcomer(Few)
 
+// The holder's number, the amount in 120ths of a dollar for each outstanding share, the discount,
+// and whether any cap is post-money, with its size.
+pub type ConvertibleSketch = (Points, Few, Points, (Bool, Few)?)
+
 pub data RoundSketch {
   founders_hold: Few,
   offered: Few,
   price: Few,
   investors: List<(RoleSketch, Quarters, (Quarters, Quarters)?)>,
+  convertibles: List<ConvertibleSketch>,
 }
 
-// Always gives a valid round. Of several leads, only the first is kept.
+// Always gives a valid round. Of several leads, only the first is kept, and of the convertibles
+// only four, since more could take over 90%.
 pub fn round_from(sketch: RoundSketch) -> FundingRound {
   var investors = List<Investor>()
   for at, (role, quarters, partners) in sketch.investors {
@@ -74,12 +80,34 @@ pub fn round_from(sketch: RoundSketch) -> FundingRound {
     investors.push(investor)
   }
 
+  outstanding = sketch.founders_hold + investors.sum(investor => investor.shares_held())
   FundingRound {
-    shares_outstanding: sketch.founders_hold + investors.sum(investor => investor.shares_held()),
+    shares_outstanding: outstanding,
     shares_offered: sketch.offered * (1 + investors.size / 3),
     price: price_from(sketch.price),
     investors,
+    convertibles: sketch.convertibles.first_items(4)
+      .map(each => convertible_from(each, outstanding)),
   }
+}
+
+// It gets at most a fifth of the largest capitalization.
+fn convertible_from(sketch: ConvertibleSketch, outstanding: Int) -> Convertible {
+  (number, size, discount, cap) = sketch
+  name = if number < 20 { "Investor {number % 5}" } else { " INVESTOR {number % 5}" }
+  amount = Amount.units((outstanding * size * 100).ceil_div(120))
+  safe(
+    name,
+    amount,
+    Percent(discount),
+    cap.map(((is_post_money, times)) => {
+      if is_post_money {
+        Cap.post_money(amount * (4 + times))
+      } else {
+        Cap.pre_money(amount * times)
+      }
+    }),
+  )
 }
 
 fn investor_from(name: Name, request: Money, role: RoleSketch) -> Investor {
