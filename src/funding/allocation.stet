@@ -5,6 +5,7 @@ part proofs/allocation
 
 import json { Json }
 import ./bids { bid_fits_if_minimum_is_met, bids_for, fair_take_up_is_part, is_bid_of }
+import ./cap_table
 import ./conflicts { Conflict, reports_stake }
 import ./conversion { Conversion }
 import ./explanations
@@ -50,6 +51,21 @@ pub fn allocate(round: FundingRound) -> Outcome fails InvalidRound {
   claim terminates
 
   claim if succeeds { result.allocations.size == round.investors.size }
+
+  // Each convertible gets the best of its terms, at the largest capitalization that fits.
+  claim if succeeds {
+    cap_table.are_conversions(result.conversions, round, result.capitalization)
+      and cap_table.is_largest_fit(round, result.capitalization)
+      and result.capitalization
+        == round.shares_outstanding + result.conversions.sum(each => each.shares)
+  }
+
+  // Nobody does worse for having invested early than their money would do in this round.
+  claim if succeeds {
+    every each in result.conversions {
+      not money.costs_at_most(each.shares + 1, round.price, each.amount.units)
+    }
+  }
 
   // The company never sells more than it offered.
   claim if succeeds {

@@ -1,10 +1,12 @@
 // Turns SAFEs and notes into shares.
 pub module
 
+import ./cap_table { best_shares, converted_at }
 import ./money { Money, Price, Shares, price_units_per_cent }
 import ./round {
   Convertible, FundingRound, InvalidRound, Name, SomeShares, hundred_percent, reject_too_large,
 }
+import ./validity
 
 // The capitalization is at most this many times the outstanding shares.
 const most_growth = 10
@@ -17,6 +19,10 @@ pub type Term = price | discount | cap
 // Returns the largest capitalization that is just the outstanding shares plus those converted at
 // it.
 internal fn capitalization(round: FundingRound) -> SomeShares {
+  claim never panics
+  claim succeeds == validity.can_convert(round)
+  claim if succeeds { cap_table.is_largest_fit(round, result) }
+
   if round.convertibles.is_empty() { return round.shares_outstanding }
 
   limit = i128(round.shares_outstanding) * most_growth
@@ -27,16 +33,42 @@ internal fn capitalization(round: FundingRound) -> SomeShares {
   // Working up from the outstanding shares would find the smallest.
   var guess: SomeShares = Int(limit)
   loop {
+    decreases guess
+    invariant guess <= limit
+    invariant guess == limit
+      or (round.shares_outstanding + converted_at(round, guess) <= guess
+        and round.shares_outstanding + converted_at(round, limit) <= limit)
+    invariant every larger in guess + 1..=limit { not cap_table.fits(round, larger) }
+
     next = shares_after_converting(round, guess) else fail InvalidRound.convertibles_take_too_much
     if next == guess { return guess }
+    proof converts_no_more(round, next, guess)
+    prove every between in next + 1..=guess { not cap_table.fits(round, between) } by {
+      converts_no_more(round, between, guess)
+    }
+
     guess = next
   }
 }
 
 // Returns the outstanding shares plus those converted, or none if that's over `capitalization`.
 fn shares_after_converting(round: FundingRound, capitalization: SomeShares) -> SomeShares? {
+  require round.shares_outstanding <= capitalization
+  claim never panics
+  spec after = round.shares_outstanding + converted_at(round, capitalization)
+  claim if result is some(shares) {
+    shares == after <= capitalization
+  } else {
+    after > capitalization
+  }
+
   var total = round.shares_outstanding
-  for convertible in round.convertibles {
+  for at, convertible in round.convertibles {
+    invariant round.shares_outstanding <= total <= capitalization
+    invariant total
+      == round.shares_outstanding
+        + round.convertibles[..at].sum(each => best_shares(each, round, capitalization))
+
     (shares, _) = best_terms(convertible, round, capitalization)
     if shares > capitalization - total { return none }
     total += Int(shares)
@@ -46,6 +78,14 @@ fn shares_after_converting(round: FundingRound, capitalization: SomeShares) -> S
 }
 
 internal fn convert(round: FundingRound, capitalization: SomeShares) -> List<Conversion> {
+  proved require cap_table.fits(round, capitalization)
+  claim never panics
+  claim cap_table.are_conversions(result, round, capitalization)
+  claim round.shares_outstanding + result.sum(conversion => conversion.shares) == capitalization
+  claim every each in result {
+    not money.costs_at_most(each.shares + 1, round.price, each.amount.units)
+  }
+
   round.convertibles.map(convertible => {
     (shares, term) = best_terms(convertible, round, capitalization)
     Conversion { name: convertible.name, amount: convertible.amount, shares: Int(shares), by: term }
@@ -57,6 +97,9 @@ fn best_terms(
   round: FundingRound,
   capitalization: Shares,
 ) -> (i128, Term) {
+  claim never panics
+  claim result.0 == best_shares(convertible, round, capitalization) >= 0
+
   at_price = shares_at_price(convertible, round.price)
   cents = i128(convertible.amount.units)
   at_cap: i128 = match convertible.cap {
@@ -74,4 +117,13 @@ fn shares_at_price(convertible: Convertible, price: Price) -> i128 {
   budget = i128(convertible.amount.units) * price_units_per_cent
   part_paid = hundred_percent.units - convertible.discount.units
   budget * hundred_percent.units / (i128(price.units) * part_paid)
+}
+
+proof fn converts_no_more(round: FundingRound, smaller: Int, larger: Int) {
+  require 0 <= smaller <= larger
+  claim converted_at(round, smaller) <= converted_at(round, larger)
+
+  prove every convertible in round.convertibles {
+    best_shares(convertible, round, smaller) <= best_shares(convertible, round, larger)
+  }
 }

@@ -122,6 +122,9 @@ internal fn FundingRound.validate(self) {
 }
 
 fn FundingRound.reject_empty_holdings(self) {
+  claim never panics
+  claim succeeds == every investor in @investors { validity.has_reason_for_holding(investor, self) }
+
   converting = Set.of(@convertibles.map(convertible => unicode.name_key(convertible.name)))
   for investor in @investors {
     if investor.holding()?.shares == 0 and not converting.has(unicode.name_key(investor.name)) {

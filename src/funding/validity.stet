@@ -4,12 +4,25 @@ pub module
 part proofs/validity
 
 import unicode
+import ./cap_table
 import ./money { Price, costs_at_most }
 import ./round { FundingRound, Investor, Member, Name, Request }
 import ./rules
 
 pub spec fn is_valid(round: FundingRound) -> Bool {
-  is_consistent(round) and requests_are_countable(round) and every investor in round.investors {
+  is_consistent(round) and can_convert(round) and bids_are_countable(round)
+}
+
+pub spec fn can_convert(round: FundingRound) -> Bool {
+  limit = 10 * round.shares_outstanding
+  round.convertibles.size == 0
+    or (is_countable(round.convertibles.sum(convertible => convertible.amount.units))
+      and is_countable(limit + round.shares_offered)
+      and 10 * cap_table.converted_at(round, limit) <= 9 * limit)
+}
+
+pub spec fn bids_are_countable(round: FundingRound) -> Bool {
+  requests_are_countable(round) and every investor in round.investors {
     minimum_is_countable(investor, round.price) and minimum_is_billable(investor, round.price)
   }
 }
@@ -19,6 +32,7 @@ pub spec fn is_consistent(round: FundingRound) -> Bool {
   investors = round.investors
   are_distinct(investors.map(investor => investor.name))
     and every investor in investors { has_distinct_members(investor) }
+    and every investor in investors { has_reason_for_holding(investor, round) }
     and investors.count(investor => investor.role is :lead(_)) <= 1
     and investors.sum(investor => rules.held_by(investor)) <= round.shares_outstanding
     and is_countable(round.shares_outstanding + round.shares_offered)
@@ -36,6 +50,15 @@ pub spec fn are_distinct(names: [Name]) -> Bool {
 pub spec fn has_distinct_members(investor: Investor) -> Bool {
   :members(members) = investor.request else return true
   are_distinct(members.map(member => member.name))
+}
+
+// A holding of 0 is only for someone who has a convertible.
+pub spec fn has_reason_for_holding(investor: Investor, round: FundingRound) -> Bool {
+  has_holding =
+    investor.role is :existing(_) or (investor.role is :lead(lead) and lead.holding is not none)
+  not has_holding or rules.held_by(investor) > 0 or any convertible in round.convertibles {
+    unicode.name_key(convertible.name) == unicode.name_key(investor.name)
+  }
 }
 
 pub spec fn is_countable(total: Int) -> Bool { total < 1 << 63 }
