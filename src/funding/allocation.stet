@@ -45,6 +45,9 @@ pub data Allocation {
 }
 
 pub fn allocate(round: FundingRound) -> Outcome fails InvalidRound {
+  // Rights, stakes and conflicts are judged as if the conversion came first.
+  spec after = cap_table.as_converted(round, result.conversions)
+
   // Every valid round is accepted, and no other.
   claim succeeds == validity.is_valid(round)
   claim never panics
@@ -73,21 +76,45 @@ pub fn allocate(round: FundingRound) -> Outcome fails InvalidRound {
       == round.shares_offered
   }
 
+  // Each of the company's shares is counted exactly once.
+  claim if succeeds {
+    result.ownership.sum(owner => owner.shares) + result.other_holders.shares
+      == result.capitalization + result.allocations.sum(allocation => allocation.shares)
+  }
+
+  // Each owner is listed once, with just their own shares.
+  claim if succeeds {
+    by_pass = result.allocations.map(allocation => allocation.by_pass)
+    cap_table.are_owners(result.ownership, round, result.conversions, by_pass)
+      and validity.are_distinct(result.ownership.map(owner => owner.name))
+      and result.other_holders.shares
+        == round.shares_outstanding - round.investors.sum(investor => rules.held_by(investor))
+  }
+
+  // Percentages are of the shares that were really issued.
+  claim if succeeds {
+    company_shares = result.capitalization + round.shares_offered - result.shares_unsold
+    cap_table.is_percent(result.other_holders.percent, result.other_holders.shares, company_shares)
+      and every owner in result.ownership {
+        cap_table.is_percent(owner.percent, owner.shares, company_shares)
+      }
+  }
+
   // The founders are told to expect just what the investors are billed.
   claim if succeeds {
     result.amount_raised.units == result.allocations.sum(allocation => allocation.amount_due.units)
   }
 
   claim if succeeds {
-    every at, investor in round.investors {
+    every at, investor in after.investors {
       allocation = result.allocations[at]
       allocation.name == investor.name
         and allocation.shares_requested == rules.requested_by(investor, round.price)
-        and is_explained_by_passes(allocation, investor, round)
+        and is_explained_by_passes(allocation, investor, after)
         and is_within_request(allocation, investor, round.price)
         and is_divided_exactly(allocation, investor, round.price)
         and respects_minimum(allocation, investor, round.price)
-        and honors_rights(allocation, investor, round)
+        and honors_rights(allocation, investor, after)
         and not could_take_more(allocation, investor, round.price, result.shares_unsold)
     }
   }
@@ -95,18 +122,18 @@ pub fn allocate(round: FundingRound) -> Outcome fails InvalidRound {
   // Declined shares go to nobody else while someone with a right to take them up wants them.
   claim if succeeds {
     result.allocations.sum(allocation => allocation.by_pass.over_allotment) == min(
-      rules.declined_in(round, as_given),
-      round.investors.sum(investor => rules.would_take_up(investor, round, as_given)),
+      rules.declined_in(after, as_given),
+      after.investors.sum(investor => rules.would_take_up(investor, after, as_given)),
     )
   }
 
   // No holder's part of them goes to another holder, even one who is the lead.
   claim if succeeds {
-    every at, investor in round.investors {
+    every at, investor in after.investors {
       rules.is_part_of_declined(
         result.allocations[at].by_pass.over_allotment,
         investor,
-        round,
+        after,
         as_given,
       )
     }
@@ -115,7 +142,7 @@ pub fn allocate(round: FundingRound) -> Outcome fails InvalidRound {
   // Newcomers get in by their order in the list, each just if their minimum still fits.
   claim if succeeds {
     by_pass = result.allocations.map(allocation => allocation.by_pass)
-    every at, investor in round.investors {
+    every at, investor in after.investors {
       left = passes.left_at_turn(round.shares_offered, by_pass, at)
       had_their_turn(by_pass[at], investor, round.price, left)
     }
@@ -124,13 +151,13 @@ pub fn allocate(round: FundingRound) -> Outcome fails InvalidRound {
   // Those who didn't fit are listed, with true figures, and nobody else is.
   claim if succeeds {
     by_pass = result.allocations.map(allocation => allocation.by_pass)
-    explanations.lists_passed_over(result.passed_over, round, by_pass, by_pass.size)
+    explanations.lists_passed_over(result.passed_over, after, by_pass, by_pass.size)
   }
 
   // A lead who misses their stake is reported.
   claim if succeeds {
-    company_shares = round.shares_outstanding + round.shares_offered - result.shares_unsold
-    every at, investor in round.investors {
+    company_shares = after.shares_outstanding + round.shares_offered - result.shares_unsold
+    every at, investor in after.investors {
       if rules.misses_stake(investor, result.allocations[at].shares, company_shares) {
         result.conflicts.any(conflict => reports_stake(conflict, investor.name))
       }
@@ -139,9 +166,9 @@ pub fn allocate(round: FundingRound) -> Outcome fails InvalidRound {
 
   // The conflicts are just the promises that weren't kept, with true figures and obstacles.
   claim if succeeds {
-    company_shares = round.shares_outstanding + round.shares_offered - result.shares_unsold
+    company_shares = after.shares_outstanding + round.shares_offered - result.shares_unsold
     by_pass = result.allocations.map(allocation => allocation.by_pass)
-    explanations.explains_up_to(result.conflicts, round, by_pass, company_shares, by_pass.size)
+    explanations.explains_up_to(result.conflicts, after, by_pass, company_shares, by_pass.size)
   }
 
   // A missed stake never goes without a reason.
@@ -154,18 +181,18 @@ pub fn allocate(round: FundingRound) -> Outcome fails InvalidRound {
   // A lead who falls short gets all that the rights of others leave.
   claim if succeeds {
     by_pass = result.allocations.map(allocation => allocation.by_pass)
-    every at, investor in round.investors {
+    every at, investor in after.investors {
       shares = result.allocations[at].shares
-      if is_denied_stake(investor, shares, round) {
-        shares == explanations.left_by_rights(round, by_pass, by_pass[at])
+      if is_denied_stake(investor, shares, after) {
+        shares == explanations.left_by_rights(after, by_pass, by_pass[at])
       }
     }
   }
 
   // Only rights can keep a lead from a stake that they asked for.
   claim if succeeds {
-    every at, investor in round.investors {
-      if is_denied_stake(investor, result.allocations[at].shares, round) {
+    every at, investor in after.investors {
+      if is_denied_stake(investor, result.allocations[at].shares, after) {
         every other in result.allocations {
           other.by_pass.minimum_check == 0 and other.by_pass.discretionary == 0
         }
@@ -177,17 +204,18 @@ pub fn allocate(round: FundingRound) -> Outcome fails InvalidRound {
   capitalization = conversion.capitalization(round)
   conversions = conversion.convert(round, capitalization)
   holders = ownership.holders(round, conversions)
-  converted = ownership.as_converted(round, capitalization, holders)
+  converted = ownership.as_converted(round, conversions, holders)
 
+  proof requests_are_unchanged(round, conversions, converted)
   bids = bids_for(converted)
-  proof validity.each_request_is_countable(round.investors)
+  proof validity.each_request_is_countable(converted.investors)
   awards = passes.run(round.shares_offered, bids)
   allocations = List.filled_by(bids.size, at => {
-    allocation_for(round.investors[at], bids[at].requested, awards[at], round.price)
+    allocation_for(converted.investors[at], bids[at].requested, awards[at], round.price)
   })
 
   proof awards_are_kept(allocations, awards)
-  proof bills_are_within_requests(round.investors, allocations)
+  proof bills_are_within_requests(converted.investors, allocations)
   proof declined_shares_go_by_holding(converted, bids, awards)
   proof minimums_are_kept(converted, bids, allocations, awards)
   proof newcomers_have_their_turns(converted, bids, awards)

@@ -25,13 +25,12 @@ internal spec fn is_bid_of(
 
 // Returns a bid for each investor, or fails if their shares are too many to count.
 internal fn bids_for(round: FundingRound) -> List<Bid> {
+  proved require round.investors.sum(investor => rules.held_by(investor))
+    <= round.shares_outstanding
+  proved require is_countable(round.shares_outstanding + round.shares_offered)
+  proved require is_countable(round.investors.sum(investor => validity.cents_of(investor.request)))
   claim never panics
-  claim succeeds
-    == (validity.is_consistent(round)
-      and validity.requests_are_countable(round)
-      and every investor in round.investors {
-        minimum_is_countable(investor, round.price) and minimum_is_billable(investor, round.price)
-      })
+  claim succeeds == validity.bids_are_countable(round)
 
   claim if succeeds {
     result.size == round.investors.size

@@ -2,9 +2,16 @@
 // rules.stet, it calls none of the library's functions.
 pub module
 
+import unicode
 import ./conversion { Conversion }
-import ./money { Price }
-import ./round { Convertible, FundingRound }
+import ./money { Price, Shares }
+import ./ownership { Owner }
+import ./passes { total_of }
+import ./round { Convertible, FundingRound, Holding, Investor, Lead, Name, Percent, Role }
+import ./rules { held_by }
+import ./validity { is_countable }
+
+pub type Award = passes.Award
 
 // The whole shares that the amount buys at the price less its discount, which is in millionths.
 pub spec fn discounted_shares(convertible: Convertible, price: Price) -> Int {
@@ -67,4 +74,87 @@ pub spec fn is_conversion_of(
       :discount => not is_by_cap and convertible.discount > 0
       :price => not is_by_cap and convertible.discount == 0
     }
+}
+
+pub spec fn is_same_name(a: Name, b: Name) -> Bool { unicode.name_key(a) == unicode.name_key(b) }
+
+pub spec fn converted_to(name: Name, conversions: [Conversion]) -> Int {
+  conversions.sum(each => if is_same_name(each.name, name) { each.shares } else { 0 })
+}
+
+// The round as if the conversion came first. The company has the converted shares too, and so does
+// each investor who could have a right or a stake. Nothing else changes.
+pub spec fn as_converted(round: FundingRound, conversions: [Conversion]) -> FundingRound {
+  require is_countable(round.shares_outstanding + conversions.sum(each => each.shares))
+  require every investor in round.investors { is_countable(held_after(investor, conversions)) }
+
+  FundingRound {
+    shares_outstanding: round.shares_outstanding + conversions.sum(each => each.shares),
+    shares_offered: round.shares_offered,
+    price: round.price,
+    investors: round.investors.map(investor => {
+      Investor { ..investor, role: role_with(investor.role, held_after(investor, conversions)) }
+    }),
+  }
+}
+
+pub spec fn held_after(investor: Investor, conversions: [Conversion]) -> Int {
+  held_by(investor) + converted_to(investor.name, conversions)
+}
+
+pub spec fn role_with(role: Role, shares: Shares) -> Role {
+  match role {
+    :existing(holding) => :existing(Holding { ..holding, shares })
+    :lead(lead) =>
+      :lead(Lead { ..lead, holding: Holding { shares, right: lead.holding?.right else :no_right } })
+    :newcomer(_) => role
+  }
+}
+
+// They're the investors in order, and then the other holders of the conversions before `end`, each
+// as first written.
+pub spec fn names_holders(
+  names: [Name],
+  round: FundingRound,
+  conversions: [Conversion],
+  end: Int,
+) -> Bool {
+  firsts = range_list(0, end).filter(at => is_new_holder(round, conversions, at))
+  names.size == round.investors.size + firsts.size
+    and every at, investor in round.investors { names[at] == investor.name }
+    and every nth, at in firsts {
+      0 <= at < conversions.size and names[round.investors.size + nth] == conversions[at].name
+    }
+}
+
+pub spec fn is_new_holder(round: FundingRound, conversions: [Conversion], at: Int) -> Bool {
+  0 <= at < conversions.size
+    and every investor in round.investors { not is_same_name(investor.name, conversions[at].name) }
+    and every earlier in 0..at {
+      not is_same_name(conversions[earlier].name, conversions[at].name)
+    }
+}
+
+// What the holder at that place in the list had before the conversion.
+pub spec fn listed_at(round: FundingRound, at: Int) -> Int {
+  if 0 <= at < round.investors.size { held_by(round.investors[at]) } else { 0 }
+}
+
+// Each has what they held, converted and bought.
+pub spec fn are_owners(
+  owners: [Owner],
+  round: FundingRound,
+  conversions: [Conversion],
+  awards: [Award],
+) -> Bool {
+  names_holders(owners.map(owner => owner.name), round, conversions, conversions.size)
+    and every at, owner in owners {
+      bought = if at < awards.size { total_of(awards[at]) } else { 0 }
+      owner.shares == listed_at(round, at) + converted_to(owner.name, conversions) + bought
+    }
+}
+
+// Rounded down. A percentage's units are millionths of the company.
+pub spec fn is_percent(percent: Percent, shares: Int, company_shares: Int) -> Bool {
+  percent.units * company_shares <= shares * 1_000_000 < (percent.units + 1) * company_shares
 }

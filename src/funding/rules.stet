@@ -51,8 +51,9 @@ pub spec fn declined_by(investor: Investor, round: FundingRound, lead_asks: Int)
   entitlement_of(investor, round) - exercised_by(investor, round, lead_asks)
 }
 
+// Declined shares go by holding, so a side letter on a convertible that got no share has no part.
 pub spec fn would_take_up(investor: Investor, round: FundingRound, lead_asks: Int) -> Int {
-  if not has_right(investor, :over_allotment) { return 0 }
+  if not has_right(investor, :over_allotment) or held_by(investor) == 0 { return 0 }
   asked_by(investor, round, lead_asks) - exercised_by(investor, round, lead_asks)
 }
 

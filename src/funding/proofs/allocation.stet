@@ -1,6 +1,25 @@
 // Carries what the passes claim about bids over to the investors who made them.
 part of allocation
 
+proof fn requests_are_unchanged(
+  round: FundingRound,
+  conversions: [Conversion],
+  converted: FundingRound,
+) {
+  require validity.is_countable(round.shares_outstanding + conversions.sum(each => each.shares))
+  require every investor in round.investors {
+    validity.is_countable(cap_table.held_after(investor, conversions))
+  }
+
+  require converted == cap_table.as_converted(round, conversions)
+
+  claim validity.bids_are_countable(converted) == validity.bids_are_countable(round)
+  claim converted.investors.sum(investor => validity.cents_of(investor.request))
+    == round.investors.sum(investor => validity.cents_of(investor.request))
+  claim converted.investors.count(investor => investor.role is :lead(_))
+    == round.investors.count(investor => investor.role is :lead(_))
+}
+
 proof fn awards_are_kept(allocations: [Allocation], awards: [Award]) {
   require allocations.size == awards.size
   require every at, allocation in allocations {
