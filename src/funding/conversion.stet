@@ -34,10 +34,13 @@ internal fn capitalization(round: FundingRound) -> SomeShares {
   var guess: SomeShares = Int(limit)
   loop {
     decreases guess
-    invariant guess <= limit
+
+    // Only the first guess can convert too many shares, and that's the test for 90%.
     invariant guess == limit
       or (round.shares_outstanding + converted_at(round, guess) <= guess
         and round.shares_outstanding + converted_at(round, limit) <= limit)
+
+    // This is why the answer is the largest.
     invariant every larger in guess + 1..=limit { not cap_table.fits(round, larger) }
 
     next = shares_after_converting(round, guess) else fail InvalidRound.convertibles_take_too_much

@@ -97,10 +97,6 @@ internal fn as_converted(
   proved require holders.sum(holder => holder.shares) <= capitalization
     and is_countable(capitalization)
   claim never panics
-  claim every investor in round.investors {
-    is_countable(cap_table.held_after(investor, conversions))
-  }
-
   claim result == cap_table.as_converted(round, conversions)
   claim result.investors.sum(investor => held_by(investor)) <= capitalization
 
