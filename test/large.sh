@@ -1,7 +1,7 @@
 #!/bin/sh
 set -e
 # Runs the built program on a round far larger than any real one: 100,000 investors, a lead and a
-# group of 50,000 members.
+# group of 50,000 members, and then with 100,000 convertibles too.
 
 awk 'BEGIN {
   print "{\"shares_outstanding\": 900000000, \"shares_offered\": 300000000,"
@@ -42,6 +42,36 @@ code=0
 "$PROGRAM" small.json > report || code=$?
 [ "$code" = 3 ]
 [ "$(grep -c ' for their minimum, with 0 left at their turn\.$' report)" = 49984 ]
+
+# Half of the convertibles are the holders', and the others are shared by 25,000 more people. Their
+# post-money caps take nearly 90% of the company, where the capitalization takes longest to settle.
+{
+  awk 'BEGIN {
+    print "{\"convertibles\": ["
+    for (n = 0; n < 100000; n++) {
+      name = n % 2 ? "Backer " (n % 50000) : "HOLDER " (n / 2)
+      printf "%s{\"name\": \"%s\", \"amount\": %d,", (n ? "," : ""), name, 100 + n % 1000
+      print " \"discount\": 20, \"cap\": {\"post_money\": 67000000}}"
+    }
+    print "],"
+  }'
+  sed '1s/^{//' round.json
+} > converting.json
+
+# The lead's stake is now more than the round. Every share is still counted once.
+code=0
+"$PROGRAM" --json converting.json > outcome.json || code=$?
+[ "$code" = 3 ]
+awk '
+  /^  "/                                           { field = $1 }
+  /^  "capitalization":/                           { capitalization = $2 + 0 }
+  field ~ /conversions/ && /"shares":/             { converted += $2; conversions++ }
+  field ~ /ownership|other_holders/ && /"shares":/ { owned += $2; lines++ }
+  END {
+    exit !(conversions == 100000 && capitalization == 900000000 + converted \
+      && capitalization > 8000000000 && lines == 125003 && owned == capitalization + 300000000)
+  }
+' outcome.json
 
 # Output that can't be written isn't a success.
 if [ -c /dev/full ]; then
