@@ -1,12 +1,14 @@
 # Oversubscribed Funding Round
 
 Divides a startup's share offering among existing investors with contractual rights, a lead investor
-and newcomers. It gives each investor's shares and amount due, each member's portion of a group's
-investment, the newcomers who were passed over, and the promises that can't all be kept. The library
-is in src/funding, and `allot` is a small command that drives it.
+and newcomers, after converting its SAFEs and notes. It gives each investor's shares and amount due,
+each member's portion of a group's investment, who owns what afterward, the newcomers who were passed
+over, and the promises that can't all be kept. The library is in src/funding, and `allot` is a small
+command that drives it.
 
 ## The passes
-Each pass divides what the earlier ones have left, and gives nobody more than they asked for.
+Each pass divides what the earlier ones have left, and gives nobody more than they asked for. Any
+convertibles are converted first, and their shares count as held.
 
 1. **Pro rata.** A holder with this right gets the same fraction of the round as they hold of the
    company, rounded down.
@@ -42,6 +44,15 @@ Build it with `stet release -o out/allot`. Then:
     Founders Circle         -               -              -        160,000         48,000
     Late Capital            -               -              -              -              -
 
+    After the round      Shares  Percent
+    First Fund        1,632,000  16.3200
+    Bo                  440,000   4.4000
+    Harbor Ventures   1,320,000  13.2000
+    Founders Circle     208,000   2.0800
+    Late Capital              0   0.0000
+    Other holders     6,400,000  64.0000
+    Total            10,000,000
+
     Passed over:
     - Late Capital needs 320,000 shares for their minimum, with 240,000 left at their turn.
 
@@ -62,20 +73,84 @@ The JSON explains each shortfall in one of these:
 | `minimum_above_request`, in `conflicts` | `newcomer`, `amount_requested`, `minimum_check`, and the difference as `top_up` |
 | `stake_not_met`, in `conflicts` | `lead`, `minimum_stake`, `shares_needed`, `shares_allocated`, `obstacles`, and a `top_up` if the request is too small |
 
+It also says who owns what. A `percent` is of the capitalization plus the shares that were sold,
+rounded down to four places.
+
+| Where | Value |
+|-|-|
+| `capitalization` | The outstanding shares plus the converted ones |
+| `conversions` | Each convertible's `name`, `amount` and `shares`, and whether those are `by` its `"cap"`, its `"discount"` or the `"price"` |
+| `ownership` | The `name`, `shares` and `percent` of each investor, and then of each other holder of convertibles |
+| `other_holders` | The `shares` and `percent` of the outstanding shares that no investor holds |
+
 To describe your own round, start from [examples/seed.json](examples/seed.json). Money has up to two
 decimal places, a price six and a percentage four.
 
 | Field | Value |
 |-|-|
-| `shares_outstanding` | All of the company's shares before the round |
+| `shares_outstanding` | All of the company's shares before the round and the conversion |
 | `shares_offered`, `price` | The round's size in shares, and the price of one |
 | `investors` | Each has a `name`, a `role` and a `request`. List them in order of preference |
 | `role` | `{"existing": HOLDING}`, `{"newcomer": {"minimum_check": MONEY}}` or `{"lead": {"minimum_stake": PERCENT}}`. A lead who has shares already adds `"holding": HOLDING` beside the stake |
 | HOLDING | `{"shares": COUNT, "right": RIGHT}`. The right is `"no_right"`, `"pro_rata"` or `"over_allotment"`, which includes pro rata |
 | `request` | `{"amount": MONEY}`, or for a group `{"members": [{"name": NAME, "commitment": MONEY}]}` |
+| `convertibles` | Optional. Each has its holder's `name` and an `amount`, including any interest. It may have a `discount`, a percentage under 100, and a `cap` |
+| `cap` | `{"post_money": MONEY}` or `{"pre_money": MONEY}` |
 
 **List a holder who declines, with an amount of 0.** Otherwise nobody can take up their shares by
 right.
+
+## SAFEs and notes
+[examples/convertibles.json](examples/convertibles.json) has 8,000,000 shares outstanding, a price of
+2, and these:
+
+    "convertibles": [
+      {"name": "Sam", "amount": 500000, "cap": {"post_money": 5000000}},
+      {"name": "Harbor Ventures", "amount": 600000, "discount": 20, "cap": {"pre_money": 6400000}},
+      {"name": "Uma", "amount": 400000, "discount": 20}
+    ]
+
+    $ out/allot examples/convertibles.json
+    Converting           Amount        By     Shares
+    Sam              500,000.00       cap  1,000,000
+    Harbor Ventures  600,000.00       cap    750,000
+    Uma              400,000.00  discount    250,000
+
+    Investor         Requested     Shares    Amount due
+    Sam                200,000    200,000    400,000.00
+    Harbor Ventures  1,800,000  1,800,000  3,600,000.00
+    Total            2,000,000  2,000,000  4,000,000.00
+
+    Shares by pass   Pro rata  Over-allotment  Minimum stake  Minimum check  Discretionary
+    Sam               200,000               -              -              -              -
+    Harbor Ventures         -               -      1,650,000              -        150,000
+
+    After the round      Shares  Percent
+    Sam               1,200,000  10.0000
+    Harbor Ventures   2,550,000  21.2500
+    Uma                 250,000   2.0833
+    Other holders     8,000,000  66.6666
+    Total            12,000,000
+
+Each convertible gets what its amount buys at the price less its discount, or what its cap gives if
+that's more, rounded down to whole shares. Uma pays 1.60 a share. A cap promises the fraction
+amount ÷ cap, and the two kinds differ in what that's a fraction of:
+
+- **A post-money cap** is of the *capitalization*, which is the outstanding shares plus all converted
+  ones, so other convertibles don't dilute it. Sam gets a tenth of 10,000,000.
+- **A pre-money cap** is of the outstanding shares alone. Harbor Ventures gets 9.375% of 8,000,000,
+  which beats the 375,000 that its discount would buy.
+
+Post-money shares and the capitalization depend on each other, so several capitalizations may fit.
+The largest is used, up to a limit of ten times the outstanding shares.
+
+**The 90% limit.** A round is refused if, at a capitalization of that limit, the convertibles would
+get over nine tenths of it. That would leave today's shareholders under a tenth of the company before
+anything is sold, and if post-money caps promise the whole company, no capitalization may fit at all.
+
+Converted shares come on top of those offered, and aren't billed. They enlarge a right that the
+investor of the same name has, and count toward the lead's stake, but give nobody a right. **For a pro
+rata side letter, list the holder with a right and 0 shares,** as the example does for Sam.
 
 ## The library
 Copy src/funding beside your own code. `allocate` takes a `FundingRound` and returns an `Outcome`, or
@@ -108,6 +183,14 @@ fn main() {
   makes a round invalid. It always ends, and never overflows or panics, given enough memory.
 
 **Proved** of every outcome that it returns:
+- Each convertible gets the best of its terms at the reported capitalization, and `by` says which.
+  None gets fewer shares than its amount buys at the round's price.
+- The capitalization is exactly the outstanding shares plus the converted ones, and no larger one
+  fits within the limit.
+- Each of the company's shares is counted exactly once, in `ownership` or `other_holders`. Each
+  investor and each other holder of convertibles is listed once, in order, with just what they held,
+  converted and bought. Every percentage is true, rounded down.
+- All that follows holds with converted shares counted as held, in a company of that capitalization.
 - Shares are whole, and those sold and unsold add up to the round.
 - Nobody gets or pays for more than they asked for. A bill is the cost of the shares, rounded up to a
   cent, and the amount raised is the sum of the bills.
@@ -117,7 +200,8 @@ fn main() {
   the shares for it still fit. Those whose shares don't fit are listed as passed over, once each, with
   what they needed and what was left at their turn. Nobody else is.
 - Each holder gets all of the pro rata right that they exercise. No declined share goes to anyone
-  else while a holder with the right to take it up wants it.
+  else while a holder with the right to take it up wants it, unless that holder has no shares even
+  after the conversion.
 - Each holder with that right gets their own part of the declined shares, by holding and up to their
   request, rounded up or down to a whole share. A lead with that right is treated like any other.
 - While the lead is short of their stake in a full round and of their request, they get all that the
@@ -149,11 +233,12 @@ two names are the same.
   a lead who asks for enough, and for a lead or a newcomer who adds their top-up.
 - Which reason a refusal gives.
 - The command, its JSON and its report, including how names are printed, up to a round of 100,000
-  investors.
+  investors and as many convertibles.
 
-Shares by pass, members' shares, those passed over and conflicts are also compared with a plain
-model, which covers the odd shares and passes 3 to 5. It runs on small rounds with many ties, and on
-rounds with millions or billions of shares at prices from 0.000001 to 1,000.
+Conversions, shares by pass, members' shares, ownership, those passed over and conflicts are also
+compared with a plain model, which covers the odd shares and passes 3 to 5. It runs on small rounds
+with many ties, and on rounds with millions or billions of shares at prices from 0.000001 to 1,000.
+For tiny companies it also tries every capitalization up to the limit.
 
 **Checked at run time:** the ranges of a round's fields, such as a price above 0, as the round is
 read or built, and overflow in the report's totals.

@@ -2,6 +2,7 @@ import server/scenarios { CommandResult, run_command }
 import ./funding/allocation { Outcome }
 
 const seed: [u8] = embed "../examples/seed.json"
+const converting: [u8] = embed "../examples/convertibles.json"
 
 fn with_tool(scene: fn()) {
   files: [(Str, [u8])] = [("seed.json", seed)]
@@ -170,6 +171,19 @@ test "the JSON says who owns what, with four places to each percentage" with sce
         + `{"name":"LateCapital","shares":0,"percent":0.0000}],`
         + `"other_holders":{"shares":6400000,"percent":64.0000}`
     )
+  })
+}
+
+test "the example with convertibles has both caps, a discount and a side letter" with scenarios {
+  with_tool(() => {
+    ran = run_command("--json", input: converting.utf8_lossy())
+    expect ran.exit_code == 0
+
+    outcome = json.decode<Outcome>(ran.stdout)
+    expect outcome.conversions.map(each => (each.shares, each.by))
+      == [(1_000_000, :cap), (750_000, :cap), (250_000, :discount)]
+    expect outcome.allocations[0].by_pass.pro_rata == 200_000
+    expect outcome.ownership.map(owner => owner.shares) == [1_200_000, 2_550_000, 250_000]
   })
 }
 
