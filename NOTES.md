@@ -1,11 +1,12 @@
 # Notes
 
 ## Open questions
-- **Is a conversion `by` its cap if the cap is only better by a fraction that's rounded away?** No.
-  Whole shares are compared, so 62.9 by the cap and 62.5 by the discount is 62 by "discount".
-- **May a holder of no shares take up declined ones?** That's someone who is listed with 0 shares, and
-  whose convertibles are too small to get one. The round is accepted, but declined shares go by
-  holding, so they get none in pass 2, even if nobody else wants them. They take part in pass 5.
+- **Does the maximum cut a holder's rights?** No. The ticket exempts only the lead, but rule 4 and
+  SPEC.md say that a right is never cut to make room for others, and the maximum is only the founders'
+  wish. So passes 1 and 2 ignore it, and a holder can get more than the maximum by right. Those shares
+  count toward it, so such a holder gets none in pass 5.
+- **Is a holder whose rights exceed the maximum held back?** Only if they ask for more than their
+  rights give them. One whose rights fill their whole request isn't listed, since nothing was cut.
 
 ## Rules that must always hold
 1. The company never sells more shares than it offered, and only whole ones.
@@ -16,7 +17,7 @@
    part of the declined shares go to another holder.
 5. The lead gets their minimum stake, or the founders are told that they don't, and why.
 6. A group's members get exactly the group's shares, and owe exactly the group's bill.
-7. No share is left unsold while somebody could still take it.
+7. No share is left unsold while somebody could still take it, within any maximum.
 8. A round is only refused for one of the reasons that are given below.
 9. A newcomer whose request buys a share, and who is left out for their minimum, is reported exactly
    once, with true figures.
@@ -26,13 +27,17 @@
     outstanding shares plus the converted ones.
 12. Each of the company's shares is counted exactly once, in `ownership` or `other_holders`.
 13. Converted shares count as held in all of these rules.
+14. Nobody but the lead gets more than the maximum, unless all that they get is by right.
+15. Whoever is held back is listed exactly once, with true figures.
+16. A maximum that no request exceeds changes nothing.
 
 ## Other rules
 ### Convertibles
 - Each convertible is rounded down by itself, even if its holder has several.
+- `by` compares whole shares, so 62.9 by the cap and 62.5 by the discount is 62 by "discount".
 - Of the capitalizations that fit, the largest is used, up to ten times the outstanding shares.
 - Converted shares come on top of the round, however much of it is sold. They aren't billed, and count
-  toward no request, minimum check or amount raised.
+  toward no request, minimum check, maximum or amount raised.
 - A convertible belongs to the investor with the same name, which may be a group, but never to a
   group's member. Its holder needn't be an investor.
 - Converted shares enlarge a right and count toward the lead's stake, but give nobody a right. A
@@ -43,6 +48,8 @@
 ### Rights and the lead
 - A pro rata right is rounded down, since rights that were rounded up could add up to more than the
   round. So a holder's percentage can slip by less than one share.
+- Declined shares go by holding. So someone who is listed with 0 shares, and whose convertibles are too
+  small to get one, gets none in pass 2, even if nobody else wants them. They take part in pass 5.
 - When a division in proportion leaves odd shares, they go to the largest remainders. A tie goes to
   whoever is listed first.
 - Both rights outrank the lead's stake, since they're contracts and it's a demand. A lead who falls
@@ -65,10 +72,19 @@
 - A request that's below the minimum in money gets nothing, and is a conflict even if it buys no
   share. Its `top_up` is the difference, for a group too.
 - When the minimums don't all fit, those listed first get in. A newcomer whose request reaches their
-  minimum, but who doesn't fit, is passed over, and a later one with a smaller minimum may still get
-  in. That can leave most of an oversubscribed round unsold.
+  minimum, and whose minimum is within any maximum, but who doesn't fit, is passed over. A later one
+  with a smaller minimum may still get in. That can leave most of an oversubscribed round unsold.
 - Whoever is passed over is listed, with the shares that they needed and those left at their turn.
   That's no conflict, since a newcomer was promised nothing.
+
+### The maximum
+- An investor is held back if the maximum cuts their request, even if the round is so crowded that they
+  get less than the maximum, or nothing. The report then says "gets 0", and only blames a minimum that
+  needs more shares than the maximum.
+- The shares that a minimum needs are those of pass 4, so a fixed check that buys just the maximum gets
+  in. A newcomer who needs more is held back and never passed over, however few shares are left.
+- A newcomer's `top_up` takes no account of the maximum. If their minimum needs more shares than that,
+  adding it ends the conflict, and they're then held back with nothing.
 
 ### Groups
 - Any investor may be a group. Its minimum applies to the group, and not to each member, and the
