@@ -136,6 +136,29 @@ test "a mistake in the round exits with 1, and says what it is" with scenarios {
   })
 }
 
+fn seed_with_maximum(maximum: Str) -> Text {
+  seed_with(`"price"`, `"maximum_shares": ` + maximum + `, "price"`)
+}
+
+test "a maximum has to be a whole number above 0" with scenarios {
+  with_tool(() => {
+    for (maximum, message) in [
+      ("0", "must be at least 1"),
+      ("-1", "must be at least 1"),
+      ("2.5", "must be a whole number"),
+    ] {
+      expect run_command("", input: seed_with_maximum(maximum))
+        == CommandResult { exit_code: 1, stderr: "allot: \"maximum_shares\": {message}\n" }
+    }
+  })
+}
+
+test "a maximum that only the lead's request exceeds changes nothing" with scenarios {
+  with_tool(() => {
+    expect run_command("", input: seed_with_maximum("480000")) == run_command("seed.json")
+  })
+}
+
 // A round of 4,000 shares that has no investors, and a convertible of Sam's with these fields.
 fn with_convertible(fields: Str) -> Text {
   `{"shares_outstanding": 4000, "shares_offered": 1000, "price": 1, "investors": [], `

@@ -71,12 +71,14 @@ fn bid_for(investor: Investor, round: FundingRound) -> Bid {
   claim if succeeds { is_bid_of(result, investor, round, as_given) }
 
   requested = shares_requested(investor, round.price)
+  above_maximum = shares_above_maximum(investor, requested, round)
   if investor.role is :newcomer(newcomer) {
     worth = shares_worth(newcomer.minimum_check, round.price)
 
     // A request that reaches the minimum in money meets it when it's filled in full.
     is_reached = investor.request.total() >= newcomer.minimum_check
-    return Bid { requested, minimum: if is_reached { min(worth, requested) } else { worth } }
+    minimum = if is_reached { min(worth, requested) } else { worth }
+    return Bid { requested, minimum, above_maximum }
   }
 
   Bid {
@@ -88,7 +90,13 @@ fn bid_for(investor: Investor, round: FundingRound) -> Bid {
       0
     },
     needed_for_stake: needed_for_stake(investor, round.shares_outstanding + round.shares_offered),
+    above_maximum,
   }
+}
+
+fn shares_above_maximum(investor: Investor, requested: Shares, round: FundingRound) -> Shares {
+  maximum = round.maximum_shares else return 0
+  if investor.role is :lead(_) { 0 } else { max(requested - maximum, 0) }
 }
 
 // Members hold whole shares too, so the change from one's commitment isn't pooled with another's.

@@ -95,6 +95,7 @@ pub spec fn as_converted(round: FundingRound, conversions: [Conversion]) -> Fund
     investors: round.investors.map(investor => {
       Investor { ..investor, role: role_with(investor.role, held_after(investor, conversions)) }
     }),
+    maximum_shares: round.maximum_shares,
   }
 }
 

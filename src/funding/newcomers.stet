@@ -37,7 +37,7 @@ internal fn passed_over(round: FundingRound, bids: [Bid], awards: [Award]) -> Li
 
     proof bid_fits_if_minimum_is_met(bid, round.investors[at], round, left)
     prove explanations.is_passed_over(round, awards, at) == (left < bid.minimum <= bid.requested)
-    if left < bid.minimum <= bid.requested {
+    if left < bid.minimum <= bid.within_maximum() {
       newcomer = round.investors[at].name
       found.push(PassedOver { newcomer, shares_needed: bid.minimum, shares_left: left })
     }

@@ -50,6 +50,17 @@ test "nobody is passed over who asks for less than their minimum, or who needs n
   expect allocate(round_of(investors, price: 3)).passed_over.is_empty()
 }
 
+test "a minimum that needs more than the maximum gets nothing, and isn't passed over" {
+  investors = [newcomer("Cy", 500, minimum: 400), newcomer("Di", 500, minimum: 300)]
+  for offered in [1000, 350] {
+    outcome =
+      allocate(FundingRound { ..round_of(investors, maximum: 300), shares_offered: offered })
+    expect outcome.allocations.map(each => (each.by_pass.minimum_check, each.shares))
+      == [(0, 0), (300, 300)]
+    expect outcome.passed_over.is_empty() and outcome.conflicts.is_empty()
+  }
+}
+
 fn expect_one_report_if_left_out(terms: FundingRound) {
   outcome = allocate(terms)
   for at, allocation in outcome.allocations {

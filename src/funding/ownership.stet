@@ -111,6 +111,7 @@ internal fn as_converted(
     shares_offered: round.shares_offered,
     price: round.price,
     investors,
+    maximum_shares: round.maximum_shares,
   }
 }
 

@@ -9,9 +9,13 @@ internal data Bid {
   over_allotment_weight: Shares = 0,  // Their holding, if they may take up what others decline.
   needed_for_stake: Shares = 0,       // What brings the lead up to their minimum stake.
   minimum: Shares = 0,                // A newcomer takes nothing rather than less than this.
+  above_maximum: Shares = 0,          // The part of the request that only a right can fill.
 }
-  // Only a newcomer has a minimum, so no earlier pass can leave anyone with a part of theirs.
-  where minimum == 0 or (entitlement == 0 and over_allotment_weight == 0 and needed_for_stake == 0)
+  where above_maximum <= requested,
+    // Only a newcomer has a minimum, so no earlier pass can leave anyone with a part of theirs.
+    minimum == 0 or (entitlement == 0 and over_allotment_weight == 0 and needed_for_stake == 0)
+
+internal fn Bid.within_maximum(self) -> Shares { @requested - @above_maximum }
 
 // The shares that one investor got in each pass, in the order that the passes run.
 pub data Award {
@@ -240,7 +244,7 @@ fn admit_newcomers(pool: Shares, bids: [Bid]) -> List<Shares> {
     // What's left only shrinks, so a minimum that didn't fit earlier still doesn't.
     invariant every i in 0..at { is_admission(bids[i], admitted[i], left) }
 
-    shares = if bid.minimum <= min(bid.requested, left) { bid.minimum } else { 0 }
+    shares = if bid.minimum <= min(bid.within_maximum(), left) { bid.minimum } else { 0 }
     admitted.push(shares)
     left -= shares
   }
@@ -252,7 +256,8 @@ spec fn is_admission(bid: Bid, shares: Int, left: Int) -> Bool {
   shares == bid.minimum <= bid.requested or (shares == 0 and bid.minimum > min(bid.requested, left))
 }
 
-// A newcomer who was passed over takes no part.
+// A newcomer who didn't get their minimum takes no part, and nor does a holder whose rights have
+// reached the maximum.
 fn share_remainder(pool: Shares, bids: [Bid], granted: [Shares]) -> List<Shares> {
   require granted.size == bids.size
   proved require every at, bid in bids { granted[at] <= bid.requested }
@@ -265,7 +270,7 @@ fn share_remainder(pool: Shares, bids: [Bid], granted: [Shares]) -> List<Shares>
   }
 
   wants: List<Shares> = List.filled_by(bids.size, at => {
-    if granted[at] < bids[at].minimum { 0 } else { bids[at].requested - granted[at] }
+    if granted[at] < bids[at].minimum { 0 } else { max(bids[at].within_maximum() - granted[at], 0) }
   })
 
   prove wants.sum() <= bids.sum(bid => bid.requested)

@@ -21,6 +21,9 @@ pub data FundingRound {
   price: Price,
   investors: List<Investor>,  // In the founders' order of preference.
   convertibles: List<Convertible> = [],
+
+  // The most to sell to any one investor but the lead. It never cuts a right.
+  maximum_shares: SomeShares? = none,
 }
 
 pub FundingRound is Json

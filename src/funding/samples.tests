@@ -2,7 +2,7 @@
 import ./money { Amount, Money, Price, Shares, SomeMoney, UnitAmount }
 import ./round {
   Cap, Convertible, Discount, FundingRound, Holding, Investor, Lead, Member, Name, Newcomer,
-  Percent, Right, Stake,
+  Percent, Right, SomeShares, Stake,
 }
 
 // A company of 4,000 shares sells 1,000 more.
@@ -10,8 +10,16 @@ pub fn round_of(
   investors: List<Investor>,
   price: Price = 1,
   convertibles: List<Convertible> = [],
+  maximum: SomeShares? = none,
 ) -> FundingRound {
-  FundingRound { shares_outstanding: 4000, shares_offered: 1000, price, investors, convertibles }
+  FundingRound {
+    shares_outstanding: 4000,
+    shares_offered: 1000,
+    price,
+    investors,
+    convertibles,
+    maximum_shares: maximum,
+  }
 }
 
 pub fn safe(
