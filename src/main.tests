@@ -156,6 +156,21 @@ test "a maximum has to be a whole number above 0" with scenarios {
 test "a maximum that only the lead's request exceeds changes nothing" with scenarios {
   with_tool(() => {
     expect run_command("", input: seed_with_maximum("480000")) == run_command("seed.json")
+
+    ran = run_command("--json", input: seed_with_maximum("480000"))
+    expect ran == run_command("--json seed.json")
+    expect compact(ran.stdout).contains(`"held_back":[]`)
+  })
+}
+
+test "the JSON says who is held back, which doesn't change the exit code" with scenarios {
+  with_tool(() => {
+    ran = run_command("--json", input: seed_with_maximum("300000"))
+    expect ran.exit_code == 0
+    expect compact(ran.stdout).contains(
+      `"passed_over":[],"held_back":[{"name":"FirstFund","shares_requested":480000,"shares":360000},`
+        + `{"name":"LateCapital","shares_requested":400000,"shares":0}]`
+    )
   })
 }
 

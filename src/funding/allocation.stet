@@ -10,6 +10,7 @@ import ./conflicts { Conflict, reports_stake }
 import ./conversion { Conversion }
 import ./explanations
 import ./groups { is_portion_of }
+import ./maximum { HeldBack }
 import ./money { Money, Price, Shares }
 import ./newcomers { PassedOver }
 import ./ownership { OtherHolders, Owner }
@@ -26,6 +27,7 @@ pub data Outcome {
   shares_unsold: Shares,
   amount_raised: Money,
   passed_over: List<PassedOver>,  // The newcomers whose minimums didn't fit, in the same order.
+  held_back: List<HeldBack>,      // Those whose requests the maximum cuts, in the same order.
   conflicts: List<Conflict>,      // The promises that couldn't be kept.
   capitalization: Shares,         // The outstanding shares and the converted ones.
   conversions: List<Conversion>,  // One for each convertible, in the same order.
@@ -227,6 +229,7 @@ pub fn allocate(round: FundingRound) -> Outcome fails InvalidRound {
   Outcome {
     shares_unsold: round.shares_offered - shares_sold,
     passed_over: newcomers.passed_over(converted, bids, awards),
+    held_back: maximum.held_back(converted, bids, awards),
     conflicts: conflicts.find(converted, bids, awards, shares_sold),
     ownership: ownership.owners(holders, awards, company_shares),
     other_holders: ownership.other_holders(round, company_shares),

@@ -1,0 +1,88 @@
+import ./allocation { allocate }
+import ./newcomers { PassedOver }
+import ./samples { holder, lead, new_group, newcomer, round_of, safe }
+
+fn held(name: Name, asks: Shares, gets: Shares) -> HeldBack {
+  HeldBack { name, shares_requested: asks, shares: gets }
+}
+
+fn shut_out(name: Name, asks: Shares) -> HeldBack {
+  HeldBack { name, shares_requested: asks, shares: 0, is_shut_out: true }
+}
+
+test "each investor who asks for more than the maximum is held back, in order" {
+  investors = ["Al", "Bo", "Cy"].map(name => newcomer(name, 300, minimum: 0))
+    + [newcomer("Big", 5100, minimum: 0)]
+  expect allocate(round_of(investors)).held_back.is_empty()
+  expect allocate(round_of(investors, maximum: 300)).held_back == [held("Big", 5100, gets: 250)]
+  expect allocate(round_of(investors, maximum: 200)).held_back == [
+    held("Al", 300, gets: 200),
+    held("Bo", 300, gets: 200),
+    held("Cy", 300, gets: 200),
+    held("Big", 5100, gets: 200),
+  ]
+}
+
+test "the lead is never held back" {
+  investors = [
+    lead("Lee", 700, stake: 10),
+    newcomer("Big", 900, minimum: 0),
+    newcomer("Bo", 200, minimum: 0),
+  ]
+
+  expect allocate(round_of(investors, maximum: 200)).held_back == [held("Big", 900, gets: 167)]
+}
+
+test "a holder or a group is listed with just the shares that they buy" {
+  ada = holder("Ada", 900, shares: 400, right: :pro_rata)
+  expect allocate(round_of([ada], convertibles: [safe("Ada", 1000)], maximum: 300)).held_back
+    == [held("Ada", 900, gets: 300)]
+
+  circle = new_group("Circle", [1200, 600], minimum: 0)
+  expect allocate(round_of([circle], price: 3, maximum: 100)).held_back
+    == [held("Circle", 600, gets: 100)]
+}
+
+test "a holder whose rights exceed the maximum is only held back if they ask for more" {
+  ada = holder("Ada", 500, shares: 2000, right: :pro_rata)
+  bo = holder("Bo", 401, shares: 1600, right: :pro_rata)
+  expect allocate(round_of([ada, bo], maximum: 300)).held_back == [held("Bo", 401, gets: 400)]
+
+  cy = holder("Cy", 600, shares: 800, right: :over_allotment)
+  declining = holder("Bo", 0, shares: 1600, right: :pro_rata)
+  expect allocate(round_of([cy, declining], maximum: 300)).held_back.is_empty()
+}
+
+test "a newcomer whose minimum is above the maximum is held back, unless they ask for less" {
+  investors = [
+    newcomer("Cy", 500, minimum: 400),
+    newcomer("Di", 500, minimum: 300),
+    newcomer("Ed", 350, minimum: 400),
+  ]
+
+  outcome = allocate(round_of(investors, maximum: 300))
+  expect outcome.allocations.map(each => each.shares) == [0, 300, 0]
+  expect outcome.held_back == [shut_out("Cy", 500), held("Di", 500, gets: 300)]
+  expect outcome.passed_over.is_empty()
+  expect outcome.conflicts is [:minimum_above_request(above)] and above.newcomer == "Ed"
+}
+
+test "a newcomer who is passed over isn't held back as well" {
+  investors = [newcomer("Di", 500, minimum: 300), newcomer("Flo", 500, minimum: 300)]
+  outcome = allocate(FundingRound { ..round_of(investors, maximum: 300), shares_offered: 500 })
+  expect outcome.held_back == [held("Di", 500, gets: 300)]
+  expect outcome.passed_over
+    == [PassedOver { newcomer: "Flo", shares_needed: 300, shares_left: 200 }]
+  expect outcome.shares_unsold == 200
+}
+
+test "a request is held back even if the lead leaves nothing" {
+  investors = [
+    lead("Lee", 1000, stake: 20),
+    newcomer("Big", 900, minimum: 0),
+    newcomer("Cy", 400, minimum: 400),
+  ]
+
+  expect allocate(round_of(investors, maximum: 300)).held_back
+    == [held("Big", 900, gets: 0), shut_out("Cy", 400)]
+}
