@@ -3,6 +3,7 @@ import unicode
 import ./funding/allocation { Allocation, Outcome }
 import ./funding/conflicts { Conflict, Obstacle, StakeNotMet }
 import ./funding/conversion { Conversion }
+import ./funding/maximum { HeldBack }
 import ./funding/money { Money, Shares }
 import ./funding/newcomers { PassedOver }
 import ./funding/round { FundingRound }
@@ -16,6 +17,11 @@ pub fn render(round: FundingRound, outcome: Outcome) -> Text {
   if not outcome.passed_over.is_empty() {
     lines = outcome.passed_over.map(passed => passed_over_line(passed))
     sections.push(section("Passed over:", lines))
+  }
+
+  if round.maximum_shares is some(most) and not outcome.held_back.is_empty() {
+    lines = outcome.held_back.map(held => held_back_line(held))
+    sections.push(section("Held back by the maximum of {count_shares(most)}:", lines))
   }
 
   if not outcome.conflicts.is_empty() {
@@ -109,6 +115,16 @@ fn section(heading: Str, lines: [Text]) -> Text {
 fn passed_over_line(passed: PassedOver) -> Text {
   "- {passed.newcomer} needs {count_shares(passed.shares_needed)} for their minimum, "
     + "with {passed.shares_left.with_commas()} left at their turn."
+}
+
+fn held_back_line(held: HeldBack) -> Text {
+  gets: Text = if held.is_shut_out {
+    "none: their minimum needs more than that maximum"
+  } else {
+    held.shares.with_commas()
+  }
+
+  "- {held.name} asks for {count_shares(held.shares_requested)}, and gets {gets}."
 }
 
 fn conflict_lines(conflict: Conflict, round: FundingRound) -> List<Text> {

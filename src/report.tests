@@ -210,6 +210,62 @@ test "those who were passed over come after the tables, and before any conflicts
     """
 }
 
+test "a request that's held back is shown in full, and listed after the tables" {
+  investors = ["Al", "Bo", "Cy"].map(name => newcomer(name, 300, minimum: 0))
+    + [newcomer("Big", 5100, minimum: 0)]
+  report = report_on(round_of(investors, maximum: 300))
+  expect report.contains("\nBig           5,100     250      250.00\nTotal         6,000   1,000 ")
+  expect after_tables(report) == """
+    Held back by the maximum of 300 shares:
+    - Big asks for 5,100 shares, and gets 250.
+
+    """
+}
+
+test "a minimum that needs more than the maximum is given as the reason for getting none" {
+  investors = [
+    newcomer("Cy", 500, minimum: 400),
+    newcomer("Di", 500, minimum: 300),
+    newcomer("Ed", 350, minimum: 400),
+  ]
+
+  expect after_tables(report_on(round_of(investors, maximum: 300))) == """
+    Held back by the maximum of 300 shares:
+    - Cy asks for 500 shares, and gets none: their minimum needs more than that maximum.
+    - Di asks for 500 shares, and gets 300.
+
+    Promises that can't all be kept:
+    - Ed gets nothing: they ask for 350.00, which is 50.00 under their minimum.
+
+    """
+}
+
+test "those held back come after those passed over, and a full round isn't blamed on a minimum" {
+  investors = [
+    lead("Lee", 1000, stake: 20),
+    newcomer("Big", 900, minimum: 0),
+    newcomer("Ned", 900, minimum: 1),
+  ]
+
+  expect after_tables(report_on(round_of(investors, maximum: 1))) == """
+    Passed over:
+    - Ned needs 1 share for their minimum, with 0 left at their turn.
+
+    Held back by the maximum of 1 share:
+    - Big asks for 900 shares, and gets 0.
+
+    """
+}
+
+test "a maximum of thousands has its commas, as do the shares" {
+  terms = round_of([newcomer("Big", 5100, minimum: 0)], maximum: 1000)
+  expect after_tables(report_on(terms)) == """
+    Held back by the maximum of 1,000 shares:
+    - Big asks for 5,100 shares, and gets 1,000.
+
+    """
+}
+
 test "a name can't forge a line of the report" {
   expect not report_on(round_of([lead("Lee\nForged", 1, stake: 50)])).contains("\nForged")
 }
@@ -223,12 +279,16 @@ test "a name that ends in a right-to-left mark isn't garbled" {
 
 // Has a name in every kind of line that can hold one, and each name ends in `ending`.
 fn report_with_names(ending: Str) -> Text {
-  report_on(round_of([
+  investors = [
     holder("Ada{ending}", 600, shares: 2400, right: :pro_rata),
     lead("Lee{ending}", 500, stake: 10),
     newcomer("Nia{ending}", 100, minimum: 200),
     newcomer("Ned{ending}", 200, minimum: 200),
-  ]))
+    newcomer("Big{ending}", 900, minimum: 0),
+    newcomer("Cy{ending}", 900, minimum: 900),
+  ]
+
+  report_on(round_of(investors, maximum: 300))
 }
 
 fn expect_names_as_in_tables(text: Str) {
