@@ -240,6 +240,7 @@ fn expect_as_modeled(terms: FundingRound) {
   expect allocations.map(allocation => allocation.by_pass)
     == model.expected_awards(terms, conversions)
   expect outcome.passed_over == model.expected_passed_over(terms, conversions)
+  expect outcome.held_back == model.expected_held_back(terms, conversions)
   expect outcome.conflicts == model.expected_conflicts(terms, conversions)
   expect (outcome.ownership, outcome.other_holders) == model.expected_ownership(terms, conversions)
   expect allocations.map(allocation => Int(allocation.shares))
@@ -259,6 +260,7 @@ test "a round of a real size is accepted, and matches the plain model" (seed: In
 test "the rounds of a real size reach every pass, every kind of conflict and every term" {
   var awards = List<Award>(), found = List<Conflict>(), passed_over = 0
   var conversions = List<Conversion>(), side_letters = 0
+  var held_back = List<HeldBack>(), past_maximum = 0
   for seed in 0..300 {
     terms = lifelike_round(seed)
     expect_as_modeled(terms)
@@ -268,11 +270,16 @@ test "the rounds of a real size reach every pass, every kind of conflict and eve
     passed_over += outcome.passed_over.size
     conversions.extend(outcome.conversions)
     side_letters += terms.investors.count(investor => investor.holding()?.shares == 0)
+    held_back.extend(outcome.held_back)
+    past_maximum += outcome.held_back.count(each => {
+      terms.maximum_shares is some(most) and each.shares > most
+    })
   }
 
   expect awards.any(award => award.over_allotment > 0 and award.minimum_stake > 0)
   expect awards.any(award => award.minimum_check > 0 and award.discretionary > 0)
   expect passed_over > 0 and side_letters > 0
+  expect held_back.any(each => each.is_shut_out) and past_maximum > 0
   expect conversion.Term.all.all(term => conversions.any(each => each.by == term))
   expect found.any(conflict => conflict is :minimum_above_request(_))
 

@@ -53,6 +53,10 @@ pub fn lifelike_round(seed: Int) -> FundingRound {
     for _ in 0..rng.between(1, 5) { add_convertible(edit rng, edit round) }
   }
 
+  if rng.chance(0.4) {
+    round.maximum_shares = rng.between(1, round.shares_offered * 2 / count)
+  }
+
   round
 }
 

@@ -1,6 +1,7 @@
 import ./allocation { allocate }
+import ./lifelike { lifelike_round }
 import ./newcomers { PassedOver }
-import ./samples { holder, lead, new_group, newcomer, round_of, safe }
+import ./samples { RoundSketch, holder, lead, new_group, newcomer, round_from, round_of, safe }
 
 fn held(name: Name, asks: Shares, gets: Shares) -> HeldBack {
   HeldBack { name, shares_requested: asks, shares: gets }
@@ -85,4 +86,30 @@ test "a request is held back even if the lead leaves nothing" {
 
   expect allocate(round_of(investors, maximum: 300)).held_back
     == [held("Big", 900, gets: 0), shut_out("Cy", 400)]
+}
+
+fn expect_no_change_from_largest_request(terms: FundingRound) {
+  unlimited = allocate(FundingRound { ..terms, maximum_shares: none })
+  var largest = 1
+  for each in unlimited.allocations { largest = max(largest, each.shares_requested) }
+  expect allocate(FundingRound { ..terms, maximum_shares: largest }) == unlimited
+  expect allocate(FundingRound { ..terms, maximum_shares: Int.max_value() }) == unlimited
+}
+
+test "a maximum that no request exceeds changes nothing" (sketch: RoundSketch) {
+  expect_no_change_from_largest_request(round_from(sketch))
+}
+
+test "a maximum that no request exceeds changes nothing, in rounds of a real size" {
+  for seed in 0..1000 { expect_no_change_from_largest_request(lifelike_round(seed)) }
+}
+
+// This covers the odd shares, which the claims let go to any holder.
+test "rights and the lead's stake get the same under any maximum" (sketch: RoundSketch) {
+  terms = round_from(sketch)
+  unlimited = allocate(FundingRound { ..terms, maximum_shares: none }).allocations
+  for at, allocation in allocate(terms).allocations {
+    expect allocation.by_pass.by_right() == unlimited[at].by_pass.by_right()
+    expect allocation.by_pass.minimum_stake == unlimited[at].by_pass.minimum_stake
+  }
 }

@@ -5,6 +5,7 @@ import ./conflicts {
   Conflict, ExercisedRight, MinimumAboveRequest, Obstacle, PriorRights, StakeNotMet,
 }
 import ./conversion { Conversion, Term }
+import ./maximum { HeldBack }
 import ./money { Amount, Money }
 import ./newcomers { PassedOver }
 import ./ownership { OtherHolders, Owner }
@@ -86,6 +87,30 @@ pub fn expected_passed_over(round: FundingRound, conversions: [Conversion]) -> L
   run_passes(round, conversions, 0).1
 }
 
+pub fn expected_held_back(round: FundingRound, conversions: [Conversion]) -> List<HeldBack> {
+  awards = expected_awards(round, conversions)
+  shares = expected_shares(round, conversions)
+  passed_over = expected_passed_over(round, conversions)
+  var held_back = List<HeldBack>()
+  for at, investor in round.investors {
+    most = maximum_for(investor, round) else continue
+    requested = member_requests(investor, round).sum()
+    if requested <= most or requested == by_right(awards[at]) { continue }
+    if passed_over.any(each => each.newcomer == investor.name) { continue }
+
+    minimum: Money = if investor.role is :newcomer(own) { own.minimum_check } else { 0 }
+    if budgets_of(investor).sum() < minimum { continue }
+    held_back.push(HeldBack {
+      name: investor.name,
+      shares_requested: requested,
+      shares: shares[at],
+      is_shut_out: shares_for(minimum, round) > most,
+    })
+  }
+
+  held_back
+}
+
 fn run_passes(
   round: FundingRound,
   conversions: [Conversion],
@@ -139,6 +164,8 @@ fn run_passes(
     needed = min(shares_for(newcomer.minimum_check, round), unmet[at])
     if budgets_of(investor).sum() < newcomer.minimum_check {
       _ = left_out.add(at)
+    } else if round.maximum_shares is some(most) and needed > most {
+      _ = left_out.add(at)
     } else if needed <= left {
       awards[at].minimum_check = grant(needed, edit unmet[at], edit left)
     } else {
@@ -149,6 +176,12 @@ fn run_passes(
         shares_left: left,
       })
     }
+  }
+
+  for at, investor in round.investors {
+    most = maximum_for(investor, round) else continue
+    bought = by_right(awards[at]) + awards[at].minimum_check
+    unmet[at] = min(unmet[at], count_until(n => bought + n >= most))
   }
 
   weights = List.filled_by(unmet.size, at => if left_out.has(at) { 0 } else { unmet[at] })
@@ -245,6 +278,11 @@ fn member_requests(investor: Investor, round: FundingRound) -> List<Int> {
   budgets_of(investor).map(budget => {
     count_until(n => (n + 1) * round.price.units > i128(budget.units) * 10_000)
   })
+}
+
+fn maximum_for(investor: Investor, round: FundingRound) -> Int? {
+  if investor.role is :lead(_) { return none }
+  Int(try round.maximum_shares)
 }
 
 fn budgets_of(investor: Investor) -> List<Money> {

@@ -67,6 +67,7 @@ fn expect_one_report_if_left_out(terms: FundingRound) {
     if allocation.shares_requested == 0 { continue }
     has_minimum = terms.investors[at].role is :newcomer(own) and own.minimum_check > 0
     reports = outcome.passed_over.count(each => each.newcomer == allocation.name)
+      + outcome.held_back.count(each => each.name == allocation.name and each.is_shut_out)
       + outcome.conflicts.count(each => {
         each is :minimum_above_request(above) and above.newcomer == allocation.name
       })

@@ -72,6 +72,7 @@ pub data RoundSketch {
   price: Few,
   investors: List<(RoleSketch, Quarters, (Quarters, Quarters)?)>,
   convertibles: List<ConvertibleSketch>,
+  maximum: Points?,  // One less than the maximum.
 }
 
 // Always gives a valid round. Of several leads, only the first is kept, and of the convertibles
@@ -96,6 +97,7 @@ pub fn round_from(sketch: RoundSketch) -> FundingRound {
     investors,
     convertibles: sketch.convertibles.first_items(4)
       .map(each => convertible_from(each, outstanding)),
+    maximum_shares: sketch.maximum.map(points => points + 1),
   }
 }
 
