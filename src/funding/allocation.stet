@@ -117,7 +117,17 @@ pub fn allocate(round: FundingRound) -> Outcome fails InvalidRound {
         and is_divided_exactly(allocation, investor, round.price)
         and respects_minimum(allocation, investor, round.price)
         and honors_rights(allocation, investor, after)
-        and not could_take_more(allocation, investor, round.price, result.shares_unsold)
+        and not could_take_more(allocation, investor, after, result.shares_unsold)
+    }
+  }
+
+  // Nobody but the lead gets more than the maximum, unless all that they get is by right.
+  claim if succeeds and round.maximum_shares is some(most) {
+    every at, investor in after.investors {
+      allocation = result.allocations[at]
+      investor.role is :lead(_)
+        or allocation.shares <= most
+        or allocation.shares == passes.by_right_of(allocation.by_pass)
     }
   }
 
@@ -146,7 +156,7 @@ pub fn allocate(round: FundingRound) -> Outcome fails InvalidRound {
     by_pass = result.allocations.map(allocation => allocation.by_pass)
     every at, investor in after.investors {
       left = passes.left_at_turn(round.shares_offered, by_pass, at)
-      had_their_turn(by_pass[at], investor, round.price, left)
+      had_their_turn(by_pass[at], investor, after, left)
     }
   }
 
@@ -154,6 +164,19 @@ pub fn allocate(round: FundingRound) -> Outcome fails InvalidRound {
   claim if succeeds {
     by_pass = result.allocations.map(allocation => allocation.by_pass)
     explanations.lists_passed_over(result.passed_over, after, by_pass, by_pass.size)
+  }
+
+  // So are those whose requests the maximum cuts.
+  claim if succeeds {
+    by_pass = result.allocations.map(allocation => allocation.by_pass)
+    explanations.lists_held_back(result.held_back, after, by_pass, by_pass.size)
+  }
+
+  // Nobody is called held back who got all that they asked for, or told of none who got some.
+  claim if succeeds {
+    every each in result.held_back {
+      each.shares < each.shares_requested and (each.shares == 0 or not each.is_shut_out)
+    }
   }
 
   // A lead who misses their stake is reported.
@@ -272,11 +295,13 @@ spec fn respects_minimum(allocation: Allocation, investor: Investor, price: Pric
   allocation.shares == 0 or rules.meets_minimum(investor, allocation.shares, price)
 }
 
-spec fn had_their_turn(award: Award, investor: Investor, price: Price, left: Int) -> Bool {
-  if rules.asks_below_minimum(investor) or not rules.meets_minimum(investor, left, price) {
+spec fn had_their_turn(award: Award, investor: Investor, round: FundingRound, left: Int) -> Bool {
+  if rules.asks_below_minimum(investor)
+      or rules.needs_more_than_maximum(investor, round)
+      or not rules.meets_minimum(investor, left, round.price) {
     total_of(award) == 0
   } else {
-    rules.is_fewest_for_minimum(investor, award.minimum_check, price)
+    rules.is_fewest_for_minimum(investor, award.minimum_check, round.price)
   }
 }
 
@@ -294,11 +319,12 @@ spec fn is_denied_stake(investor: Investor, shares: Int, round: FundingRound) ->
 spec fn could_take_more(
   allocation: Allocation,
   investor: Investor,
-  price: Price,
+  round: FundingRound,
   unsold: Int,
 ) -> Bool {
-  most = min(allocation.shares + unsold, rules.requested_by(investor, price))
-  most > allocation.shares and rules.meets_minimum(investor, most, price)
+  wanted = rules.up_to_maximum(rules.requested_by(investor, round.price), investor, round)
+  most = min(allocation.shares + unsold, wanted)
+  most > allocation.shares and rules.meets_minimum(investor, most, round.price)
 }
 
 fn allocation_for(

@@ -21,6 +21,7 @@ internal spec fn is_bid_of(
       == if rules.has_right(investor, :over_allotment) { rules.held_by(investor) } else { 0 }
     and rules.is_fewest_for_stake(investor, bid.needed_for_stake, company_shares)
     and rules.is_fewest_for_minimum(investor, bid.minimum, round.price)
+    and passes.within_maximum_of(bid) == rules.up_to_maximum(bid.requested, investor, round)
 }
 
 // Returns a bid for each investor, or fails if their shares are too many to count.

@@ -3,6 +3,7 @@
 pub module
 
 import ./conflicts { Conflict, ExercisedRight, MinimumAboveRequest, Obstacle, StakeNotMet }
+import ./maximum { HeldBack }
 import ./money { Price, Shares, costs_at_most, is_bill_for }
 import ./newcomers { PassedOver }
 import ./passes { by_right_of, left_at_turn, total_of }
@@ -177,7 +178,9 @@ pub spec fn is_passed_over(round: FundingRound, awards: [Award], at: Int) -> Boo
   if not (0 <= at < min(round.investors.size, awards.size)) { return false }
   investor = round.investors[at]
   left = left_at_turn(round.shares_offered, awards, at)
-  not rules.asks_below_minimum(investor) and not rules.meets_minimum(investor, left, round.price)
+  not rules.asks_below_minimum(investor)
+    and not rules.needs_more_than_maximum(investor, round)
+    and not rules.meets_minimum(investor, left, round.price)
 }
 
 pub spec fn explains_turn(
@@ -190,4 +193,34 @@ pub spec fn explains_turn(
     and passed.newcomer == round.investors[at].name
     and rules.is_fewest_for_minimum(round.investors[at], passed.shares_needed, round.price)
     and passed.shares_left == left_at_turn(round.shares_offered, awards, at)
+}
+
+// They're just the investors before `end` who were held back, in their order.
+pub spec fn lists_held_back(
+  listed: [HeldBack],
+  round: FundingRound,
+  awards: [Award],
+  end: Int,
+) -> Bool {
+  held = range_list(0, end).filter(at => is_held_back(round, awards, at))
+  listed.size == held.size
+    and every nth, at in held { explains_cut(listed[nth], round, awards, at) }
+}
+
+// They ask for more than the maximum and than their rights give, and aren't reported elsewhere.
+pub spec fn is_held_back(round: FundingRound, awards: [Award], at: Int) -> Bool {
+  if not (0 <= at < min(round.investors.size, awards.size)) { return false }
+  investor = round.investors[at]
+  requested = rules.requested_by(investor, round.price)
+  requested > max(rules.up_to_maximum(requested, investor, round), by_right_of(awards[at]))
+    and not rules.asks_below_minimum(investor)
+    and not is_passed_over(round, awards, at)
+}
+
+pub spec fn explains_cut(held: HeldBack, round: FundingRound, awards: [Award], at: Int) -> Bool {
+  0 <= at < min(round.investors.size, awards.size)
+    and held.name == round.investors[at].name
+    and held.shares_requested == rules.requested_by(round.investors[at], round.price)
+    and held.shares == total_of(awards[at])
+    and held.is_shut_out == rules.needs_more_than_maximum(round.investors[at], round)
 }

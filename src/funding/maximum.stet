@@ -2,9 +2,12 @@
 pub module
 
 import json { Json }
+import ./bids { bid_fits_if_minimum_is_met, is_bid_of }
+import ./explanations
 import ./money { Shares }
-import ./passes { Award, Bid }
+import ./passes { Award, Bid, left_at_turn, total_of }
 import ./round { FundingRound, Name }
+import ./rules { as_given }
 
 pub data HeldBack {
   name: Name,
@@ -19,9 +22,29 @@ pub HeldBack is Json { skip is_shut_out }
 
 internal fn held_back(round: FundingRound, bids: [Bid], awards: [Award]) -> List<HeldBack> {
   require bids.size == round.investors.size and awards.size == bids.size
+  proved require every at, investor in round.investors {
+    is_bid_of(bids[at], investor, round, as_given)
+  }
+
+  proved require every at, bid in bids {
+    total_of(awards[at]) <= bid.requested
+      and awards[at].minimum_stake <= bid.needed_for_stake
+      and passes.stops_at_maximum(bid, awards[at])
+      and passes.is_turn(bid, awards[at], left_at_turn(round.shares_offered, awards, at))
+  }
+
+  claim never panics
+  claim explanations.lists_held_back(result, round, awards, awards.size)
+  claim every each in result {
+    each.shares < each.shares_requested and (each.shares == 0 or not each.is_shut_out)
+  }
 
   var found = List<HeldBack>()
   for at, bid in bids {
+    invariant explanations.lists_held_back(found, round, awards, at)
+
+    spec left = left_at_turn(round.shares_offered, awards, at)
+    proof bid_fits_if_minimum_is_met(bid, round.investors[at], round, left)
     shares = awards[at].total()
 
     // Rights can fill a request that's above the maximum, and then nothing was cut.

@@ -36,7 +36,8 @@ internal fn passed_over(round: FundingRound, bids: [Bid], awards: [Award]) -> Li
     invariant explanations.lists_passed_over(found, round, awards, at)
 
     proof bid_fits_if_minimum_is_met(bid, round.investors[at], round, left)
-    prove explanations.is_passed_over(round, awards, at) == (left < bid.minimum <= bid.requested)
+    prove explanations.is_passed_over(round, awards, at)
+      == (left < bid.minimum <= bid.within_maximum())
     if left < bid.minimum <= bid.within_maximum() {
       newcomer = round.investors[at].name
       found.push(PassedOver { newcomer, shares_needed: bid.minimum, shares_left: left })

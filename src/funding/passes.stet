@@ -11,9 +11,9 @@ internal data Bid {
   minimum: Shares = 0,                // A newcomer takes nothing rather than less than this.
   above_maximum: Shares = 0,          // The part of the request that only a right can fill.
 }
-  where above_maximum <= requested,
-    // Only a newcomer has a minimum, so no earlier pass can leave anyone with a part of theirs.
-    minimum == 0 or (entitlement == 0 and over_allotment_weight == 0 and needed_for_stake == 0)
+  // Only a newcomer has a minimum, so no earlier pass can leave anyone with a part of theirs.
+  where minimum == 0 or (entitlement == 0 and over_allotment_weight == 0 and needed_for_stake == 0),
+    above_maximum <= requested
 
 internal fn Bid.within_maximum(self) -> Shares { @requested - @above_maximum }
 
@@ -51,6 +51,8 @@ pub spec fn left_at_turn(offered: Int, awards: [Award], at: Int) -> Int {
     - awards[..at].sum(award => award.minimum_check)
 }
 
+internal spec fn within_maximum_of(bid: Bid) -> Int { bid.requested - bid.above_maximum }
+
 internal spec fn declined_by(bid: Bid) -> Int { max(bid.entitlement - bid.requested, 0) }
 
 internal spec fn would_take_up(bid: Bid) -> Int {
@@ -82,6 +84,7 @@ internal fn run(offered: Shares, bids: [Bid]) -> List<Award> {
   claim every at, bid in bids { result[at].minimum_stake <= bid.needed_for_stake }
   claim every at, bid in bids { is_acceptable(bid, total_of(result[at]), unsold) }
   claim every at, bid in bids { is_turn(bid, result[at], left_at_turn(offered, result, at)) }
+  claim every at, bid in bids { stops_at_maximum(bid, result[at]) }
 
   // The lead is only cut if nothing is left for anyone who comes after them.
   claim every at, bid in bids {
@@ -146,8 +149,13 @@ internal spec fn ends_with_lead(awards: [Award], offered: Int) -> Bool {
     and every award in awards { award.minimum_check == 0 and award.discretionary == 0 }
 }
 
-// A newcomer gets their minimum in pass 4 if it fits in what's `left`, and otherwise nothing at
-// all.
+// Passes 4 and 5 take nobody past the maximum.
+internal spec fn stops_at_maximum(bid: Bid, award: Award) -> Bool {
+  total_of(award) <= max(within_maximum_of(bid), by_right_of(award) + award.minimum_stake)
+}
+
+// A newcomer gets their minimum in pass 4 if it fits in what's `left` and in the maximum, and
+// otherwise nothing at all.
 internal spec fn is_turn(bid: Bid, award: Award, left: Int) -> Bool {
   left >= 0
     and award.minimum_check == admitted_with(bid, left)
@@ -155,14 +163,14 @@ internal spec fn is_turn(bid: Bid, award: Award, left: Int) -> Bool {
 }
 
 spec fn admitted_with(bid: Bid, left: Int) -> Int {
-  if bid.minimum <= min(bid.requested, left) { bid.minimum } else { 0 }
+  if bid.minimum <= min(within_maximum_of(bid), left) { bid.minimum } else { 0 }
 }
 
 internal spec fn is_acceptable(bid: Bid, shares: Int, unsold: Int) -> Bool {
-  is_left_out = shares == 0 and (bid.minimum > unsold or bid.minimum > bid.requested)
+  is_left_out = shares == 0 and (bid.minimum > unsold or bid.minimum > within_maximum_of(bid))
   shares <= bid.requested
     and (shares == 0 or shares >= bid.minimum)
-    and (unsold == 0 or shares == bid.requested or is_left_out)
+    and (unsold == 0 or shares >= within_maximum_of(bid) or is_left_out)
 }
 
 // Runs just the first two passes, and returns what each bid gets in both.
@@ -253,7 +261,8 @@ fn admit_newcomers(pool: Shares, bids: [Bid]) -> List<Shares> {
 }
 
 spec fn is_admission(bid: Bid, shares: Int, left: Int) -> Bool {
-  shares == bid.minimum <= bid.requested or (shares == 0 and bid.minimum > min(bid.requested, left))
+  most = within_maximum_of(bid)
+  shares == bid.minimum <= most or (shares == 0 and bid.minimum > min(most, left))
 }
 
 // A newcomer who didn't get their minimum takes no part, and nor does a holder whose rights have
@@ -265,7 +274,12 @@ fn share_remainder(pool: Shares, bids: [Bid], granted: [Shares]) -> List<Shares>
   claim never panics
   claim result.size == bids.size and result.sum() <= pool
   claim every at, bid in bids {
-    lacking = if granted[at] < bid.minimum { 0 } else { bid.requested - granted[at] }
+    lacking = if granted[at] < bid.minimum {
+      0
+    } else {
+      max(within_maximum_of(bid) - granted[at], 0)
+    }
+
     result[at] <= lacking and (result[at] == lacking or result.sum() == pool)
   }
 

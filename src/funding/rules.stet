@@ -131,3 +131,16 @@ pub spec fn is_fewest_for_minimum(investor: Investor, shares: Int, price: Price)
   meets_minimum(investor, shares, price)
     and (shares == 0 or not meets_minimum(investor, shares - 1, price))
 }
+
+// As many of `shares` as the maximum allows this investor. The lead is exempt.
+pub spec fn up_to_maximum(shares: Int, investor: Investor, round: FundingRound) -> Int {
+  if investor.role is not :lead(_) and round.maximum_shares is some(most) and shares > most {
+    most
+  } else {
+    shares
+  }
+}
+
+pub spec fn needs_more_than_maximum(investor: Investor, round: FundingRound) -> Bool {
+  round.maximum_shares is some(most) and not meets_minimum(investor, most, round.price)
+}

@@ -74,7 +74,7 @@ proof fn minimums_are_kept(
 
   claim every at, investor in round.investors {
     respects_minimum(allocations[at], investor, round.price)
-      and not could_take_more(allocations[at], investor, round.price, unsold)
+      and not could_take_more(allocations[at], investor, round, unsold)
   }
 }
 
@@ -87,7 +87,7 @@ proof fn newcomers_have_their_turns(round: FundingRound, bids: [Bid], awards: [A
 
   claim every at, investor in round.investors {
     left = passes.left_at_turn(round.shares_offered, awards, at)
-    had_their_turn(awards[at], investor, round.price, left)
+    had_their_turn(awards[at], investor, round, left)
   } by {
     bid_fits_if_minimum_is_met(
       bids[at],

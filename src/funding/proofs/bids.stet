@@ -73,6 +73,9 @@ internal proof fn bid_fits_if_minimum_is_met(
   require is_bid_of(bid, investor, round, as_given) and left >= 0
   claim (bid.minimum > bid.requested) == rules.asks_below_minimum(investor)
   claim (bid.minimum <= left) == rules.meets_minimum(investor, left, round.price)
+  claim if bid.minimum <= bid.requested {
+    (bid.minimum > passes.within_maximum_of(bid)) == rules.needs_more_than_maximum(investor, round)
+  }
 
   validity.request_pays_for_its_shares(investor, round.price)
 }
