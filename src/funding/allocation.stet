@@ -160,6 +160,11 @@ pub fn allocate(round: FundingRound) -> Outcome fails InvalidRound {
     }
   }
 
+  // Pass 5 meets the same fraction of what everyone still wants, counted up to the maximum.
+  claim if succeeds {
+    is_remainder_shared_evenly(result.allocations.map(allocation => allocation.by_pass), after)
+  }
+
   // Those who didn't fit are listed, with true figures, and nobody else is.
   claim if succeeds {
     by_pass = result.allocations.map(allocation => allocation.by_pass)
@@ -244,6 +249,7 @@ pub fn allocate(round: FundingRound) -> Outcome fails InvalidRound {
   proof declined_shares_go_by_holding(converted, bids, awards)
   proof minimums_are_kept(converted, bids, allocations, awards)
   proof newcomers_have_their_turns(converted, bids, awards)
+  proof remainder_goes_by_wants(converted, bids, awards)
   proof short_lead_gets_the_rest(converted, bids, awards)
 
   shares_sold = allocations.sum(allocation => allocation.shares)
@@ -303,6 +309,16 @@ spec fn had_their_turn(award: Award, investor: Investor, round: FundingRound, le
   } else {
     rules.is_fewest_for_minimum(investor, award.minimum_check, round.price)
   }
+}
+
+spec fn is_remainder_shared_evenly(awards: [Award], round: FundingRound) -> Bool {
+  awards.size == round.investors.size
+    and passes.meet_same_fraction(
+      awards.map(award => award.discretionary),
+      range_list(0, awards.size).map(at => {
+        rules.still_wanted_by(round.investors[at], round, passes.before_remainder(awards[at]))
+      }),
+    )
 }
 
 spec fn honors_rights(allocation: Allocation, investor: Investor, round: FundingRound) -> Bool {

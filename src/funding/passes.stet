@@ -1,5 +1,5 @@
 // The successive passes that divide a round. They count in whole shares, and know nothing of money.
-import ./apportion { Taker, apportion, is_fair_part, scale_back }
+import ./apportion { Taker, apportion, is_fair_part, is_fraction, scale_back }
 import ./money { Shares }
 
 // One investor's request and standing. A field that doesn't apply to them is 0.
@@ -85,6 +85,7 @@ internal fn run(offered: Shares, bids: [Bid]) -> List<Award> {
   claim every at, bid in bids { is_acceptable(bid, total_of(result[at]), unsold) }
   claim every at, bid in bids { is_turn(bid, result[at], left_at_turn(offered, result, at)) }
   claim every at, bid in bids { stops_at_maximum(bid, result[at]) }
+  claim are_remainders_of(result, bids)
 
   // The lead is only cut if nothing is left for anyone who comes after them.
   claim every at, bid in bids {
@@ -122,6 +123,10 @@ internal fn run(offered: Shares, bids: [Bid]) -> List<Award> {
 
   prove awards.map(award => by_right_of(award)) == by_right
   prove awards.map(award => award.minimum_stake) == minimum_stake
+  prove awards.map(award => award.discretionary) == discretionary
+  prove range_list(0, bids.size).map(at => still_wanted_by(bids[at], before_remainder(awards[at])))
+    == range_list(0, bids.size).map(at => still_wanted_by(bids[at], with_newcomers[at]))
+  prove are_remainders_of(awards, bids)
   proof totals_add_up(awards, with_newcomers, discretionary)
   spec left = offered - with_newcomers.sum() - discretionary.sum()
   prove every at, bid in bids {
@@ -147,6 +152,26 @@ internal fn run(offered: Shares, bids: [Bid]) -> List<Award> {
 internal spec fn ends_with_lead(awards: [Award], offered: Int) -> Bool {
   awards.sum(award => by_right_of(award)) + awards.sum(award => award.minimum_stake) == offered
     and every award in awards { award.minimum_check == 0 and award.discretionary == 0 }
+}
+
+internal spec fn are_remainders_of(awards: [Award], bids: [Bid]) -> Bool {
+  awards.size == bids.size
+    and meet_same_fraction(
+      awards.map(award => award.discretionary),
+      range_list(0, bids.size).map(at => still_wanted_by(bids[at], before_remainder(awards[at]))),
+    )
+}
+
+pub spec fn before_remainder(award: Award) -> Int { total_of(award) - award.discretionary }
+
+internal spec fn still_wanted_by(bid: Bid, granted: Int) -> Int {
+  if granted < bid.minimum { 0 } else { max(within_maximum_of(bid) - granted, 0) }
+}
+
+pub spec fn meet_same_fraction(parts: [Int], wants: [Int]) -> Bool {
+  parts.size == wants.size and every at, part in parts {
+    part <= wants[at] and is_fraction(part, wants[at], parts.sum(), wants.sum())
+  }
 }
 
 // Passes 4 and 5 take nobody past the maximum.
@@ -274,19 +299,20 @@ fn share_remainder(pool: Shares, bids: [Bid], granted: [Shares]) -> List<Shares>
   claim never panics
   claim result.size == bids.size and result.sum() <= pool
   claim every at, bid in bids {
-    lacking = if granted[at] < bid.minimum {
-      0
-    } else {
-      max(within_maximum_of(bid) - granted[at], 0)
-    }
-
+    lacking = still_wanted_by(bid, granted[at])
     result[at] <= lacking and (result[at] == lacking or result.sum() == pool)
   }
+
+  claim meet_same_fraction(
+    result,
+    range_list(0, bids.size).map(at => still_wanted_by(bids[at], granted[at])),
+  )
 
   wants: List<Shares> = List.filled_by(bids.size, at => {
     if granted[at] < bids[at].minimum { 0 } else { max(bids[at].within_maximum() - granted[at], 0) }
   })
 
+  prove wants == range_list(0, bids.size).map(at => still_wanted_by(bids[at], granted[at]))
   prove wants.sum() <= bids.sum(bid => bid.requested)
   scale_back(pool, wants)
 }

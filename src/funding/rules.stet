@@ -144,3 +144,9 @@ pub spec fn up_to_maximum(shares: Int, investor: Investor, round: FundingRound) 
 pub spec fn needs_more_than_maximum(investor: Investor, round: FundingRound) -> Bool {
   round.maximum_shares is some(most) and not meets_minimum(investor, most, round.price)
 }
+
+// What counts in pass 5 for an investor who has `granted` shares from the earlier passes.
+pub spec fn still_wanted_by(investor: Investor, round: FundingRound, granted: Int) -> Int {
+  if not meets_minimum(investor, granted, round.price) { return 0 }
+  max(up_to_maximum(requested_by(investor, round.price), investor, round) - granted, 0)
+}
