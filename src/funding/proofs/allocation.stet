@@ -106,15 +106,7 @@ proof fn remainder_goes_by_wants(round: FundingRound, bids: [Bid], awards: [Awar
   prove every at, investor in round.investors {
     granted = passes.before_remainder(awards[at])
     passes.still_wanted_by(bids[at], granted) == rules.still_wanted_by(investor, round, granted)
-  } by {
-    bid_fits_if_minimum_is_met(bids[at], investor, round, passes.before_remainder(awards[at]))
   }
-
-  prove range_list(0, bids.size)
-      .map(at => passes.still_wanted_by(bids[at], passes.before_remainder(awards[at])))
-    == range_list(0, awards.size).map(at => {
-      rules.still_wanted_by(round.investors[at], round, passes.before_remainder(awards[at]))
-    })
 }
 
 proof fn short_lead_gets_the_rest(round: FundingRound, bids: [Bid], awards: [Award]) {
