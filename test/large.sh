@@ -1,7 +1,7 @@
 #!/bin/sh
 set -e
 # Runs the built program on a round far larger than any real one: 100,000 investors, a lead and a
-# group of 50,000 members, and then with 100,000 convertibles too.
+# group of 50,000 members, and then with a maximum, and with 100,000 convertibles.
 
 awk 'BEGIN {
   print "{\"shares_outstanding\": 900000000, \"shares_offered\": 300000000,"
@@ -42,6 +42,13 @@ code=0
 "$PROGRAM" small.json > report || code=$?
 [ "$code" = 3 ]
 [ "$(grep -c ' for their minimum, with 0 left at their turn\.$' report)" = 49984 ]
+
+# Every newcomer asks for over 4,000 shares, so a maximum of 2,000 holds back all 50,000 and the
+# group. It shuts out the group, and the 8,496 newcomers whose minimums are over 2,469.13.
+sed 's/"shares_offered"/"maximum_shares": 2000, &/' round.json > limited.json
+"$PROGRAM" limited.json > report
+[ "$(grep -Ec '^- (Newcomer|Club)[ 0-9]* asks for ' report)" = 50001 ]
+[ "$(grep -c ' needs more than that maximum\.$' report)" = 8497 ]
 
 # Half of the convertibles are the holders', and the others are shared by 25,000 more people. Their
 # post-money caps take nearly 90% of the company, where the capitalization takes longest to settle.
