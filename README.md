@@ -2,8 +2,8 @@
 
 Divides a startup's share offering among existing investors with contractual rights, a lead investor
 and newcomers, after converting its SAFEs and notes. It gives each investor's shares and amount due,
-each member's portion of a group's investment, who owns what afterward, the newcomers who were passed
-over, and the promises that can't all be kept. The library is in src/funding, and `allot` is a small
+each member's portion of a group's investment, who owns what afterward, who was passed over or held
+back, and the promises that can't all be kept. The library is in src/funding, and `allot` is a small
 command that drives it.
 
 ## The passes
@@ -21,6 +21,7 @@ convertibles are converted first, and their shares count as held.
 5. **Discretionary.** The rest meets the same fraction of what everyone still wants, apart from
    newcomers who didn't get their minimum.
 
+A round may have [a maximum](#a-maximum-for-each-investor), which limits passes 4 and 5.
 NOTES.md has the choices behind this order, and the finer rules.
 
 ## The command
@@ -63,13 +64,14 @@ that can't be met, and what stands in its way:
 
 It exits with 0 if every promise is kept, 3 if one isn't (the allocation is still printed), 1 for a
 mistake in the round, 2 for a wrong option or a file that can't be read, and 4 if output was lost.
-Passing over a newcomer breaks no promise.
+Passing over a newcomer, or holding anyone back, breaks no promise.
 
 The JSON explains each shortfall in one of these:
 
 | Where | Fields |
 |-|-|
 | `passed_over` | `newcomer`, `shares_needed`, and `shares_left` at their turn |
+| `held_back` | `name`, the whole request as `shares_requested`, and the `shares` that they get |
 | `minimum_above_request`, in `conflicts` | `newcomer`, `amount_requested`, `minimum_check`, and the difference as `top_up` |
 | `stake_not_met`, in `conflicts` | `lead`, `minimum_stake`, `shares_needed`, `shares_allocated`, `obstacles`, and a `top_up` if the request is too small |
 
@@ -90,6 +92,7 @@ decimal places, a price six and a percentage four.
 |-|-|
 | `shares_outstanding` | All of the company's shares before the round and the conversion |
 | `shares_offered`, `price` | The round's size in shares, and the price of one |
+| `maximum_shares` | Optional. The most to sell to any one investor but the lead, as a whole number above 0 |
 | `investors` | Each has a `name`, a `role` and a `request`. List them in order of preference |
 | `role` | `{"existing": HOLDING}`, `{"newcomer": {"minimum_check": MONEY}}` or `{"lead": {"minimum_stake": PERCENT}}`. A lead who has shares already adds `"holding": HOLDING` beside the stake |
 | HOLDING | `{"shares": COUNT, "right": RIGHT}`. The right is `"no_right"`, `"pro_rata"` or `"over_allotment"`, which includes pro rata |
@@ -99,6 +102,28 @@ decimal places, a price six and a percentage four.
 
 **List a holder who declines, with an amount of 0.** Otherwise nobody can take up their shares by
 right.
+
+## A maximum for each investor
+Pass 5 gives the most to whoever asks for the most. To spread a round more widely, set
+`maximum_shares`. Larger requests are held back to it, and the others can have those shares. Any that
+nobody can then take stay unsold.
+
+- The lead is exempt, and a group is one investor.
+- All that an investor buys in this round counts toward it. Shares that they held already, or
+  converted, don't.
+- **It never cuts a right.** A holder gets all that passes 1 and 2 give them, even above the maximum,
+  and then gets no more.
+- A newcomer whose minimum needs more shares than the maximum gets nothing, and isn't passed over.
+- In pass 5, what an investor still wants counts only up to the maximum.
+
+Requests are still shown in full. Each one that the maximum cuts is listed as held back, unless it's
+from a newcomer who is passed over, or who asks for less than their minimum. Here, First Fund's rights
+come to more than the maximum:
+
+    $ sed 's/"price"/"maximum_shares": 300000, &/' examples/seed.json | out/allot | tail -3
+    Held back by the maximum of 300,000 shares:
+    - First Fund asks for 480,000 shares, and gets 360,000.
+    - Late Capital asks for 400,000 shares, and gets none: their minimum needs more than that maximum.
 
 ## SAFEs and notes
 [examples/convertibles.json](examples/convertibles.json) has 8,000,000 shares outstanding, a price of
@@ -197,8 +222,14 @@ fn main() {
 - A newcomer gets at least their minimum check's worth, or nothing. The one exception is a request
   that reaches the minimum in money and is filled in full.
 - Newcomers get in by their order in the list, each just if their request reaches their minimum and
-  the shares for it still fit. Those whose shares don't fit are listed as passed over, once each, with
-  what they needed and what was left at their turn. Nobody else is.
+  the shares for it are within any maximum and still fit. Those who only fail to fit are listed as
+  passed over, once each, with what they needed and what was left at their turn. Nobody else is.
+- Nobody but the lead gets more than the maximum, unless all that they get is by right.
+- Pass 5 meets the same fraction of what everyone still wants, rounded up or down. That counts only up
+  to the maximum, except for the lead, and is nothing for a newcomer who didn't get their minimum.
+- Those held back are listed once each, in order, with their whole request and their shares. They're
+  just the investors, other than the lead, who ask for more than the maximum and than their rights
+  give them, and who are neither passed over nor asking for less than their minimum.
 - Each holder gets all of the pro rata right that they exercise. No declined share goes to anyone
   else while a holder with the right to take it up wants it, unless that holder has no shares even
   after the conversion.
@@ -218,7 +249,7 @@ fn main() {
 - A group's members get exactly its shares, and owe exactly its bill. Each gets the same fraction of
   what they asked for, rounded up or down, stays within their commitment, and pays the cost of their
   own shares to within a cent.
-- No share is left unsold while somebody could still take it.
+- No share is left unsold while somebody could still take it, within any maximum that applies to them.
 
 The claims read holdings, rights and requests from the round for themselves, and share no function
 with the library's code. They rely on Stet's own libraries, including `unicode.name_key` for whether
@@ -228,17 +259,18 @@ two names are the same.
 - Whose part is rounded up when a division leaves odd shares. So the proofs would let one share of a
   holder's part of the declined shares go to another holder. The same goes for the parts that a
   waiver is worked out from, when the lead asked for too little.
-- That pass 3 gives the lead no more than their stake, and what each investor gets in pass 5.
+- That pass 3 gives the lead no more than their stake.
+- That a maximum which no request exceeds leaves the whole outcome just as it is with none.
 - That doing what a conflict advises, and allocating again, turns out as it said. That's tested for
   a lead who asks for enough, and for a lead or a newcomer who adds their top-up.
 - Which reason a refusal gives.
 - The command, its JSON and its report, including how names are printed, up to a round of 100,000
   investors and as many convertibles.
 
-Conversions, shares by pass, members' shares, ownership, those passed over and conflicts are also
-compared with a plain model, which covers the odd shares and passes 3 to 5. It runs on small rounds
-with many ties, and on rounds with millions or billions of shares at prices from 0.000001 to 1,000.
-For tiny companies it also tries every capitalization up to the limit.
+Conversions, shares by pass, members' shares, ownership, conflicts and those passed over or held back
+are also compared with a plain model, which covers the odd shares and passes 3 to 5. It runs on small
+rounds with many ties, and on rounds with millions or billions of shares at prices from 0.000001 to
+1,000. For tiny companies it also tries every capitalization up to the limit.
 
 **Checked at run time:** the ranges of a round's fields, such as a price above 0, as the round is
 read or built, and overflow in the report's totals.
