@@ -220,49 +220,59 @@ fn main() {
 - Nobody gets or pays for more than they asked for. A bill is the cost of the shares, rounded up to a
   cent, and the amount raised is the sum of the bills.
 - A newcomer gets at least their minimum check's worth, or nothing. The one exception is a request
-  that reaches the minimum in money and is filled in full.
-- Newcomers get in by their order in the list, each just if their request reaches their minimum and
-  the shares for it are within any maximum and still fit. Those who only fail to fit are listed as
-  passed over, once each, with what they needed and what was left at their turn. Nobody else is.
+  that reaches the minimum in money and gets all the whole shares that it buys. A group's members
+  don't pool their change, so a group can get in that way for far less than its minimum.
+- Newcomers take their turns in the order of the list. One gets in just if their request reaches their
+  minimum, and the shares for that minimum are within any maximum and are still left.
+- Those who miss only because too few shares are left are listed as passed over, once each, with what
+  they needed and what was left at their turn. Nobody else is.
 - Nobody but the lead gets more than the maximum, unless all that they get is by right.
 - Pass 5 meets the same fraction of what everyone still wants, rounded up or down. That counts only up
   to the maximum, except for the lead, and is nothing for a newcomer who didn't get their minimum.
-- Those held back are listed once each, in order, with their whole request and their shares. They're
-  just the investors, other than the lead, who ask for more than the maximum and than their rights
-  give them, and who are neither passed over nor asking for less than their minimum.
-- Each holder gets all of the pro rata right that they exercise. No declined share goes to anyone
-  else while a holder with the right to take it up wants it, unless that holder has no shares even
-  after the conversion.
-- Each holder with that right gets their own part of the declined shares, by holding and up to their
-  request, rounded up or down to a whole share. A lead with that right is treated like any other.
-- While the lead is short of their stake in a full round and of their request, they get all that the
-  rights of others leave, and other investors get shares only by right.
-- The conflicts are just these, once each: a lead who misses their stake, and a newcomer whose
-  request is below their minimum in money. Every figure in them is true.
-- A newcomer's top-up is just what their request lacks. A lead who misses their stake has one just
-  when their request is too small and the cost of the needed shares can be counted. It's the least
-  that covers those shares, or for a group the cost of those it lacks, which is enough for any one
-  member to add.
-- A missed stake lists each of the three obstacles just when it applies, and always at least one.
-  Where rights are in the way, it names just the other holders who use theirs, and what each takes.
-  If the lead asked for too little, rights are judged as they'd stand once the lead asks for enough.
+- An investor is held back just if they ask for more than both the maximum and what their rights give
+  them. That leaves out the lead, and a newcomer who is passed over or asks for less than their
+  minimum. Each is listed once, in order, with their whole request and their shares.
+- Each holder gets all of the pro rata right that they exercise.
+- Shares that listed holders decline go first to the holders with the over-allotment right, including
+  a lead who has it. Each gets their own part, by holding and up to their request, rounded up or down.
+  One who has no shares even after the conversion has no part.
+- If the lead gets less than they asked for, and less than their stake in a full round, they get all
+  that the rights of others leave. Other investors then get shares only by right.
+- The conflicts are just these, once each: a lead who misses their stake in the company as it stands
+  after the round, and a newcomer whose request is below their minimum in money. Every figure in them
+  is true. The shares that the lead is said to need are for a full round.
+- A newcomer's top-up is just what their request lacks of their minimum. It doesn't promise them a
+  place, since they may still be passed over, or need more shares than the maximum.
+- A lead who misses their stake has a top-up just if their request is too small, unless the needed
+  shares cost 2^63 cents or more. It's the least money that covers those shares. For a group, it's the
+  cost of the shares that it lacks, and it's enough whichever member adds it.
+- A missed stake lists every obstacle that applies, and there's always at least one: the request is
+  too small, the round is too small, or the round would do but others' rights are in the way. The
+  last names each other holder who uses a right, and what they'd take once the lead asks for enough.
 - A group's members get exactly its shares, and owe exactly its bill. Each gets the same fraction of
   what they asked for, rounded up or down, stays within their commitment, and pays the cost of their
   own shares to within a cent.
-- No share is left unsold while somebody could still take it, within any maximum that applies to them.
+- No share is left unsold while somebody could still take it, within their request and any maximum
+  that applies to them. A newcomer can't take less than their minimum, so even an oversubscribed round
+  may leave many shares unsold.
 
 The claims read holdings, rights and requests from the round for themselves, and share no function
 with the library's code. They rely on Stet's own libraries, including `unicode.name_key` for whether
-two names are the same.
+two names are the same. It ignores spaces at either end, and case, except for Turkish İ and ı. Names
+that differ by an invisible character or by the spaces inside them are different holders, even if they
+look the same.
 
 **Only tested:**
 - Whose part is rounded up when a division leaves odd shares. So the proofs would let one share of a
   holder's part of the declined shares go to another holder. The same goes for the parts that a
   waiver is worked out from, when the lead asked for too little.
-- That pass 3 gives the lead no more than their stake.
+- How many shares pass 3 gives the lead. The rules above for passes 4 and 5 start from whatever it
+  leaves. So the proofs would let the lead take more than their stake there, up to their request, at
+  the cost of newcomers and of others in pass 5.
 - That a maximum which no request exceeds leaves the whole outcome just as it is with none.
 - That doing what a conflict advises, and allocating again, turns out as it said. That's tested for
-  a lead who asks for enough, and for a lead or a newcomer who adds their top-up.
+  a lead who asks for enough, and for a lead or a newcomer who adds their top-up. No test follows a
+  waiver through.
 - Which reason a refusal gives.
 - The command, its JSON and its report, including how names are printed, up to a round of 100,000
   investors and as many convertibles.
