@@ -110,7 +110,9 @@ const mistakes: [(Str, Str, Str)] = [
   ("2000000", "10.5", `"shares_offered": must be a whole number`),
   ("600000", "-1", `"investors[0].request.amount": can't be negative`),
   (`"Bo"`, `" "`, `"investors[1].name": can't be blank`),
+  (`"Bo"`, `"\u200e"`, `"investors[1].name": can't be blank`),
   (`"Bo"`, `"first fund"`, `"first fund" is listed twice`),
+  (`"Bo"`, `"First  Fund"`, `"First  Fund" is listed twice`),
   (`"shares": 400000`, `"shares": 0`, `"Bo" has a holding of 0 shares, and no convertible`),
   ("8000000", "1000", "the investors hold more shares than are outstanding"),
   (

@@ -51,6 +51,48 @@ test "a side letter is refused without a convertible" {
   }) fails :empty_holding("Sam")
 }
 
+fn acme_round(held: Shares, converting: Name) -> FundingRound {
+  investors = [
+    holder("Acme Fund", 900, shares: held, right: :pro_rata),
+    newcomer("Bo", 5000, minimum: 0),
+  ]
+
+  round_of(investors, convertibles: [safe(converting, 1000)])
+}
+
+test "a convertible is its holder's, whatever spaces or invisible characters its name has" {
+  pasted: Name = each(
+    "Acme\u{a0}Fund",
+    "Acme  Fund",
+    "Acme Fund\u{200e}",
+    "Ac\u{ad}me Fund",
+    "Acme \u{200b} Fund",
+  )
+
+  outcome = allocate(acme_round(400, converting: pasted))
+  acme = outcome.allocations[0].by_pass
+  expect acme.pro_rata == 280 and acme.discretionary == 79
+  expect outcome.ownership == [owner("Acme Fund", 1759, 29.3166), owner("Bo", 641, 10.6833)]
+  expect outcome.conversions[0].name == pasted and outcome.conflicts.is_empty()
+
+  expect allocate(acme_round(0, converting: pasted)).allocations[0].by_pass.pro_rata == 200
+}
+
+test "a name without the space, or with a letter of another alphabet, is another holder's" {
+  other: Name = each("AcmeFund", "Acme\u{200b}Fund", "\u{410}cme Fund")
+  outcome = allocate(acme_round(400, converting: other))
+  expect outcome.allocations[0].by_pass.pro_rata == 80
+  expect outcome.ownership.map(owner => owner.name) == ["Acme Fund", "Bo", other]
+}
+
+test "convertibles whose names only look the same have one owner, under the first name" {
+  convertibles = [safe("Acme Fund", 1000), safe("Acme\u{a0}Fund", 1000)]
+  expect allocate(round_of([], convertibles: convertibles)).ownership
+    == [owner("Acme Fund", 2000, 33.3333)]
+  expect allocate(round_of([], convertibles: convertibles.reversed())).ownership
+    == [owner("Acme\u{a0}Fund", 2000, 33.3333)]
+}
+
 test "converted shares give nobody a right" {
   investors = [
     holder("Ada", 100, shares: 1, right: :no_right),

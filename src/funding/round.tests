@@ -10,6 +10,16 @@ test "a name can't be listed twice, however it's typed" {
   expect round_of(investors).validate() fails :repeated_name("NIA ")
 }
 
+test "nor with another kind of space, among the investors or within a group" {
+  names: List<Name> = ["Acme Fund", "Acme\u{a0}Fund"]
+  investors = names.map(name => newcomer(name, 10, minimum: 0))
+  expect round_of(investors).validate() fails :repeated_name("Acme\u{a0}Fund")
+
+  members = names.map(name => Member { name, commitment: 10 })
+  club = Investor { ..newcomer("Club", 0, minimum: 0), request: :members(members) }
+  expect round_of([club]).validate() fails :repeated_name("Acme\u{a0}Fund")
+}
+
 test "a member may join two groups, but not the same one twice" {
   club = new_group("Club", [5], minimum: 0)
   round_of([club, new_group("Guild", [5], minimum: 0)]).validate()
