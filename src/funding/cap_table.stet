@@ -2,14 +2,13 @@
 // rules.stet, it calls none of the library's functions.
 pub module
 
-import unicode
 import ./conversion { Conversion }
 import ./money { Price, Shares }
 import ./ownership { Owner }
 import ./passes { total_of }
 import ./round { Convertible, FundingRound, Holding, Investor, Lead, Name, Percent, Role }
 import ./rules { held_by }
-import ./validity { is_countable }
+import ./validity { is_countable, key_of }
 
 pub type Award = passes.Award
 
@@ -76,7 +75,7 @@ pub spec fn is_conversion_of(
     }
 }
 
-pub spec fn is_same_name(a: Name, b: Name) -> Bool { unicode.name_key(a) == unicode.name_key(b) }
+pub spec fn is_same_name(a: Name, b: Name) -> Bool { key_of(a) == key_of(b) }
 
 pub spec fn converted_to(name: Name, conversions: [Conversion]) -> Int {
   conversions.sum(each => if is_same_name(each.name, name) { each.shares } else { 0 })

@@ -5,7 +5,7 @@ import ./money { Amount, Money, Price, SomeMoney, UnitAmount }
 import ./round {
   Cap, Convertible, FundingRound, Holding, Investor, Lead, Newcomer, Percent, Request, Right, Role,
 }
-import ./samples { members_of }
+import ./samples { members_of, spellings }
 
 const familiar_prices: [Price] = [1.8734, 0.0037, 0.000001, 0.01, 1, 12.5, 417.333333]
 
@@ -75,7 +75,7 @@ fn add_convertible(edit rng: Rng, edit round: FundingRound) {
     cost_near(edit rng, rng.between(outstanding / 2, outstanding * 2), round.price)
   caps: List<Cap?> = [none, Cap.post_money(valuation), Cap.pre_money(valuation)]
   round.convertibles.push(Convertible {
-    name: if rng.chance(0.5) { "Investor {at}" } else { "investor {at} " },
+    name: "{spellings[rng.below(spellings.size)]}{at}",
     amount: cost_near(edit rng, shares, round.price) + 0.01,
     discount: Percent.units(if rng.chance(0.5) { 0 } else { rng.below(500_000) }),
     cap: caps[rng.below(caps.size)],

@@ -306,7 +306,12 @@ fn converted_to(name: Str, conversions: [Conversion]) -> Int {
   conversions.filter(each => is_same(each.name, name)).sum(each => each.shares)
 }
 
-fn is_same(a: Str, b: Str) -> Bool { unicode.name_key(a) == unicode.name_key(b) }
+pub fn is_same(a: Str, b: Str) -> Bool { words_of(a) == words_of(b) }
+
+pub fn words_of(name: Str) -> List<Text> {
+  visible = unicode.split_where(name, c => unicode.is_default_ignorable(c)).join("")
+  unicode.words(visible).map(word => unicode.name_key(word))
+}
 
 fn percent(shares: Int, company: Int) -> Percent {
   Percent.units(count_until(n => (n + 1) * company > i128(shares) * 1_000_000))

@@ -101,10 +101,18 @@ pub fn round_from(sketch: RoundSketch) -> FundingRound {
   }
 }
 
+// Ways to write what comes before an investor's number.
+pub const spellings: [Str] = [
+  "Investor ",
+  " INVESTOR ",
+  "Investor\u{a0}",
+  "In\u{ad}vestor \u{200e} ",
+]
+
 // It gets at most a fifth of the largest capitalization.
 fn convertible_from(sketch: ConvertibleSketch, outstanding: Int) -> Convertible {
   (number, size, discount, cap) = sketch
-  name = if number < 20 { "Investor {number % 5}" } else { " INVESTOR {number % 5}" }
+  name = "{spellings[number / 5 % spellings.size]}{number % 5}"
   amount = Amount.units((outstanding * size * 100).ceil_div(120))
   safe(
     name,

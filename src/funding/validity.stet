@@ -39,11 +39,29 @@ pub spec fn is_consistent(round: FundingRound) -> Bool {
     and is_countable(investors.sum(investor => cents_of(investor.request)))
 }
 
+// Two names are the same if they have the same key. Invisible characters are dropped first, so one
+// that stands between two spaces leaves a single run of them.
+pub spec fn key_of(name: Str) -> Text {
+  unicode.name_key(Text.from_chars(single_spaced(visible_in(name.char_list()))))
+}
+
+pub spec fn visible_in(chars: [Char]) -> [Char] {
+  chars.filter(c => not unicode.is_default_ignorable(c))
+}
+
+// Each run of white space becomes one space.
+pub spec fn single_spaced(chars: [Char]) -> [Char] {
+  claim result.size <= chars.size
+
+  last = chars.last() else return []
+  earlier = single_spaced(chars[..chars.size - 1])
+  if not last.is_space() { return earlier + [last] }
+  if earlier.last() == ' ' { earlier } else { earlier + [' '] }
+}
+
 pub spec fn are_distinct(names: [Name]) -> Bool {
   every later in 0..names.size {
-    every earlier in 0..later {
-      unicode.name_key(names[earlier]) != unicode.name_key(names[later])
-    }
+    every earlier in 0..later { key_of(names[earlier]) != key_of(names[later]) }
   }
 }
 
@@ -56,9 +74,9 @@ pub spec fn has_distinct_members(investor: Investor) -> Bool {
 pub spec fn has_reason_for_holding(investor: Investor, round: FundingRound) -> Bool {
   has_holding =
     investor.role is :existing(_) or (investor.role is :lead(lead) and lead.holding is not none)
-  not has_holding or rules.held_by(investor) > 0 or any convertible in round.convertibles {
-    unicode.name_key(convertible.name) == unicode.name_key(investor.name)
-  }
+  not has_holding
+    or rules.held_by(investor) > 0
+    or any convertible in round.convertibles { key_of(convertible.name) == key_of(investor.name) }
 }
 
 pub spec fn is_countable(total: Int) -> Bool { total < 1 << 63 }
