@@ -30,6 +30,7 @@
 14. Nobody but the lead gets more than the maximum, unless all that they get is by right.
 15. Whoever is held back is listed exactly once, with true figures.
 16. A maximum that no request exceeds changes nothing.
+17. Names that count as the same are one holder, everywhere.
 
 ## Other rules
 ### Convertibles
@@ -107,10 +108,11 @@
 - A round with convertibles is too large if their cents, or ten times the outstanding shares plus
   those offered, come to 2^63 or more. Otherwise it's refused if, at a capitalization of ten times
   the outstanding shares, they would get over nine tenths of it.
-- A name can't be blank, or be listed twice among the investors or within one group, even in another
-  case or with spaces around it. One person may be in several groups, and hold several convertibles.
-- Names that differ by an invisible character, such as a zero-width space, or by the spaces inside
-  them, are different names.
+- A name can't be blank, or be listed twice among the investors or within one group, in any spelling
+  that counts as the same. One person may be in several groups, and hold several convertibles.
+- Case is ignored as Unicode folds it, so "Weiß" and "Weiss" are one holder.
+- An invisible character never stands for a space. With only a zero-width space between its words,
+  "Acme Fund" is the same as "AcmeFund".
 - A name is printed the same way everywhere in the report. Its invisible direction marks are left
   out, and a control character or a direction override becomes U+FFFD.
 - A field that the command doesn't know is refused, so that a misspelling can't cost anyone a right.

@@ -103,6 +103,15 @@ decimal places, a price six and a percentage four.
 **List a holder who declines, with an amount of 0.** Otherwise nobody can take up their shares by
 right.
 
+## Names
+Wherever names are compared, invisible characters (Unicode's default-ignorable ones) are ignored, and
+then any run of white space counts as one space. Spaces at either end are ignored too, and so is case,
+except for Turkish İ and ı. So a name that's pasted with a no-break space is still the same holder's.
+A name with nothing but invisible characters and white space is refused as blank.
+
+**Look-alike letters of other alphabets still differ.** "Acme" with a Cyrillic А is another holder, so
+check that nobody is listed twice among the owners.
+
 ## A maximum for each investor
 Pass 5 gives the most to whoever asks for the most. To spread a round more widely, set
 `maximum_shares`. Larger requests are held back to it, and the others can have those shares. Any that
@@ -206,6 +215,8 @@ fn main() {
 **Proved** of every call of `allocate`:
 - It accepts every valid round and refuses every other, at any size and price. NOTES.md says what
   makes a round invalid. It always ends, and never overflows or panics, given enough memory.
+- Names that count as the same are one holder, and others aren't. That holds for who is refused as
+  listed twice, whose convertible is whose, and who is listed among the owners.
 
 **Proved** of every outcome that it returns:
 - Each convertible gets the best of its terms at the reported capitalization, and `by` says which.
@@ -257,10 +268,8 @@ fn main() {
   may leave many shares unsold.
 
 The claims read holdings, rights and requests from the round for themselves, and share no function
-with the library's code. They rely on Stet's own libraries, including `unicode.name_key` for whether
-two names are the same. It ignores spaces at either end, and case, except for Turkish İ and ı. Names
-that differ by an invisible character or by the spaces inside them are different holders, even if they
-look the same.
+with the library's code. They rely on Stet's own libraries, including `unicode` for which characters are
+invisible or white space, and for ignoring case and the spaces at either end of a name.
 
 **Only tested:**
 - Whose part is rounded up when a division leaves odd shares. So the proofs would let one share of a
@@ -282,5 +291,5 @@ are also compared with a plain model, which covers the odd shares and passes 3 t
 rounds with many ties, and on rounds with millions or billions of shares at prices from 0.000001 to
 1,000. For tiny companies it also tries every capitalization up to the limit.
 
-**Checked at run time:** the ranges of a round's fields, such as a price above 0, as the round is
-read or built, and overflow in the report's totals.
+**Checked at run time:** the ranges of a round's fields, such as a price above 0 or a name that
+isn't blank, as the round is read or built, and overflow in the report's totals.

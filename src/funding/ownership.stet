@@ -1,7 +1,6 @@
 // Works out who owns what.
 pub module
 
-import unicode
 import ./cap_table { converted_to, is_percent, listed_at }
 import ./conversion { Conversion }
 import ./money { Shares }
@@ -10,7 +9,8 @@ import ./round {
   FundingRound, Holding, Investor, Lead, Name, Percent, Role, SomeShares, hundred_percent,
 }
 import ./rules { held_by }
-import ./validity { is_countable }
+import ./spelling { name_key }
+import ./validity { is_countable, key_of }
 
 // What someone owns after the round. The percentage is of the whole company, rounded down.
 pub data Owner { name: Name, shares: Shares, percent: Percent }
@@ -39,7 +39,7 @@ internal fn holders(round: FundingRound, conversions: [Conversion]) -> List<Hold
   for at, holder in found {
     invariant are_places(places, found, at)
 
-    places[unicode.name_key(holder.name)] = at
+    places[name_key(holder.name)] = at
   }
 
   for at, conversion in conversions {
@@ -47,11 +47,10 @@ internal fn holders(round: FundingRound, conversions: [Conversion]) -> List<Hold
     invariant are_holders(found, round, conversions, at)
     invariant found.sum(holder => holder.shares)
       == listed + conversions[..at].sum(each => each.shares)
-    invariant every earlier in 0..at { places.has(unicode.name_key(conversions[earlier].name)) }
+    invariant every earlier in 0..at { places.has(key_of(conversions[earlier].name)) }
 
-    prove cap_table.is_new_holder(round, conversions, at)
-      == not places.has(unicode.name_key(conversion.name))
-    key = unicode.name_key(conversion.name)
+    prove cap_table.is_new_holder(round, conversions, at) == not places.has(key_of(conversion.name))
+    key = name_key(conversion.name)
     if places.get(key) is some(place) {
       found[place].shares += conversion.shares
     } else {
@@ -80,9 +79,9 @@ internal spec fn are_holders(
 spec fn are_places(places: Map<Text, Size>, holders: [Holder], end: Int) -> Bool {
   end <= holders.size
     and every at in 0..end {
-      places.get(unicode.name_key(holders[at].name)) is some(place) and place == at
+      places.get(key_of(holders[at].name)) is some(place) and place == at
     }
-    and every key, place in places { place < end and unicode.name_key(holders[place].name) == key }
+    and every key, place in places { place < end and key_of(holders[place].name) == key }
 }
 
 // Returns the round as it would be written if the conversion had already happened.

@@ -2,11 +2,11 @@
 pub module
 
 import json { Json }
-import unicode
 import ./money { Money, Price, Shares, SomeMoney }
-import ./validity
+import ./spelling { is_blank, name_key }
+import ./validity { key_of }
 
-pub type Name = Text where not it.is_blank(), "can't be blank"
+pub type Name = Text where not is_blank(it), "can't be blank"
 pub type SomeShares = Int where it >= 1
 
 pub type Percent = Decimal(4)
@@ -128,9 +128,9 @@ fn FundingRound.reject_empty_holdings(self) {
   claim never panics
   claim succeeds == every investor in @investors { validity.has_reason_for_holding(investor, self) }
 
-  converting = Set.of(@convertibles.map(convertible => unicode.name_key(convertible.name)))
+  converting = Set.of(@convertibles.map(convertible => name_key(convertible.name)))
   for investor in @investors {
-    if investor.holding()?.shares == 0 and not converting.has(unicode.name_key(investor.name)) {
+    if investor.holding()?.shares == 0 and not converting.has(name_key(investor.name)) {
       fail InvalidRound.empty_holding(investor.name)
     }
   }
@@ -156,12 +156,12 @@ fn reject_repeats(names: [Name]) {
   var seen = Set<Text>()
   for at, name in names {
     invariant validity.are_distinct(names[..at])
-    invariant every i in 0..at { seen.has(unicode.name_key(names[i])) }
+    invariant every i in 0..at { seen.has(key_of(names[i])) }
     invariant every key in seen {
-      any i in 0..at { unicode.name_key(names[i]) == key }
+      any i in 0..at { key_of(names[i]) == key }
     }
 
-    if not seen.add(unicode.name_key(name)) { fail InvalidRound.repeated_name(name) }
+    if not seen.add(name_key(name)) { fail InvalidRound.repeated_name(name) }
   }
 }
 

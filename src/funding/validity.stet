@@ -42,6 +42,8 @@ pub spec fn is_consistent(round: FundingRound) -> Bool {
 // Two names are the same if they have the same key. Invisible characters are dropped first, so one
 // that stands between two spaces leaves a single run of them.
 pub spec fn key_of(name: Str) -> Text {
+  opaque
+
   unicode.name_key(Text.from_chars(single_spaced(visible_in(name.char_list()))))
 }
 
