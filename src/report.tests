@@ -77,6 +77,27 @@ test "each conversion has its own line, and says which term it's by" {
     """)
 }
 
+test "a discount is given as a figure, so that one written the other way can be spotted" {
+  convertibles = [
+    safe("Sam", 1000, discount: 80),
+    safe("Uma", 1000, discount: 20),
+    safe("Vi", 1000, discount: 0.2),
+    safe("Wu", 1000),
+  ]
+
+  terms = round_of([], convertibles: convertibles)
+  expect allocate(terms).conversions.map(each => each.by)
+    == [:discount, :discount, :discount, :price]
+  expect report_on(terms).starts_with("""
+    Converting    Amount        By  Shares
+    Sam         1,000.00   80% off   5,000
+    Uma         1,000.00   20% off   1,250
+    Vi          1,000.00  0.2% off   1,002
+    Wu          1,000.00     price   1,000
+
+    """)
+}
+
 test "each promise that can't be kept is explained" {
   ada = holder("Ada", 1800, shares: 2400, right: :pro_rata)
   investors = [ada, lead("Lee", 300, stake: 10), newcomer("Nia", 999, minimum: 1000)]
