@@ -1,5 +1,7 @@
+import json
 import ./funding/allocation { allocate }
-import ./funding/round { Investor }
+import ./funding/lifelike { lifelike_round }
+import ./funding/round { Investor, Percent }
 import ./funding/samples { holder, lead, members_of, new_group, newcomer, round_of, safe }
 
 fn report_on(round: FundingRound) -> Text { render(round, allocate(round)) }
@@ -96,6 +98,31 @@ test "a discount is given as a figure, so that one written the other way can be 
     Wu          1,000.00     price   1,000
 
     """)
+}
+
+// Works out a row's shares from its own cells and the price, as a reader would.
+fn expect_conversions_to_be_checkable(terms: FundingRound) {
+  outcome = allocate(terms)
+  rows = render(terms, outcome).lines()
+  for at, conversion in outcome.conversions {
+    cells = rows[at + 1].split_text("  ").map(cell => cell.trim()).filter(cell => cell != "")
+    [amount, by, shares] = cells.last_items(3) else panic("a row has three cells after its name")
+    if conversion.by is :cap {
+      expect by == "cap"
+      continue
+    }
+
+    off = if by == "price" { "0" } else { by.strip_suffix("% off") else panic("no figure: {by}") }
+    expect not (off.contains(".") and (off.ends_with("0") or off.ends_with(".")))
+    part_paid = 1_000_000 - json.decode<Percent>(off).units
+    cents = i128(json.decode<Money>(amount.replace(",", "")).units)
+    bought = cents * 10_000_000_000 / (i128(terms.price.units) * part_paid)
+    expect shares == Int(bought).with_commas()
+  }
+}
+
+test "shares that aren't by a cap can be worked out from their row" (seed: Int) {
+  expect_conversions_to_be_checkable(lifelike_round(seed))
 }
 
 test "each promise that can't be kept is explained" {
