@@ -97,7 +97,7 @@ decimal places, a price six and a percentage four.
 | `role` | `{"existing": HOLDING}`, `{"newcomer": {"minimum_check": MONEY}}` or `{"lead": {"minimum_stake": PERCENT}}`. A lead who has shares already adds `"holding": HOLDING` beside the stake |
 | HOLDING | `{"shares": COUNT, "right": RIGHT}`. The right is `"no_right"`, `"pro_rata"` or `"over_allotment"`, which includes pro rata |
 | `request` | `{"amount": MONEY}`, or for a group `{"members": [{"name": NAME, "commitment": MONEY}]}` |
-| `convertibles` | Optional. Each has its holder's `name` and an `amount`, including any interest. It may have a `discount`, a percentage under 100, and a `cap` |
+| `convertibles` | Optional. Each has its holder's `name` and an `amount`, including any interest. It may have a `discount`, the percentage off the price, under 100, and a `cap` |
 | `cap` | `{"post_money": MONEY}` or `{"pre_money": MONEY}` |
 
 **List a holder who declines, with an amount of 0.** Otherwise nobody can take up their shares by
@@ -145,10 +145,10 @@ come to more than the maximum:
     ]
 
     $ out/allot examples/convertibles.json
-    Converting           Amount        By     Shares
-    Sam              500,000.00       cap  1,000,000
-    Harbor Ventures  600,000.00       cap    750,000
-    Uma              400,000.00  discount    250,000
+    Converting           Amount       By     Shares
+    Sam              500,000.00      cap  1,000,000
+    Harbor Ventures  600,000.00      cap    750,000
+    Uma              400,000.00  20% off    250,000
 
     Investor         Requested     Shares    Amount due
     Sam                200,000    200,000    400,000.00
@@ -174,6 +174,9 @@ amount ÷ cap, and the two kinds differ in what that's a fraction of:
   ones, so other convertibles don't dilute it. Sam gets a tenth of 10,000,000.
 - **A pre-money cap** is of the outstanding shares alone. Harbor Ventures gets 9.375% of 8,000,000,
   which beats the 375,000 that its discount would buy.
+
+**A `discount` is the part that's taken off.** Many SAFEs call 20% off a "discount rate" of 80%. Enter
+that as 20. Entered as 80, it gives four times the shares, and the report says "80% off".
 
 Post-money shares and the capitalization depend on each other, so several capitalizations may fit.
 The largest is used, up to a limit of ten times the outstanding shares.

@@ -6,11 +6,14 @@ import ./funding/conversion { Conversion }
 import ./funding/maximum { HeldBack }
 import ./funding/money { Money, Shares }
 import ./funding/newcomers { PassedOver }
-import ./funding/round { FundingRound }
+import ./funding/round { Convertible, FundingRound, Percent }
 
 pub fn render(round: FundingRound, outcome: Outcome) -> Text {
   var sections = List<Text>()
-  if not outcome.conversions.is_empty() { sections.push(conversion_table(outcome.conversions)) }
+  if not outcome.conversions.is_empty() {
+    sections.push(conversion_table(round.convertibles, outcome.conversions))
+  }
+
   sections.push(allocation_table(outcome))
   sections.push(pass_table(outcome.allocations))
   sections.push(ownership_table(outcome))
@@ -32,10 +35,16 @@ pub fn render(round: FundingRound, outcome: Outcome) -> Text {
   sections.join("\n")
 }
 
-fn conversion_table(conversions: [Conversion]) -> Text {
+fn conversion_table(convertibles: [Convertible], conversions: [Conversion]) -> Text {
   var rows: List<List<Text>> = [["Converting", "Amount", "By", "Shares"]]
-  for each in conversions {
-    rows.push([each.name, money_text(each.amount), each.by.name, each.shares.with_commas()])
+  for at, each in conversions {
+    by: Text = if each.by is :discount {
+      "{percent_text(convertibles[at].discount)} off"
+    } else {
+      each.by.name
+    }
+
+    rows.push([each.name, money_text(each.amount), by, each.shares.with_commas()])
   }
 
   unicode.format_table(rows, [:left, :right, :right, :right])
@@ -130,9 +139,9 @@ fn held_back_line(held: HeldBack) -> Text {
 fn conflict_lines(conflict: Conflict, round: FundingRound) -> List<Text> {
   match conflict {
     :stake_not_met(unmet) => {
-      stake = unmet.minimum_stake.text().without_trailing_zeros()
+      stake = percent_text(unmet.minimum_stake)
       var lines: List<Text> = [
-        "- {unmet.lead} needs {count_shares(unmet.shares_needed)} to own {stake}% after a full round, "
+        "- {unmet.lead} needs {count_shares(unmet.shares_needed)} to own {stake} after a full round, "
           + "and gets {unmet.shares_allocated.with_commas()}.",
       ]
 
@@ -187,3 +196,5 @@ fn obstacle_lines(obstacle: Obstacle, unmet: StakeNotMet, is_group: Bool) -> Lis
 fn count_shares(shares: Shares) -> Text { shares.with_noun("share", "shares") }
 
 fn money_text(amount: Money) -> Text { amount.text().with_commas() }
+
+fn percent_text(percent: Percent) -> Text { "{percent.text().without_trailing_zeros()}%" }

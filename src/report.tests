@@ -71,10 +71,10 @@ test "the report begins with the conversions" {
 test "each conversion has its own line, and says which term it's by" {
   convertibles = [safe("Uma", 1000), safe("uma", 80, discount: 20), safe("Cy", 0.5)]
   expect report_on(round_of([], convertibles: convertibles)).starts_with("""
-    Converting    Amount        By  Shares
-    Uma         1,000.00     price   1,000
-    uma            80.00  discount     100
-    Cy              0.50     price       0
+    Converting    Amount       By  Shares
+    Uma         1,000.00    price   1,000
+    uma            80.00  20% off     100
+    Cy              0.50    price       0
 
     """)
 }
