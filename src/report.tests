@@ -171,6 +171,26 @@ test "a waiver is called a net figure, after the last holder" {
     """
 }
 
+test "a holder who could only take up waived shares is named, whatever the lead asks for" {
+  holders = [
+    holder("Bo", 500, shares: 2000, right: :pro_rata),
+    holder("Tia", 1000, shares: 3, right: :over_allotment),
+  ]
+
+  expect after_tables(report_on(round_of(holders + [lead("Lee", 600, stake: 12)]))) == """
+    Promises that can't all be kept:
+    - Lee needs 600 shares to own 12% after a full round, and gets 500.
+      These holders would have to waive 100 shares in all:
+        Bo takes 500 by right.
+        Tia may take up what others waive.
+      That's a net figure: shares that one holder gives up and another takes up don't count.
+
+    """
+
+  expect report_on(round_of(holders + [lead("Lee", 550, stake: 12)]))
+    .contains("    Bo would take 500 by right.\n    Tia may take up what others waive.\n")
+}
+
 test "a lead is told what to add to their request, and a group to any one commitment" {
   lee = lead("Lee", 1_500_000, stake: 10)
   rest = newcomer("Rest", 3_000_000, minimum: 0)

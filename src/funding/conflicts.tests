@@ -2,7 +2,7 @@ import ./allocation { allocate }
 import ./lifelike { lifelike_round }
 import ./round { Holding, Investor, Request }
 import ./samples {
-  RoundSketch, holder, lead, members_of, new_group, newcomer, round_from, round_of,
+  RoundSketch, holder, lead, members_of, new_group, newcomer, round_from, round_of, safe,
 }
 
 // Returns none if the round has no conflict.
@@ -14,11 +14,12 @@ fn obstacles_in(investors: List<Investor>) -> List<Obstacle>? {
   }
 }
 
+fn waiver_of(shares_to_waive: Shares, holders: List<ExercisedRight>) -> Obstacle {
+  :prior_rights(PriorRights { shares_to_waive, holders })
+}
+
 fn ada_must_waive(shares_to_waive: Shares, of: Shares) -> Obstacle {
-  :prior_rights(PriorRights {
-    shares_to_waive,
-    holders: [ExercisedRight { name: "Ada", shares: of }],
-  })
+  waiver_of(shares_to_waive, [ExercisedRight { name: "Ada", shares: of }])
 }
 
 test "rights and a stake that just fit together are no conflict" {
@@ -70,6 +71,38 @@ test "nor the declined shares that the lead could take up" {
     == [:request_too_small]
   expect obstacles_in([ada, bo, lead("Lee", 250, stake: 32, holding: quarter)])
     == [:request_too_small, ada_must_waive(100, of: 500)]
+}
+
+test "a waiver also names a holder who takes nothing by right, but would take up what's waived" {
+  bo = holder("Bo", 500, shares: 2000, right: :pro_rata)
+  tia = holder("Tia", 1000, shares: 3, right: :over_allotment)
+  lee = lead("Lee", 600, stake: 12)
+  bo_takes = ExercisedRight { name: "Bo", shares: 500 }
+  tia_takes = ExercisedRight { name: "Tia", shares: 0 }
+  expect obstacles_in([bo, tia, lee]) == [waiver_of(100, [bo_takes, tia_takes])]
+  expect obstacles_in([tia, lee, bo]) == [waiver_of(100, [tia_takes, bo_takes])]
+
+  // Her shares may all be converted ones.
+  by_letter = holder("Tia", 1000, shares: 0, right: :over_allotment)
+  expect unmet_stake(round_of([bo, by_letter, lee], convertibles: [safe("Tia", 1)]))?.obstacles
+    == [:request_too_small, waiver_of(100, [ExercisedRight { name: "Bo", shares: 499 }, tia_takes])]
+
+  declining = [bo, tia].map(each => Investor { ..each, request: :amount(0) })
+  outcome = allocate(round_of(declining + [lee]))
+  expect outcome.allocations[2].shares == 600 and outcome.conflicts.is_empty()
+}
+
+test "but not one who lacks over-allotment, a share, or a request that buys one" {
+  tia = each(
+    holder("Tia", 1000, shares: 3, right: :pro_rata),
+    holder("Tia", 0, shares: 3, right: :over_allotment),
+    holder("Tia", 0.99, shares: 3, right: :over_allotment),
+    holder("Tia", 1000, shares: 0, right: :over_allotment),
+  )
+
+  investors = [holder("Ada", 500, shares: 2000, right: :pro_rata), tia, lead("Lee", 600, stake: 12)]
+  expect unmet_stake(round_of(investors, convertibles: [safe("Tia", 0.99)]))?.obstacles
+    == [ada_must_waive(100, of: 500)]
 }
 
 fn unmet_stake(terms: FundingRound) -> StakeNotMet? {
