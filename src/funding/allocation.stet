@@ -1,12 +1,12 @@
 // Divides a funding round among its investors. This is the library's entry point.
 pub module
 
-part proofs/allocation
+part proofs/allocation, proofs/waiver
 
 import json { Json }
 import ./bids { bid_fits_if_minimum_is_met, bids_for, fair_take_up_is_part, is_bid_of }
 import ./cap_table
-import ./conflicts { Conflict, reports_stake }
+import ./conflicts { Conflict, PriorRights, StakeNotMet, reports_stake }
 import ./conversion { Conversion }
 import ./explanations
 import ./groups { is_portion_of }
@@ -266,6 +266,32 @@ pub fn allocate(round: FundingRound) -> Outcome fails InvalidRound {
     allocations,
     capitalization,
     conversions,
+  }
+}
+
+// Founders who get all that a waiver asks for aren't told of a missed stake again.
+pub proof fn waiver_is_enough(
+  round: FundingRound,
+  unmet: StakeNotMet,
+  waiver: PriorRights,
+  again: FundingRound,
+) {
+  require allocate(round) returns first and first.conflicts.has(:stake_not_met(unmet))
+  require unmet.obstacles.has(:prior_rights(waiver))
+  require explanations.follows_waiver(again, round, waiver, unmet.shares_needed)
+  claim if allocate(again) returns second {
+    every conflict in second.conflicts { conflict is not :stake_not_met(_) }
+  }
+
+  if allocate(round) returns earlier and allocate(again) returns later {
+    conversions_are_unchanged(round, again, earlier, later)
+    before = cap_table.as_converted(round, earlier.conversions)
+    after = cap_table.as_converted(again, later.conversions)
+    requests_are_unchanged(round, earlier.conversions, before)
+    requests_are_unchanged(again, later.conversions, after)
+    prove explanations.follows_waiver(after, before, waiver, unmet.shares_needed)
+    waiver_clears_the_way(before, earlier, unmet, waiver, after)
+    clear_way_meets_stake(after, later)
   }
 }
 

@@ -155,6 +155,29 @@ test "a lead who asks for enough meets just the other obstacles, in rounds of a 
   for seed in 0..5000 { expect_other_obstacles_to_remain(lifelike_round(seed)) }
 }
 
+// Has each holder that the waiver names ask for nothing, and the lead for the shares that they
+// need.
+fn expect_waiver_to_meet_stake(terms: FundingRound) {
+  unmet = unmet_stake(terms) else return
+  some(:prior_rights(waiver)) = unmet.obstacles.last() else return
+
+  enough = money.bill(unmet.shares_needed, terms.price) else panic("these rounds aren't vast")
+  var again = with_lead_asking(terms, :amount(enough))
+  for edit investor in again.investors {
+    if waiver.holders.any(holder => holder.name == investor.name) { investor.request = :amount(0) }
+  }
+
+  expect unmet_stake(again) is none
+}
+
+test "a waiver that's followed meets the stake" (sketch: RoundSketch) {
+  expect_waiver_to_meet_stake(round_from(sketch))
+}
+
+test "a waiver that's followed meets the stake, in rounds of a real size" {
+  for seed in 0..5000 { expect_waiver_to_meet_stake(lifelike_round(seed)) }
+}
+
 test "a lead who is a few dollars short is told how many" {
   terms = FundingRound {
     shares_outstanding: 7_200_000,

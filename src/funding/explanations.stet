@@ -2,7 +2,9 @@
 // this runs, and like rules.stet, it calls none of the library's functions.
 pub module
 
-import ./conflicts { Conflict, ExercisedRight, MinimumAboveRequest, Obstacle, StakeNotMet }
+import ./conflicts {
+  Conflict, ExercisedRight, MinimumAboveRequest, Obstacle, PriorRights, StakeNotMet,
+}
 import ./maximum { HeldBack }
 import ./money { Price, Shares, costs_at_most, is_bill_for }
 import ./newcomers { PassedOver }
@@ -143,7 +145,7 @@ pub spec fn are_obstacles(
     }
 }
 
-// They're just the investors before `end`, apart from the lead, who take shares by right.
+// They're just the investors before `end`, apart from the lead, who take shares by right or could.
 pub spec fn lists_holders(
   holders: [ExercisedRight],
   round: FundingRound,
@@ -151,15 +153,47 @@ pub spec fn lists_holders(
   lead_at: Int,
   end: Int,
 ) -> Bool {
-  others = range_list(0, end).filter(at => {
-    at != lead_at and 0 <= at < by_right.size and by_right[at] > 0
-  })
-
+  others = range_list(0, end).filter(at => at != lead_at and is_in_the_way(round, by_right, at))
   holders.size == others.size and every nth, at in others {
     0 <= at < min(round.investors.size, by_right.size)
       and holders[nth].name == round.investors[at].name
       and holders[nth].shares == by_right[at]
   }
+}
+
+// They take shares by right, or else have over-allotment, hold a share and ask for one.
+pub spec fn is_in_the_way(round: FundingRound, by_right: [Shares], at: Int) -> Bool {
+  if not (0 <= at < min(round.investors.size, by_right.size)) { return false }
+  investor = round.investors[at]
+  by_right[at] > 0
+    or (rules.has_right(investor, :over_allotment)
+      and rules.held_by(investor) > 0
+      and rules.requested_by(investor, round.price) > 0)
+}
+
+// The round is run `again` with just two changes: each holder whom the waiver names asks for no
+// share, and the lead asks for at least the `needed` ones.
+pub spec fn follows_waiver(
+  again: FundingRound,
+  round: FundingRound,
+  waiver: PriorRights,
+  needed: Int,
+) -> Bool {
+  again == FundingRound { ..round, investors: again.investors }
+    and again.investors.size == round.investors.size
+    and every at, investor in again.investors {
+      before = round.investors[at]
+      requested = rules.requested_by(investor, round.price)
+      investor.name == before.name
+        and investor.role == before.role
+        and if investor.role is :lead(_) {
+          requested >= needed
+        } else if waiver.holders.any(holder => holder.name == investor.name) {
+          requested == 0
+        } else {
+          investor.request == before.request
+        }
+    }
 }
 
 // They're just the newcomers before `end` who were passed over, in their order.

@@ -95,9 +95,10 @@ fn cost_near(edit rng: Rng, shares: Int, price: Price) -> Money {
 
 fn part_of(edit rng: Rng, whole: Money) -> Money { Amount.units(rng.between(0, whole.units)) }
 
-// Leaves a share for each investor who is still to come.
+// Leaves a share for each investor who is still to come. Some holdings are so small that their pro
+// rata right rounds down to 0.
 fn holding_from(edit rng: Rng, edit unlisted: Int) -> Holding {
-  shares = rng.between(1, max((unlisted - 100) / 2, 1))
+  shares = if rng.chance(0.1) { 1 } else { rng.between(1, max((unlisted - 100) / 2, 1)) }
   unlisted -= shares
   rights: [Right] = [:no_right, :pro_rata, :over_allotment, :over_allotment]
   Holding { shares, right: rights[rng.below(rights.size)] }

@@ -247,7 +247,10 @@ fn expected_obstacles(
   var holders = List<ExercisedRight>(), spoken_for = needed
   for at, award in expected_awards(round, conversions, lead_asks: needed) {
     investor = round.investors[at]
-    if investor.role is not :existing(_) or by_right(award) == 0 { continue }
+    (held, right) = standing(investor, conversions)
+    may_take_up =
+      right is :over_allotment and held > 0 and member_requests(investor, round).sum() > 0
+    if investor.role is not :existing(_) or (by_right(award) == 0 and not may_take_up) { continue }
     holders.push(ExercisedRight { name: investor.name, shares: by_right(award) })
     spoken_for += by_right(award)
   }
