@@ -31,6 +31,8 @@
 15. Whoever is held back is listed exactly once, with true figures.
 16. A maximum that no request exceeds changes nothing.
 17. Names that count as the same are one holder, everywhere.
+18. If every holder that a waiver names asks for nothing, and the lead asks for enough, the stake is
+    met.
 
 ## Other rules
 ### Convertibles

@@ -74,6 +74,7 @@ The JSON explains each shortfall in one of these:
 | `held_back` | `name`, the whole request as `shares_requested`, and the `shares` that they get |
 | `minimum_above_request`, in `conflicts` | `newcomer`, `amount_requested`, `minimum_check`, and the difference as `top_up` |
 | `stake_not_met`, in `conflicts` | `lead`, `minimum_stake`, `shares_needed`, `shares_allocated`, `obstacles`, and a `top_up` if the request is too small |
+| `prior_rights`, in `obstacles` | `shares_to_waive`, and the `name` and `shares` of the `holders` in the way. The shares are 0 for one who takes none by right, but may take up what others waive |
 
 It also says who owns what. A `percent` is of the capitalization plus the shares that were sold,
 rounded down to four places.
@@ -263,6 +264,10 @@ fn main() {
 - A missed stake lists every obstacle that applies, and there's always at least one: the request is
   too small, the round is too small, or the round would do but others' rights are in the way. The
   last names each other holder who uses a right, and what they'd take once the lead asks for enough.
+  It also names, with 0 shares, each other holder who could take up what those waive: one who has
+  over-allotment, holds or converts a share, and asks for a share.
+- If every holder that a waiver names asks for nothing, the lead asks for the needed shares, and
+  nothing else changes, the stake is met, unless that round is refused.
 - A group's members get exactly its shares, and owe exactly its bill. Each gets the same fraction of
   what they asked for, rounded up or down, stays within their commitment, and pays the cost of their
   own shares to within a cent.
@@ -283,8 +288,8 @@ invisible or white space, and for ignoring case and the spaces at either end of 
   the cost of newcomers and of others in pass 5.
 - That a maximum which no request exceeds leaves the whole outcome just as it is with none.
 - That doing what a conflict advises, and allocating again, turns out as it said. That's tested for
-  a lead who asks for enough, and for a lead or a newcomer who adds their top-up. No test follows a
-  waiver through.
+  a lead who asks for enough, and for a lead or a newcomer who adds their top-up. That waiving
+  just the number that's given is enough is neither proved nor tested.
 - Which reason a refusal gives.
 - The command, its JSON and its report, including how names are printed, up to a round of 100,000
   investors and as many convertibles.

@@ -181,7 +181,13 @@ fn obstacle_lines(obstacle: Obstacle, unmet: StakeNotMet, is_group: Bool) -> Lis
         "  {these} holders would have to waive {count_shares(rights.shares_to_waive)} in all:",
       ]
       for holder in rights.holders {
-        lines.push("    {holder.name} {takes} {holder.shares.with_commas()} by right.")
+        lines.push(
+          if holder.shares == 0 {
+            "    {holder.name} may take up what others waive."
+          } else {
+            "    {holder.name} {takes} {holder.shares.with_commas()} by right."
+          }
+        )
       }
 
       lines.push(

@@ -28,6 +28,8 @@ pub type Obstacle = request_too_small | round_too_small | prior_rights(PriorRigh
 // The holders would have to give up `shares_to_waive` between them. If the lead's request is too
 // small as well, these are the figures for once it covers the stake.
 pub data PriorRights { shares_to_waive: Shares, holders: List<ExercisedRight> }
+
+// The shares are 0 for a holder who takes none by right, but may take up what the others waive.
 pub data ExercisedRight { name: Name, shares: Shares }
 
 // The request is below the minimum in money.
@@ -88,7 +90,11 @@ internal fn find(
         minimum_stake: lead.minimum_stake,
         shares_needed: bid.needed_for_stake,
         shares_allocated: shares,
-        obstacles: obstacles(bid, round.shares_offered, rights_of_others(round, by_right, at)),
+        obstacles: obstacles(
+          bid,
+          round.shares_offered,
+          rights_of_others(round, bids, by_right, at),
+        ),
         top_up: top_up_for_stake(investor.request, bid, round.price),
       }))
     }
@@ -208,10 +214,15 @@ fn rights_once_lead_asks(
 
 fn rights_of_others(
   round: FundingRound,
+  bids: [Bid],
   by_right: [Shares],
   lead_at: Size,
 ) -> List<ExercisedRight> {
-  require by_right.size == round.investors.size and lead_at < by_right.size
+  require bids.size == round.investors.size and by_right.size == bids.size and lead_at < bids.size
+  proved require every at, investor in round.investors {
+    is_bid_of(bids[at], investor, round, as_given)
+  }
+
   claim explanations.lists_holders(result, round, by_right, lead_at, by_right.size)
   claim result.sum(holder => holder.shares) == by_right.sum() - by_right[lead_at]
 
@@ -221,7 +232,8 @@ fn rights_of_others(
     invariant holders.sum(holder => holder.shares)
       == by_right[..at].sum() - if lead_at < at { by_right[lead_at] } else { 0 }
 
-    if at != lead_at and shares > 0 {
+    may_take_up = bids[at].over_allotment_weight > 0 and bids[at].requested > 0
+    if at != lead_at and (shares > 0 or may_take_up) {
       holders.push(ExercisedRight { name: round.investors[at].name, shares })
     }
   }
