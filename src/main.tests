@@ -176,6 +176,16 @@ test "the JSON says who is held back, which doesn't change the exit code" with s
   })
 }
 
+test "the JSON always says who is above the maximum, which doesn't change the exit code"
+    with scenarios {
+  with_tool(() => {
+    ran = run_command("--json", input: seed_with_maximum("300000"))
+    expect ran.exit_code == 0
+    expect compact(ran.stdout).contains(`"above_maximum":[{"name":"FirstFund","shares":360000}]`)
+    expect compact(run_command("--json seed.json").stdout).contains(`"above_maximum":[]`)
+  })
+}
+
 // A round of 4,000 shares that has no investors, and a convertible of Sam's with these fields.
 fn with_convertible(fields: Str) -> Text {
   `{"shares_outstanding": 4000, "shares_offered": 1000, "price": 1, "investors": [], `

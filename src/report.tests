@@ -334,6 +334,36 @@ test "a maximum of thousands has its commas, as do the shares" {
     """
 }
 
+test "a holder whose rights pass the maximum is listed, though nothing was cut" {
+  investors = [
+    holder("Ada", 1000, shares: 400, right: :over_allotment),
+    holder("Bo", 0, shares: 3600, right: :pro_rata),
+  ]
+
+  expect after_tables(report_on(round_of(investors, maximum: 100))) == """
+    Above the maximum of 100 shares, by right:
+    - Ada gets 1,000 shares.
+
+    """
+}
+
+test "those above the maximum come just before those held back, and the lead isn't one" {
+  investors = [holder("Ada", 900, shares: 2000, right: :pro_rata), lead("Lee", 500, stake: 10)]
+  expect after_tables(report_on(round_of(investors, maximum: 100))) == """
+    Above the maximum of 100 shares, by right:
+    - Ada gets 500 shares.
+
+    Held back by the maximum of 100 shares:
+    - Ada asks for 900 shares, and gets 500.
+
+    """
+
+  crowded = round_of(investors + [newcomer("Ned", 1, minimum: 1)], maximum: 1)
+  expect report_on(crowded).contains("at their turn.\n\nAbove the maximum of 1 share, by right:\n")
+  expect not report_on(round_of(investors, maximum: 500)).contains("Above")
+  expect not report_on(round_of(investors)).contains("Above")
+}
+
 test "a name can't forge a line of the report" {
   expect not report_on(round_of([lead("Lee\nForged", 1, stake: 50)])).contains("\nForged")
 }
