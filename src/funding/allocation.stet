@@ -10,7 +10,7 @@ import ./conflicts { Conflict, PriorRights, StakeNotMet, reports_stake }
 import ./conversion { Conversion }
 import ./explanations
 import ./groups { is_portion_of }
-import ./maximum { HeldBack }
+import ./maximum { AboveMaximum, HeldBack }
 import ./money { Money, Price, Shares }
 import ./newcomers { PassedOver }
 import ./ownership { OtherHolders, Owner }
@@ -33,6 +33,10 @@ pub data Outcome {
   conversions: List<Conversion>,  // One for each convertible, in the same order.
   ownership: List<Owner>,         // Each investor, and then each other holder of convertibles.
   other_holders: OtherHolders,
+
+  // Those but the lead who get more than the maximum, in order. An outcome that was saved before
+  // this was listed has none.
+  above_maximum: List<AboveMaximum> = [],
 }
 
 pub Outcome is Json
@@ -129,6 +133,12 @@ pub fn allocate(round: FundingRound) -> Outcome fails InvalidRound {
         or allocation.shares <= most
         or allocation.shares == passes.by_right_of(allocation.by_pass)
     }
+  }
+
+  // The founders are told of each of those who do get more, once, and of nobody else.
+  claim if succeeds {
+    by_pass = result.allocations.map(allocation => allocation.by_pass)
+    explanations.lists_above_maximum(result.above_maximum, after, by_pass, by_pass.size)
   }
 
   // Declined shares go to nobody else while someone with a right to take them up wants them.

@@ -241,6 +241,7 @@ fn expect_as_modeled(terms: FundingRound) {
     == model.expected_awards(terms, conversions)
   expect outcome.passed_over == model.expected_passed_over(terms, conversions)
   expect outcome.held_back == model.expected_held_back(terms, conversions)
+  expect outcome.above_maximum == model.expected_above_maximum(terms, conversions)
   expect outcome.conflicts == model.expected_conflicts(terms, conversions)
   expect (outcome.ownership, outcome.other_holders) == model.expected_ownership(terms, conversions)
   expect allocations.map(allocation => Int(allocation.shares))

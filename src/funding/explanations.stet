@@ -5,7 +5,7 @@ pub module
 import ./conflicts {
   Conflict, ExercisedRight, MinimumAboveRequest, Obstacle, PriorRights, StakeNotMet,
 }
-import ./maximum { HeldBack }
+import ./maximum { AboveMaximum, HeldBack }
 import ./money { Price, Shares, costs_at_most, is_bill_for }
 import ./newcomers { PassedOver }
 import ./passes { by_right_of, left_at_turn, total_of }
@@ -257,4 +257,26 @@ pub spec fn explains_cut(held: HeldBack, round: FundingRound, awards: [Award], a
     and held.shares_requested == rules.requested_by(round.investors[at], round.price)
     and held.shares == total_of(awards[at])
     and held.is_shut_out == rules.needs_more_than_maximum(round.investors[at], round)
+}
+
+// They're just the investors before `end` who got more than the maximum allows them, in their
+// order.
+pub spec fn lists_above_maximum(
+  listed: [AboveMaximum],
+  round: FundingRound,
+  awards: [Award],
+  end: Int,
+) -> Bool {
+  above = range_list(0, end).filter(at => is_above_maximum(round, awards, at))
+  listed.size == above.size and every nth, at in above {
+    0 <= at < min(round.investors.size, awards.size)
+      and listed[nth].name == round.investors[at].name
+      and listed[nth].shares == total_of(awards[at])
+  }
+}
+
+pub spec fn is_above_maximum(round: FundingRound, awards: [Award], at: Int) -> Bool {
+  if not (0 <= at < min(round.investors.size, awards.size)) { return false }
+  shares = total_of(awards[at])
+  shares > rules.up_to_maximum(shares, round.investors[at], round)
 }

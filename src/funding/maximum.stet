@@ -1,4 +1,4 @@
-// Finds the investors whose requests the round's maximum cuts.
+// Finds the investors whose requests the round's maximum cuts, and those whose rights pass it.
 pub module
 
 import json { Json }
@@ -19,6 +19,9 @@ pub data HeldBack {
 }
 
 pub HeldBack is Json { skip is_shut_out }
+
+// Only rights can take anyone but the lead past the maximum.
+pub data AboveMaximum { name: Name, shares: Shares }
 
 internal fn held_back(round: FundingRound, bids: [Bid], awards: [Award]) -> List<HeldBack> {
   require bids.size == round.investors.size and awards.size == bids.size

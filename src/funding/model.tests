@@ -5,7 +5,7 @@ import ./conflicts {
   Conflict, ExercisedRight, MinimumAboveRequest, Obstacle, PriorRights, StakeNotMet,
 }
 import ./conversion { Conversion, Term }
-import ./maximum { HeldBack }
+import ./maximum { AboveMaximum, HeldBack }
 import ./money { Amount, Money }
 import ./newcomers { PassedOver }
 import ./ownership { OtherHolders, Owner }
@@ -109,6 +109,20 @@ pub fn expected_held_back(round: FundingRound, conversions: [Conversion]) -> Lis
   }
 
   held_back
+}
+
+pub fn expected_above_maximum(
+  round: FundingRound,
+  conversions: [Conversion],
+) -> List<AboveMaximum> {
+  var above = List<AboveMaximum>()
+  for at, shares in expected_shares(round, conversions) {
+    investor = round.investors[at]
+    most = maximum_for(investor, round) else continue
+    if shares > most { above.push(AboveMaximum { name: investor.name, shares }) }
+  }
+
+  above
 }
 
 fn run_passes(
