@@ -1,12 +1,7 @@
 # Notes
 
 ## Open questions
-- **Does the maximum cut a holder's rights?** No. The ticket exempts only the lead, but rule 4 and
-  SPEC.md say that a right is never cut to make room for others, and the maximum is only the founders'
-  wish. So passes 1 and 2 ignore it, and a holder can get more than the maximum by right. Those shares
-  count toward it, so such a holder gets none in pass 5.
-- **Is a holder whose rights exceed the maximum held back?** Only if they ask for more than their
-  rights give them. One whose rights fill their whole request isn't listed, since nothing was cut.
+None.
 
 ## Rules that must always hold
 1. The company never sells more shares than it offered, and only whole ones.
@@ -33,6 +28,8 @@
 17. Names that count as the same are one holder, everywhere.
 18. If every holder that a waiver names asks for nothing, and the lead asks for enough, the stake is
     met.
+19. Anyone but the lead who gets more than the maximum is listed exactly once in `above_maximum`, with
+    true figures.
 
 ## Other rules
 ### Convertibles
@@ -81,6 +78,9 @@
   That's no conflict, since a newcomer was promised nothing.
 
 ### The maximum
+- A holder whose rights exceed the maximum is only held back if they ask for more than those give
+  them. They're then in both lists.
+- An outcome that was saved without `above_maximum` is read as if that were empty.
 - An investor is held back if the maximum cuts their request, even if the round is so crowded that they
   get less than the maximum, or nothing. The report then says "gets 0", and only blames a minimum that
   needs more shares than the maximum.

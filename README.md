@@ -2,8 +2,8 @@
 
 Divides a startup's share offering among existing investors with contractual rights, a lead investor
 and newcomers, after converting its SAFEs and notes. It gives each investor's shares and amount due,
-each member's portion of a group's investment, who owns what afterward, who was passed over or held
-back, and the promises that can't all be kept. The library is in src/funding, and `allot` is a small
+each member's portion of a group's investment, who owns what afterward, who was passed over, held
+back or above the maximum, and the promises that can't all be kept. The library is in src/funding, and `allot` is a small
 command that drives it.
 
 ## The passes
@@ -64,7 +64,7 @@ that can't be met, and what stands in its way:
 
 It exits with 0 if every promise is kept, 3 if one isn't (the allocation is still printed), 1 for a
 mistake in the round, 2 for a wrong option or a file that can't be read, and 4 if output was lost.
-Passing over a newcomer, or holding anyone back, breaks no promise.
+Passing over a newcomer, holding anyone back, or a right that passes the maximum breaks no promise.
 
 The JSON explains each shortfall in one of these:
 
@@ -85,6 +85,7 @@ rounded down to four places.
 | `conversions` | Each convertible's `name`, `amount` and `shares`, and whether those are `by` its `"cap"`, its `"discount"` or the `"price"` |
 | `ownership` | The `name`, `shares` and `percent` of each investor, and then of each other holder of convertibles |
 | `other_holders` | The `shares` and `percent` of the outstanding shares that no investor holds |
+| `above_maximum` | The `name` and `shares` of each investor but the lead who gets more than the maximum |
 
 To describe your own round, start from [examples/seed.json](examples/seed.json). Money has up to two
 decimal places, a price six and a percentage four.
@@ -122,7 +123,7 @@ nobody can then take stay unsold.
 - All that an investor buys in this round counts toward it. Shares that they held already, or
   converted, don't.
 - **It never cuts a right.** A holder gets all that passes 1 and 2 give them, even above the maximum,
-  and then gets no more.
+  and then gets no more. Everyone who passes the maximum that way is listed.
 - A newcomer whose minimum needs more shares than the maximum gets nothing, and isn't passed over.
 - In pass 5, what an investor still wants counts only up to the maximum.
 
@@ -130,7 +131,10 @@ Requests are still shown in full. Each one that the maximum cuts is listed as he
 from a newcomer who is passed over, or who asks for less than their minimum. Here, First Fund's rights
 come to more than the maximum:
 
-    $ sed 's/"price"/"maximum_shares": 300000, &/' examples/seed.json | out/allot | tail -3
+    $ sed 's/"price"/"maximum_shares": 300000, &/' examples/seed.json | out/allot | tail -6
+    Above the maximum of 300,000 shares, by right:
+    - First Fund gets 360,000 shares.
+
     Held back by the maximum of 300,000 shares:
     - First Fund asks for 480,000 shares, and gets 360,000.
     - Late Capital asks for 400,000 shares, and gets none: their minimum needs more than that maximum.
@@ -241,7 +245,8 @@ fn main() {
   minimum, and the shares for that minimum are within any maximum and are still left.
 - Those who miss only because too few shares are left are listed as passed over, once each, with what
   they needed and what was left at their turn. Nobody else is.
-- Nobody but the lead gets more than the maximum, unless all that they get is by right.
+- Nobody but the lead gets more than the maximum, unless all that they get is by right. Each who does
+  is listed once in `above_maximum`, in order, with their shares. Nobody else is.
 - Pass 5 meets the same fraction of what everyone still wants, rounded up or down. That counts only up
   to the maximum, except for the lead, and is nothing for a newcomer who didn't get their minimum.
 - An investor is held back just if they ask for more than both the maximum and what their rights give
@@ -294,8 +299,8 @@ invisible or white space, and for ignoring case and the spaces at either end of 
 - The command, its JSON and its report, including how names are printed, up to a round of 100,000
   investors and as many convertibles.
 
-Conversions, shares by pass, members' shares, ownership, conflicts and those passed over or held back
-are also compared with a plain model, which covers the odd shares and passes 3 to 5. It runs on small
+Conversions, shares by pass, members' shares, ownership, conflicts and those passed over, held back or
+above the maximum are also compared with a plain model, which covers the odd shares and passes 3 to 5. It runs on small
 rounds with many ties, and on rounds with millions or billions of shares at prices from 0.000001 to
 1,000. For tiny companies it also tries every capitalization up to the limit.
 

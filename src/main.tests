@@ -186,6 +186,14 @@ test "the JSON always says who is above the maximum, which doesn't change the ex
   })
 }
 
+test "an outcome that was saved without that list can still be read" with scenarios {
+  with_tool(() => {
+    saved = compact(run_command("--json seed.json").stdout)
+    older = saved.replace(`,"above_maximum":[]`, "")
+    expect older != saved and json.decode<Outcome>(older) == json.decode<Outcome>(saved)
+  })
+}
+
 // A round of 4,000 shares that has no investors, and a convertible of Sam's with these fields.
 fn with_convertible(fields: Str) -> Text {
   `{"shares_outstanding": 4000, "shares_offered": 1000, "price": 1, "investors": [], `

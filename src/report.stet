@@ -22,6 +22,11 @@ pub fn render(round: FundingRound, outcome: Outcome) -> Text {
     sections.push(section("Passed over:", lines))
   }
 
+  if round.maximum_shares is some(most) and not outcome.above_maximum.is_empty() {
+    lines = outcome.above_maximum.map(above => "- {above.name} gets {count_shares(above.shares)}.")
+    sections.push(section("Above the maximum of {count_shares(most)}, by right:", lines))
+  }
+
   if round.maximum_shares is some(most) and not outcome.held_back.is_empty() {
     lines = outcome.held_back.map(held => held_back_line(held))
     sections.push(section("Held back by the maximum of {count_shares(most)}:", lines))

@@ -269,6 +269,7 @@ pub fn allocate(round: FundingRound) -> Outcome fails InvalidRound {
     shares_unsold: round.shares_offered - shares_sold,
     passed_over: newcomers.passed_over(converted, bids, awards),
     held_back: maximum.held_back(converted, bids, awards),
+    above_maximum: maximum.above_maximum(converted, awards),
     conflicts: conflicts.find(converted, bids, awards, shares_sold),
     ownership: ownership.owners(holders, awards, company_shares),
     other_holders: ownership.other_holders(round, company_shares),

@@ -63,3 +63,23 @@ internal fn held_back(round: FundingRound, bids: [Bid], awards: [Award]) -> List
 
   found
 }
+
+internal fn above_maximum(round: FundingRound, awards: [Award]) -> List<AboveMaximum> {
+  require awards.size == round.investors.size
+  proved require awards.sum(award => total_of(award)) <= round.shares_offered
+  claim never panics
+  claim explanations.lists_above_maximum(result, round, awards, awards.size)
+
+  most = round.maximum_shares else return []
+  var found = List<AboveMaximum>()
+  for at, investor in round.investors {
+    invariant explanations.lists_above_maximum(found, round, awards, at)
+
+    shares = awards[at].total()
+    if investor.role is not :lead(_) and shares > most {
+      found.push(AboveMaximum { name: investor.name, shares })
+    }
+  }
+
+  found
+}

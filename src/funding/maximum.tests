@@ -54,6 +54,20 @@ test "a holder whose rights exceed the maximum is only held back if they ask for
   expect allocate(round_of([cy, declining], maximum: 300)).held_back.is_empty()
 }
 
+test "each holder who gets more than the maximum is listed, in order, and one who gets just that isn't" {
+  investors = [
+    holder("Bo", 900, shares: 404, right: :pro_rata),
+    lead("Lee", 200, stake: 4),
+    holder("Cy", 900, shares: 400, right: :pro_rata),
+    holder("Ada", 500, shares: 2000, right: :pro_rata),
+  ]
+
+  expect allocate(round_of(investors, maximum: 100)).above_maximum
+    == [AboveMaximum { name: "Bo", shares: 101 }, AboveMaximum { name: "Ada", shares: 500 }]
+  expect allocate(round_of(investors, maximum: 500)).above_maximum.is_empty()
+  expect allocate(round_of(investors)).above_maximum.is_empty()
+}
+
 test "a newcomer whose minimum is above the maximum is held back, unless they ask for less" {
   investors = [
     newcomer("Cy", 500, minimum: 400),
