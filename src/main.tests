@@ -194,6 +194,16 @@ test "an outcome that was saved without that list can still be read" with scenar
   })
 }
 
+test "the JSON has the shares for a minimum just if they're more than the maximum" with scenarios {
+  with_tool(() => {
+    for (maximum, ending) in [("319999", `,"shares_for_minimum":320000}`), ("320000", "}")] {
+      short = seed_with_maximum(maximum).replace(`"amount": 500000`, `"amount": 350000`)
+      ran = run_command("--json", input: short)
+      expect ran.exit_code == 3 and compact(ran.stdout).contains(`"top_up":50000.00` + ending)
+    }
+  })
+}
+
 // A round of 4,000 shares that has no investors, and a convertible of Sam's with these fields.
 fn with_convertible(fields: Str) -> Text {
   `{"shares_outstanding": 4000, "shares_offered": 1000, "price": 1, "investors": [], `

@@ -304,8 +304,23 @@ test "a minimum that needs more than the maximum is given as the reason for gett
 
     Promises that can't all be kept:
     - Ed gets nothing: they ask for 350.00, which is 50.00 under their minimum.
+      Also, their minimum buys 400 shares, which is more than the maximum of 300.
 
     """
+}
+
+test "a newcomer is only warned of the maximum if their minimum buys more whole shares" {
+  ed = newcomer("Ed", 350, minimum: 400)
+  expect report_on(round_of([ed], maximum: 400)).ends_with(" under their minimum.\n")
+  expect report_on(round_of([ed])).ends_with(" under their minimum.\n")
+
+  ann = newcomer("Ann", 20_000, minimum: 25_000)
+  terms = FundingRound { ..round_of([ann], price: 1.8734), shares_offered: 100_000 }
+  expect report_on(FundingRound { ..terms, maximum_shares: 13_344 })
+    .ends_with(" 5,000.00 under their minimum.\n")
+  expect report_on(FundingRound { ..terms, maximum_shares: 13_343 }).ends_with(
+    "  Also, their minimum buys 13,344 shares, which is more than the maximum of 13,343.\n"
+  )
 }
 
 test "those held back come after those passed over, and a full round isn't blamed on a minimum" {
