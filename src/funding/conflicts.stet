@@ -38,6 +38,9 @@ pub data MinimumAboveRequest {
   amount_requested: Money,  // For a group, the sum of the commitments.
   minimum_check: Money,
   top_up: Money,  // The difference.
+
+  // The whole shares that the minimum buys as one sum, if they're more than the round's maximum.
+  shares_for_minimum: Shares? = none,
 }
 
 pub spec fn reports_stake(conflict: Conflict, name: Name) -> Bool {

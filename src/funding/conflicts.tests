@@ -298,6 +298,38 @@ test "a newcomer who follows the report's advice can meet their minimum" {
   }
 }
 
+// Has each newcomer who is short add their top-up, alone in a round with room for them.
+fn expect_top_up_to_get_in_unless_warned(terms: FundingRound) {
+  for conflict in allocate(terms).conflicts {
+    :minimum_above_request(above) = conflict else continue
+    investor = terms.investors.first_where(each => each.name == above.newcomer)
+      else panic("no such newcomer")
+    for request in topped_up(investor.request, above.top_up) {
+      alone = FundingRound {
+        ..terms,
+        shares_offered: 1 << 60,
+        investors: [Investor { ..investor, request }],
+      }
+
+      raised = allocate(alone).allocations[0]
+      if above.shares_for_minimum is none {
+        expect raised.shares == raised.shares_requested
+      } else if request is :amount(_) {
+        // A group may still get in, since its members don't pool their change.
+        expect raised.shares == 0 and raised.shares_requested == above.shares_for_minimum
+      }
+    }
+  }
+}
+
+test "a top-up gets a newcomer past the maximum, or they're warned" (sketch: RoundSketch) {
+  expect_top_up_to_get_in_unless_warned(round_from(sketch))
+}
+
+test "a top-up gets a newcomer past the maximum, or they're warned, in rounds of a real size" {
+  for seed in 0..1000 { expect_top_up_to_get_in_unless_warned(lifelike_round(seed)) }
+}
+
 test "a newcomer who finds no room was promised nothing" {
   expect obstacles_in([newcomer("Nia", 2000, minimum: 2000)]) is none
 }

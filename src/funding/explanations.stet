@@ -44,16 +44,28 @@ pub spec fn is_let_down(
 pub spec fn explains(conflict: Conflict, round: FundingRound, awards: [Award], at: Int) -> Bool {
   0 <= at < min(round.investors.size, awards.size) and match conflict {
     :stake_not_met(unmet) => explains_stake(unmet, round, awards, at)
-    :minimum_above_request(above) => explains_minimum(above, round.investors[at])
+    :minimum_above_request(above) => explains_minimum(above, round.investors[at], round)
   }
 }
 
-spec fn explains_minimum(above: MinimumAboveRequest, investor: Investor) -> Bool {
+spec fn explains_minimum(
+  above: MinimumAboveRequest,
+  investor: Investor,
+  round: FundingRound,
+) -> Bool {
   investor.role is :newcomer(newcomer)
     and above.newcomer == investor.name
     and above.amount_requested.units == cents_of(investor.request)
     and above.minimum_check == newcomer.minimum_check
     and cents_of(investor.request) + above.top_up.units == newcomer.minimum_check.units
+    and warns_of_maximum(above, round)
+}
+
+spec fn warns_of_maximum(above: MinimumAboveRequest, round: FundingRound) -> Bool {
+  bought = rules.affordable(above.minimum_check, round.price)
+  is_due = round.maximum_shares is some(most) and bought > most
+  shares = above.shares_for_minimum else return not is_due
+  is_due and shares == bought
 }
 
 spec fn explains_stake(unmet: StakeNotMet, round: FundingRound, awards: [Award], at: Int) -> Bool {

@@ -235,11 +235,14 @@ pub fn expected_conflicts(round: FundingRound, conversions: [Conversion]) -> Lis
       :newcomer(newcomer) => {
         asked = budgets_of(investor).sum()
         if asked >= newcomer.minimum_check { continue }
+        bought = shares_within(newcomer.minimum_check, round)
+        is_over = round.maximum_shares is some(most) and bought > most
         conflicts.push(:minimum_above_request(MinimumAboveRequest {
           newcomer: investor.name,
           amount_requested: asked,
           minimum_check: newcomer.minimum_check,
           top_up: Amount.units(count_until(n => asked.units + n >= newcomer.minimum_check.units)),
+          shares_for_minimum: if is_over { some(bought) } else { none },
         }))
       }
     }
@@ -292,9 +295,11 @@ pub fn expected_portions(investor: Investor, shares: Int, round: FundingRound) -
 }
 
 fn member_requests(investor: Investor, round: FundingRound) -> List<Int> {
-  budgets_of(investor).map(budget => {
-    count_until(n => (n + 1) * round.price.units > i128(budget.units) * 10_000)
-  })
+  budgets_of(investor).map(budget => shares_within(budget, round))
+}
+
+fn shares_within(budget: Money, round: FundingRound) -> Int {
+  count_until(n => (n + 1) * round.price.units > i128(budget.units) * 10_000)
 }
 
 fn maximum_for(investor: Investor, round: FundingRound) -> Int? {
