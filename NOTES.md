@@ -1,7 +1,10 @@
 # Notes
 
 ## Open questions
-None.
+- **May a maximum that no request exceeds add a warning?** Yes. A newcomer who asks for 10,675 shares,
+  with a minimum that buys 13,344, is warned of a maximum of 13,343, since their top-up would take them
+  past it. The owner's case asks for that, and the owner's rule is that such a round "is allocated as
+  before". So rule 16 makes that one exception.
 
 ## Rules that must always hold
 1. The company never sells more shares than it offered, and only whole ones.
@@ -24,7 +27,8 @@ None.
 13. Converted shares count as held in all of these rules.
 14. Nobody but the lead gets more than the maximum, unless all that they get is by right.
 15. Whoever is held back is listed exactly once, with true figures.
-16. A maximum that no request exceeds changes nothing.
+16. A round with a maximum that no request exceeds is allocated as with none. All that can differ in
+    its outcome is a newcomer's `shares_for_minimum`.
 17. Names that count as the same are one holder, everywhere.
 18. If every holder that a waiver names asks for nothing, and the lead asks for enough, the stake is
     met.
@@ -86,8 +90,9 @@ None.
   needs more shares than the maximum.
 - The shares that a minimum needs are those of pass 4, so a fixed check that buys just the maximum gets
   in. A newcomer who needs more is held back and never passed over, however few shares are left.
-- A newcomer's `top_up` takes no account of the maximum. If their minimum needs more shares than that,
-  adding it ends the conflict, and they're then held back with nothing.
+- A newcomer's `top_up` takes no account of the maximum. If they have a `shares_for_minimum`, adding
+  it ends the conflict, and they're then held back with nothing. But a group may still get in, since its
+  members don't pool their change.
 
 ### Groups
 - Any investor may be a group. Its minimum applies to the group, and not to each member, and the

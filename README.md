@@ -72,7 +72,7 @@ The JSON explains each shortfall in one of these:
 |-|-|
 | `passed_over` | `newcomer`, `shares_needed`, and `shares_left` at their turn |
 | `held_back` | `name`, the whole request as `shares_requested`, and the `shares` that they get |
-| `minimum_above_request`, in `conflicts` | `newcomer`, `amount_requested`, `minimum_check`, and the difference as `top_up` |
+| `minimum_above_request`, in `conflicts` | `newcomer`, `amount_requested`, `minimum_check`, the difference as `top_up`, and `shares_for_minimum` if the minimum buys more whole shares than the maximum |
 | `stake_not_met`, in `conflicts` | `lead`, `minimum_stake`, `shares_needed`, `shares_allocated`, `obstacles`, and a `top_up` if the request is too small |
 | `prior_rights`, in `obstacles` | `shares_to_waive`, and the `name` and `shares` of the `holders` in the way. The shares are 0 for one who takes none by right, but may take up what others waive |
 
@@ -125,6 +125,8 @@ nobody can then take stay unsold.
 - **It never cuts a right.** A holder gets all that passes 1 and 2 give them, even above the maximum,
   and then gets no more. Everyone who passes the maximum that way is listed.
 - A newcomer whose minimum needs more shares than the maximum gets nothing, and isn't passed over.
+  If they also ask for less than their minimum, and it buys more whole shares than the maximum, the
+  report warns of that under what they lack.
 - In pass 5, what an investor still wants counts only up to the maximum.
 
 Requests are still shown in full. Each one that the maximum cuts is listed as held back, unless it's
@@ -262,7 +264,9 @@ fn main() {
   after the round, and a newcomer whose request is below their minimum in money. Every figure in them
   is true. The shares that the lead is said to need are for a full round.
 - A newcomer's top-up is just what their request lacks of their minimum. It doesn't promise them a
-  place, since they may still be passed over, or need more shares than the maximum.
+  place, since they may still be passed over, or need more shares than the maximum. They have a
+  `shares_for_minimum` just if their minimum, as one sum, buys more whole shares than the maximum, and
+  it's that number.
 - A lead who misses their stake has a top-up just if their request is too small, unless the needed
   shares cost 2^63 cents or more. It's the least money that covers those shares. For a group, it's the
   cost of the shares that it lacks, and it's enough whichever member adds it.
@@ -291,10 +295,12 @@ invisible or white space, and for ignoring case and the spaces at either end of 
 - How many shares pass 3 gives the lead. The rules above for passes 4 and 5 start from whatever it
   leaves. So the proofs would let the lead take more than their stake there, up to their request, at
   the cost of newcomers and of others in pass 5.
-- That a maximum which no request exceeds leaves the whole outcome just as it is with none.
+- That a maximum which no request exceeds leaves the whole outcome just as it is with none, apart from
+  any `shares_for_minimum`.
 - That doing what a conflict advises, and allocating again, turns out as it said. That's tested for
-  a lead who asks for enough, and for a lead or a newcomer who adds their top-up. That waiving
-  just the number that's given is enough is neither proved nor tested.
+  a lead who asks for enough, and for a lead or a newcomer who adds their top-up, including that
+  the maximum doesn't then shut out a newcomer who wasn't warned. That waiving just the number that's
+  given is enough is neither proved nor tested.
 - Which reason a refusal gives.
 - The command, its JSON and its report, including how names are printed, up to a round of 100,000
   investors and as many convertibles.

@@ -155,10 +155,21 @@ fn conflict_lines(conflict: Conflict, round: FundingRound) -> List<Text> {
       for obstacle in unmet.obstacles { lines.append(obstacle_lines(obstacle, unmet, is_group)) }
       lines
     }
-    :minimum_above_request(above) => [
-      "- {above.newcomer} gets nothing: they ask for {money_text(above.amount_requested)}, "
-        + "which is {money_text(above.top_up)} under their minimum.",
-    ]
+    :minimum_above_request(above) => {
+      var lines: List<Text> = [
+        "- {above.newcomer} gets nothing: they ask for {money_text(above.amount_requested)}, "
+          + "which is {money_text(above.top_up)} under their minimum.",
+      ]
+
+      if above.shares_for_minimum is some(shares) and round.maximum_shares is some(most) {
+        lines.push(
+          "  Also, their minimum buys {count_shares(shares)}, "
+            + "which is more than the maximum of {most.with_commas()}."
+        )
+      }
+
+      lines
+    }
   }
 }
 

@@ -88,7 +88,7 @@ internal fn find(
     if investor.role is :lead(lead)
         and shares < needed_for_stake(investor, round.shares_outstanding + shares_sold) {
       by_right = rights_once_lead_asks(round, bids, awards, at)
-      conflicts.push(:stake_not_met(StakeNotMet {
+      unmet = StakeNotMet {
         lead: investor.name,
         minimum_stake: lead.minimum_stake,
         shares_needed: bid.needed_for_stake,
@@ -99,10 +99,14 @@ internal fn find(
           rights_of_others(round, bids, by_right, at),
         ),
         top_up: top_up_for_stake(investor.request, bid, round.price),
-      }))
+      }
+
+      prove explanations.explains(:stake_not_met(unmet), round, awards, at)
+      prove unmet.obstacles.size > 0
+      conflicts.push(:stake_not_met(unmet))
     }
 
-    if shortfall(investor) is some(above) { conflicts.push(:minimum_above_request(above)) }
+    if shortfall(investor, round) is some(above) { conflicts.push(:minimum_above_request(above)) }
   }
 
   conflicts
@@ -128,7 +132,7 @@ internal spec fn reports_missed_stakes(
   }
 }
 
-fn shortfall(investor: Investor) -> MinimumAboveRequest? {
+fn shortfall(investor: Investor, round: FundingRound) -> MinimumAboveRequest? {
   proved require is_countable(cents_of(investor.request))
 
   :newcomer(newcomer) = investor.role else return none
@@ -139,7 +143,16 @@ fn shortfall(investor: Investor) -> MinimumAboveRequest? {
     amount_requested,
     minimum_check: newcomer.minimum_check,
     top_up: newcomer.minimum_check - amount_requested,
+    shares_for_minimum: shares_if_over_maximum(newcomer.minimum_check, round),
   }
+}
+
+// This rounds down, since a request that's topped up to its minimum needs only the shares it buys.
+fn shares_if_over_maximum(minimum: Money, round: FundingRound) -> Shares? {
+  most = try round.maximum_shares
+  shares = money.shares_within(minimum, round.price)
+    else panic("a round is refused if a minimum's shares can't be counted")
+  if shares > most { shares } else { none }
 }
 
 fn top_up_for_stake(request: Request, lead: Bid, price: Price) -> Money? {

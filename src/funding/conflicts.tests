@@ -298,6 +298,35 @@ test "a newcomer who follows the report's advice can meet their minimum" {
   }
 }
 
+test "a minimum that buys just the maximum gives no warning, and its top-up gets the newcomer in" {
+  ann = newcomer("Ann", 20_000, minimum: 25_000)
+  terms = FundingRound {
+    ..round_of([ann], price: 1.8734, maximum: 13_344),
+    shares_offered: 100_000,
+  }
+
+  above = MinimumAboveRequest {
+    newcomer: "Ann",
+    amount_requested: 20_000,
+    minimum_check: 25_000,
+    top_up: 5000,
+  }
+
+  expect allocate(terms).conflicts == [:minimum_above_request(above)]
+  expect allocate(FundingRound { ..terms, maximum_shares: 13_343 }).conflicts
+    == [:minimum_above_request(MinimumAboveRequest { ..above, shares_for_minimum: 13_344 })]
+
+  raised = FundingRound { ..terms, investors: [Investor { ..ann, request: :amount(25_000) }] }
+  expect allocate(raised).allocations[0].shares == 13_344
+}
+
+test "a group's minimum is taken as one sum" {
+  circle = new_group("Circle", [500, 500, 100], minimum: 1200)
+  expect allocate(round_of([circle], price: 3, maximum: 399)).conflicts
+      is [:minimum_above_request(above)]
+    and above.shares_for_minimum == 400
+}
+
 // Has each newcomer who is short add their top-up, alone in a round with room for them.
 fn expect_top_up_to_get_in_unless_warned(terms: FundingRound) {
   for conflict in allocate(terms).conflicts {

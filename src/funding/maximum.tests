@@ -106,15 +106,25 @@ fn expect_no_change_from_largest_request(terms: FundingRound) {
   unlimited = allocate(FundingRound { ..terms, maximum_shares: none })
   var largest = 1
   for each in unlimited.allocations { largest = max(largest, each.shares_requested) }
-  expect allocate(FundingRound { ..terms, maximum_shares: largest }) == unlimited
+
+  // A newcomer who has to ask for more may be warned that their minimum would exceed it.
+  var limited = allocate(FundingRound { ..terms, maximum_shares: largest })
+  for edit conflict in limited.conflicts {
+    if edit conflict is :minimum_above_request(above) and above.shares_for_minimum is some(shares) {
+      expect shares > largest
+      above.shares_for_minimum = none
+    }
+  }
+
+  expect limited == unlimited
   expect allocate(FundingRound { ..terms, maximum_shares: Int.max_value() }) == unlimited
 }
 
-test "a maximum that no request exceeds changes nothing" (sketch: RoundSketch) {
+test "a maximum that no request exceeds can only add a warning" (sketch: RoundSketch) {
   expect_no_change_from_largest_request(round_from(sketch))
 }
 
-test "a maximum that no request exceeds changes nothing, in rounds of a real size" {
+test "a maximum that no request exceeds can only add a warning, in rounds of a real size" {
   for seed in 0..1000 { expect_no_change_from_largest_request(lifelike_round(seed)) }
 }
 
