@@ -394,6 +394,7 @@ test "a name that ends in a right-to-left mark isn't garbled" {
 fn report_with_names(ending: Str) -> Text {
   investors = [
     holder("Ada{ending}", 600, shares: 2400, right: :pro_rata),
+    holder("Tia{ending}", 600, shares: 1, right: :over_allotment),
     lead("Lee{ending}", 500, stake: 10),
     newcomer("Nia{ending}", 100, minimum: 200),
     newcomer("Ned{ending}", 200, minimum: 200),

@@ -50,13 +50,24 @@ sed 's/"shares_offered"/"maximum_shares": 2000, &/' round.json > limited.json
 [ "$(grep -Ec '^- (Newcomer|Club)[ 0-9]* asks for ' report)" = 50001 ]
 [ "$(grep -c ' needs more than that maximum\.$' report)" = 8497 ]
 
-# Half of the convertibles are the holders', and the others are shared by 25,000 more people. Their
-# post-money caps take nearly 90% of the company, where the capitalization takes longest to settle.
+# Every holder who gets more than that maximum is listed.
+"$PROGRAM" --json limited.json > outcome.json
+above=$(grep -Ec '^- Holder [0-9]+ gets [0-9,]+ shares\.$' report)
+awk -v listed="$above" '
+  /^  "/                                      { field = $1 }
+  /^      "name":/                            { name = $2 }
+  field ~ /allocations/ && /^      "shares":/ { above += name ~ /Holder/ && $2 + 0 > 2000 }
+  END { exit !(above > 0 && above == listed) }
+' outcome.json
+
+# Half of the convertibles are the holders', under look-alike names, and the others are shared by
+# 25,000 more people. Their post-money caps take nearly 90% of the company, where the capitalization
+# takes longest to settle.
 {
   awk 'BEGIN {
     print "{\"convertibles\": ["
     for (n = 0; n < 100000; n++) {
-      name = n % 2 ? "Backer " (n % 50000) : "HOLDER " (n / 2)
+      name = n % 2 ? "Backer " (n % 50000) : "HOL\\u00adDER\\u00a0 " (n / 2)
       printf "%s{\"name\": \"%s\", \"amount\": %d,", (n ? "," : ""), name, 100 + n % 1000
       print " \"discount\": 20, \"cap\": {\"post_money\": 67000000}}"
     }
