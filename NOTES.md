@@ -84,12 +84,15 @@
 ### The maximum
 - A holder whose rights exceed the maximum is only held back if they ask for more than those give
   them. They're then in both lists.
-- An outcome that was saved without `above_maximum` is read as if that were empty.
+- An outcome that was saved without `above_maximum` is read as if that were empty. One that's read
+  back from JSON no longer says who in `held_back` was shut out by their minimum.
 - An investor is held back if the maximum cuts their request, even if the round is so crowded that they
   get less than the maximum, or nothing. The report then says "gets 0", and only blames a minimum that
   needs more shares than the maximum.
 - The shares that a minimum needs are those of pass 4, so a fixed check that buys just the maximum gets
   in. A newcomer who needs more is held back and never passed over, however few shares are left.
+  So one who would get in with a fixed check can be shut out by offering more.
+- The maximum doesn't apply to a group's members, so one person can pass it through several groups.
 - A newcomer's `top_up` takes no account of the maximum. If they have a `shares_for_minimum`, adding
   it ends the conflict, and they're then held back with nothing. But a group may still get in, since its
   members don't pool their change.

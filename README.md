@@ -114,6 +114,9 @@ A name with nothing but invisible characters and white space is refused as blank
 **Look-alike letters of other alphabets still differ.** "Acme" with a Cyrillic А is another holder, so
 check that nobody is listed twice among the owners.
 
+**Some displays reverse a table's row if its name is written from right to left,** as in Hebrew or
+Arabic, so that its figures fall under the wrong headings. Check such a row against `--json`.
+
 ## A maximum for each investor
 Pass 5 gives the most to whoever asks for the most. To spread a round more widely, set
 `maximum_shares`. Larger requests are held back to it, and the others can have those shares. Any that

@@ -1,4 +1,6 @@
 # Reviews
+The owner has decided all that the first two reviews raise. Items 1, 2 and 4 of the first, and 1 and 6
+of the second, are mended. The rest stay as the program answers them.
 
 ## 2027-01-09, at 4a8176c
 **No bug found.**
