@@ -154,6 +154,8 @@ internal fn other_holders(round: FundingRound, company_shares: SomeShares) -> Ot
   claim result.shares == round.shares_outstanding - listed
   claim is_percent(result.percent, result.shares, company_shares)
 
+  // Without this step, it takes the longer search to show that the sum can't overflow.
+  prove every investor in round.investors { investor.shares_held() == held_by(investor) }
   shares = round.shares_outstanding - round.investors.sum(investor => investor.shares_held())
   OtherHolders { shares, percent: percent_of(shares, company_shares) }
 }
