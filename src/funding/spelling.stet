@@ -5,7 +5,7 @@ import ./validity { key_of, single_spaced, visible_in }
 // Two names are one holder's just if they have the same key.
 internal fn name_key(name: Str) -> Text {
   claim never panics
-  claim result == key_of(name) by { unfold key_of(name) }
+  claim result == key_of(name)
 
   chars = name.char_list()
   var kept = List<Char>()

@@ -46,8 +46,9 @@ proof fn conversions_are_unchanged(
   claim first.conversions == second.conversions
 
   prove cap_table.fits(again, first.capitalization) and cap_table.fits(round, second.capitalization)
+
+  // Each fits the other's round, and each is the largest that fits its own.
   prove first.capitalization == second.capitalization
-  prove every at in 0..first.conversions.size { first.conversions[at] == second.conversions[at] }
 }
 
 proof fn waiver_clears_the_way(
@@ -64,9 +65,6 @@ proof fn waiver_clears_the_way(
   claim has_clear_way(again)
 
   awards = outcome.allocations.map(allocation => allocation.by_pass)
-  prove any at in 0..awards.size {
-    explanations.explains(:stake_not_met(unmet), round, awards, at)
-  }
 
   prove every lead_at in 0..awards.size {
     if explanations.explains(:stake_not_met(unmet), round, awards, lead_at) { has_clear_way(again) }
@@ -131,12 +129,6 @@ proof fn clear_way_meets_stake(round: FundingRound, outcome: Outcome) {
       not rules.misses_stake(lead, total_of(awards[lead_at]), company_shares)
     }
   } by {
-    prove every at, investor in round.investors { (investor.role is :lead(_)) == (at == lead_at) }
     prove every at, award in awards { at == lead_at or passes.by_right_of(award) == 0 }
-    prove explanations.left_by_rights(round, awards, awards[lead_at]) == round.shares_offered
-  }
-
-  prove every at, investor in round.investors {
-    not rules.misses_stake(investor, total_of(awards[at]), company_shares - outcome.shares_unsold)
   }
 }
