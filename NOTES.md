@@ -2,9 +2,9 @@
 
 ## Open questions
 - **May a maximum that no request exceeds add a warning?** Yes. A newcomer who asks for 10,675 shares,
-  with a minimum that buys 13,344, is warned of a maximum of 13,343, since their top-up would take them
-  past it. The owner's case asks for that, and the owner's rule is that such a round "is allocated as
-  before". So rule 16 makes that one exception.
+  with a minimum that buys 13,344, is warned of a maximum of 13,343, since their top-up would take
+  them past it. The owner's case asks for that, and the owner's rule is that such a round "is
+  allocated as before". So rule 16 makes that one exception.
 
 ## Rules that must always hold
 1. The company never sells more shares than it offered, and only whole ones.
@@ -94,8 +94,8 @@
   So one who would get in with a fixed check can be shut out by offering more.
 - The maximum doesn't apply to a group's members, so one person can pass it through several groups.
 - A newcomer's `top_up` takes no account of the maximum. If they have a `shares_for_minimum`, adding
-  it ends the conflict, and they're then held back with nothing. But a group may still get in, since its
-  members don't pool their change.
+  it ends the conflict, and they're then held back with nothing. But a group may still get in, since
+  its members don't pool their change.
 
 ### Groups
 - Any investor may be a group. Its minimum applies to the group, and not to each member, and the

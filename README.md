@@ -3,8 +3,8 @@
 Divides a startup's share offering among existing investors with contractual rights, a lead investor
 and newcomers, after converting its SAFEs and notes. It gives each investor's shares and amount due,
 each member's portion of a group's investment, who owns what afterward, who was passed over, held
-back or above the maximum, and the promises that can't all be kept. The library is in src/funding, and `allot` is a small
-command that drives it.
+back or above the maximum, and the promises that can't all be kept. The library is in src/funding,
+and `allot` is a small command that drives it.
 
 ## The passes
 Each pass divides what the earlier ones have left, and gives nobody more than they asked for. Any
@@ -288,8 +288,8 @@ fn main() {
   may leave many shares unsold.
 
 The claims read holdings, rights and requests from the round for themselves, and share no function
-with the library's code. They rely on Stet's own libraries, including `unicode` for which characters are
-invisible or white space, and for ignoring case and the spaces at either end of a name.
+with the library's code. They rely on Stet's own libraries, including `unicode` for which characters
+are invisible or white space, and for ignoring case and the spaces at either end of a name.
 
 **Only tested:**
 - Whose part is rounded up when a division leaves odd shares. So the proofs would let one share of a
@@ -309,9 +309,9 @@ invisible or white space, and for ignoring case and the spaces at either end of 
   investors and as many convertibles.
 
 Conversions, shares by pass, members' shares, ownership, conflicts and those passed over, held back or
-above the maximum are also compared with a plain model, which covers the odd shares and passes 3 to 5. It runs on small
-rounds with many ties, and on rounds with millions or billions of shares at prices from 0.000001 to
-1,000. For tiny companies it also tries every capitalization up to the limit.
+above the maximum are also compared with a plain model, which covers the odd shares and passes 3 to
+5. It runs on small rounds with many ties, and on rounds with millions or billions of shares at
+prices from 0.000001 to 1,000. For tiny companies it also tries every capitalization up to the limit.
 
 **Checked at run time:** the ranges of a round's fields, such as a price above 0 or a name that
 isn't blank, as the round is read or built, and overflow in the report's totals.
