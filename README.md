@@ -309,8 +309,8 @@ are invisible or white space, and for ignoring case and the spaces at either end
   investors and as many convertibles.
 
 Conversions, shares by pass, members' shares, ownership, conflicts and those passed over, held back or
-above the maximum are also compared with a plain model, which covers the odd shares and passes 3 to
-5. It runs on small rounds with many ties, and on rounds with millions or billions of shares at
+above the maximum are also compared with a plain model, which covers the odd shares and passes 3
+to 5. It runs on small rounds with many ties, and on rounds with millions or billions of shares at
 prices from 0.000001 to 1,000. For tiny companies it also tries every capitalization up to the limit.
 
 **Checked at run time:** the ranges of a round's fields, such as a price above 0 or a name that
