@@ -22,7 +22,7 @@ convertibles are converted first, and their shares count as held.
    newcomers who didn't get their minimum.
 
 A round may have [a maximum](#a-maximum-for-each-investor), which limits passes 4 and 5.
-NOTES.md has the choices behind this order, and the finer rules.
+NOTES.md has the finer rules.
 
 ## The command
 Build it with `stet release -o out/allot`. Then:
@@ -108,7 +108,8 @@ right.
 ## Names
 Wherever names are compared, invisible characters (Unicode's default-ignorable ones) are ignored, and
 then any run of white space counts as one space. Spaces at either end are ignored too, and so is case,
-except for Turkish İ and ı. So a name that's pasted with a no-break space is still the same holder's.
+except for Turkish İ and ı. So a name that's pasted with a no-break space is still the same holder's,
+"Weiß" is the same as "WEISS", and "Acme Fund" with only a zero-width space is "AcmeFund".
 A name with nothing but invisible characters and white space is refused as blank.
 
 **Look-alike letters of other alphabets still differ.** "Acme" with a Cyrillic А is another holder, so
