@@ -1,5 +1,10 @@
 import server/scenarios { CommandResult, run_command }
 import ./funding/allocation { Outcome }
+import ./funding/maximum { HeldBack }
+import ./funding/money { Money }
+import ./funding/newcomers { PassedOver }
+import ./funding/round { Investor, Member }
+import ./funding/samples { holder, lead, new_group, newcomer, round_of, safe }
 
 const seed: [u8] = embed "../examples/seed.json"
 const converting: [u8] = embed "../examples/convertibles.json"
@@ -298,5 +303,131 @@ test "a missing file or an unknown option exits with 2" with scenarios {
   with_tool(() => {
     expect run_command("none.json").exit_code == 2
     expect run_command("--nope").exit_code == 2
+  })
+}
+
+fn outcome_of(round: FundingRound, exit_code: Int = 0) -> Outcome {
+  ran = run_command("--json", input: json.encode(round))
+  expect ran.exit_code == exit_code
+  json.decode<Outcome>(ran.stdout)
+}
+
+test "a name with a sharp s is the same as one with a double s" with scenarios {
+  with_tool(() => {
+    anna = holder("Anna Weiß", 900, shares: 400, right: :pro_rata)
+    investors = [anna, newcomer("Bo", 5000, minimum: 0)]
+    outcome = outcome_of(round_of(investors, convertibles: [safe("ANNA WEISS", 1000)]))
+    by_pass = outcome.allocations[0].by_pass
+    expect by_pass.pro_rata == 280 and by_pass.discretionary == 79
+    expect outcome.ownership.map(owner => owner.name) == ["Anna Weiß", "Bo"]
+    expect outcome.ownership[0].shares == 1759
+
+    twice = [newcomer("Anna Weiß", 1, minimum: 0), newcomer("Anna Weiss", 1, minimum: 0)]
+    expect run_command("", input: json.encode(round_of(twice)))
+      == CommandResult { exit_code: 1, stderr: "allot: \"Anna Weiss\" is listed twice\n" }
+  })
+}
+
+test "a group of small members gets in for far less than its minimum, or drops out unreported"
+    with scenarios {
+  with_tool(() => {
+    circle = new_group("Circle", List<Money>.filled(10, 100), minimum: 1000)
+    allocation = outcome_of(round_of([circle], price: 51)).allocations[0]
+    expect allocation.shares == 10 and allocation.amount_due == 510
+
+    dear = outcome_of(round_of([circle], price: 101))
+    expect dear.allocations[0].shares == 0
+    expect dear.passed_over.is_empty() and dear.held_back.is_empty() and dear.conflicts.is_empty()
+  })
+}
+
+test "a holder's shares are only taken up by right if they're listed as declining" with scenarios {
+  with_tool(() => {
+    ada = holder("Ada", 1000, shares: 400, right: :over_allotment)
+    cy = newcomer("Cy", 900, minimum: 900)
+    expect outcome_of(round_of([ada, cy])).allocations.map(each => each.shares) == [100, 900]
+
+    outcome = outcome_of(round_of([ada, cy, holder("Bo", 0, shares: 3600, right: :pro_rata)]))
+    expect outcome.allocations.map(each => each.shares) == [1000, 0, 0]
+    expect outcome.passed_over
+      == [PassedOver { newcomer: "Cy", shares_needed: 900, shares_left: 0 }]
+  })
+}
+
+test "one person can pass the maximum through several groups" with scenarios {
+  with_tool(() => {
+    big = Member { name: "Big", commitment: 300 }
+    groups = ["A", "B", "C"].map(name => {
+      Investor { ..newcomer(name, 0, minimum: 0), request: :members([big]) }
+    })
+
+    outcome = outcome_of(round_of(groups + [newcomer("Al", 900, minimum: 0)], maximum: 300))
+    expect outcome.allocations.map(each => each.shares) == [250, 250, 250, 250]
+    expect outcome.held_back == [HeldBack { name: "Al", shares_requested: 900, shares: 250 }]
+    expect outcome.above_maximum.is_empty()
+  })
+}
+
+test "a group that's warned of the maximum may still get in after its top-up" with scenarios {
+  with_tool(() => {
+    short = new_group("Circle", [500, 500, 100], minimum: 1200)
+    expect outcome_of(round_of([short], price: 3, maximum: 399), exit_code: 3).conflicts
+        is [:minimum_above_request(above)]
+      and above.top_up == 100
+      and above.shares_for_minimum == 400
+
+    raised = new_group("Circle", [500, 500, 200], minimum: 1200)
+    circle = outcome_of(round_of([raised], price: 3, maximum: 399)).allocations[0]
+    expect circle.shares == 398 and circle.by_pass.minimum_check == 398
+    expect circle.amount_due == 1194
+    expect circle.members.map(portion => portion.shares) == [166, 166, 66]
+  })
+}
+
+test "one round has every section of the report" with scenarios {
+  with_tool(() => {
+    investors = [
+      holder("Ada", 2000, shares: 1200, right: :over_allotment),
+      holder("Bo", 0, shares: 800, right: :pro_rata),
+      lead("Lee", 1000, stake: 12),
+      newcomer("Cy", 800, minimum: 600),
+      newcomer("Di", 100, minimum: 100),
+      newcomer("Ed", 500, minimum: 700),
+    ]
+
+    convertibles = [safe("ada", 800, discount: 20), safe("Sam", 500, cap: :post_money(5000))]
+    round = round_of(investors, price: 2, convertibles: convertibles, maximum: 250)
+    outcome = outcome_of(round, exit_code: 3)
+    expect outcome.conversions.map(each => each.shares) == [500, 500]
+    expect outcome.capitalization == 5000
+
+    awards = outcome.allocations.map(allocation => allocation.by_pass)
+    expect awards[0].pro_rata == 340 and awards[0].over_allotment == 160
+    expect awards[2].minimum_stake == 500
+
+    ran = run_command("", input: json.encode(round))
+    expect ran.exit_code == 3
+    expect ran.stdout.ends_with("""
+      Passed over:
+      - Di needs 50 shares for their minimum, with 0 left at their turn.
+
+      Above the maximum of 250 shares, by right:
+      - Ada gets 500 shares.
+
+      Held back by the maximum of 250 shares:
+      - Ada asks for 1,000 shares, and gets 500.
+      - Cy asks for 400 shares, and gets none: their minimum needs more than that maximum.
+
+      Promises that can't all be kept:
+      - Lee needs 720 shares to own 12% after a full round, and gets 500.
+        Their own request doesn't cover that many.
+        Adding 440.00 to their request would cover them.
+        Even if it did, these holders would have to waive 220 shares in all:
+          Ada would take 500 by right.
+        That's a net figure: shares that one holder gives up and another takes up don't count.
+      - Ed gets nothing: they ask for 500.00, which is 200.00 under their minimum.
+        Also, their minimum buys 350 shares, which is more than the maximum of 250.
+
+      """)
   })
 }
