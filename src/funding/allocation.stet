@@ -17,6 +17,7 @@ import ./ownership { OtherHolders, Owner }
 import ./passes { Bid, total_of }
 import ./round { FundingRound, InvalidRound, Investor, Name }
 import ./rules { as_given }
+import ./spelling
 import ./validity
 
 pub type Award = passes.Award
@@ -92,7 +93,7 @@ pub fn allocate(round: FundingRound) -> Outcome fails InvalidRound {
   claim if succeeds {
     by_pass = result.allocations.map(allocation => allocation.by_pass)
     cap_table.are_owners(result.ownership, round, result.conversions, by_pass)
-      and validity.are_distinct(result.ownership.map(owner => owner.name))
+      and spelling.are_distinct(result.ownership.map(owner => owner.name))
       and result.other_holders.shares
         == round.shares_outstanding - round.investors.sum(investor => rules.held_by(investor))
   }

@@ -8,7 +8,8 @@ import ./ownership { Owner }
 import ./passes { total_of }
 import ./round { Convertible, FundingRound, Holding, Investor, Lead, Name, Percent, Role }
 import ./rules { held_by }
-import ./validity { is_countable, key_of }
+import ./spelling { is_same_name }
+import ./validity { is_countable }
 
 pub type Award = passes.Award
 
@@ -74,8 +75,6 @@ pub spec fn is_conversion_of(
       :price => not is_by_cap and convertible.discount == 0
     }
 }
-
-pub spec fn is_same_name(a: Name, b: Name) -> Bool { key_of(a) == key_of(b) }
 
 pub spec fn converted_to(name: Name, conversions: [Conversion]) -> Int {
   conversions.sum(each => if is_same_name(each.name, name) { each.shares } else { 0 })

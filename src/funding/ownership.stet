@@ -9,8 +9,8 @@ import ./round {
   FundingRound, Holding, Investor, Lead, Name, Percent, Role, SomeShares, hundred_percent,
 }
 import ./rules { held_by }
-import ./spelling { name_key }
-import ./validity { is_countable, key_of }
+import ./spelling { are_distinct, key_of, matching_key }
+import ./validity { is_countable }
 
 // What someone owns after the round. The percentage is of the whole company, rounded down.
 pub data Owner { name: Name, shares: Shares, percent: Percent }
@@ -25,11 +25,11 @@ internal data Holder { name: Name, shares: Shares }
 internal fn holders(round: FundingRound, conversions: [Conversion]) -> List<Holder> {
   spec listed = round.investors.sum(investor => held_by(investor))
 
-  proved require validity.are_distinct(round.investors.map(investor => investor.name))
+  proved require are_distinct(round.investors.map(investor => investor.name))
   proved require is_countable(listed + conversions.sum(each => each.shares))
   claim never panics
   claim are_holders(result, round, conversions, conversions.size)
-  claim validity.are_distinct(result.map(holder => holder.name))
+  claim are_distinct(result.map(holder => holder.name))
   claim result.sum(holder => holder.shares) == listed + conversions.sum(each => each.shares)
 
   var found = round.investors.map(each => Holder { name: each.name, shares: each.shares_held() })
@@ -39,7 +39,7 @@ internal fn holders(round: FundingRound, conversions: [Conversion]) -> List<Hold
   for at, holder in found {
     invariant are_places(places, found, at)
 
-    places[name_key(holder.name)] = at
+    places[matching_key(holder.name)] = at
   }
 
   for at, conversion in conversions {
@@ -50,7 +50,7 @@ internal fn holders(round: FundingRound, conversions: [Conversion]) -> List<Hold
     invariant every earlier in 0..at { places.has(key_of(conversions[earlier].name)) }
 
     prove cap_table.is_new_holder(round, conversions, at) == not places.has(key_of(conversion.name))
-    key = name_key(conversion.name)
+    key = matching_key(conversion.name)
     if places.get(key) is some(place) {
       found[place].shares += conversion.shares
     } else {

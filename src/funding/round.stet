@@ -3,8 +3,8 @@ pub module
 
 import json { Json }
 import ./money { Money, Price, Shares, SomeMoney }
-import ./spelling { is_blank, name_key }
-import ./validity { key_of }
+import ./spelling { are_distinct, is_blank, key_of, matching_key }
+import ./validity
 
 pub type Name = Text where not is_blank(it), "can't be blank"
 pub type SomeShares = Int where it >= 1
@@ -128,9 +128,9 @@ fn FundingRound.reject_empty_holdings(self) {
   claim never panics
   claim succeeds == every investor in @investors { validity.has_reason_for_holding(investor, self) }
 
-  converting = Set.of(@convertibles.map(convertible => name_key(convertible.name)))
+  converting = Set.of(@convertibles.map(convertible => matching_key(convertible.name)))
   for investor in @investors {
-    if investor.holding()?.shares == 0 and not converting.has(name_key(investor.name)) {
+    if investor.holding()?.shares == 0 and not converting.has(matching_key(investor.name)) {
       fail InvalidRound.empty_holding(investor.name)
     }
   }
@@ -151,17 +151,17 @@ fn Request.cents(self) -> Int {
 
 fn reject_repeats(names: [Name]) {
   claim never panics
-  claim succeeds == validity.are_distinct(names)
+  claim succeeds == are_distinct(names)
 
   var seen = Set<Text>()
   for at, name in names {
-    invariant validity.are_distinct(names[..at])
+    invariant are_distinct(names[..at])
     invariant every i in 0..at { seen.has(key_of(names[i])) }
     invariant every key in seen {
       any i in 0..at { key_of(names[i]) == key }
     }
 
-    if not seen.add(name_key(name)) { fail InvalidRound.repeated_name(name) }
+    if not seen.add(matching_key(name)) { fail InvalidRound.repeated_name(name) }
   }
 }
 

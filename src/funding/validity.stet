@@ -3,11 +3,11 @@ pub module
 
 part proofs/validity
 
-import unicode
 import ./cap_table
 import ./money { Price, costs_at_most }
-import ./round { FundingRound, Investor, Member, Name, Request }
+import ./round { FundingRound, Investor, Member, Request }
 import ./rules
+import ./spelling { are_distinct, is_same_name }
 
 pub spec fn is_valid(round: FundingRound) -> Bool {
   is_consistent(round) and can_convert(round) and bids_are_countable(round)
@@ -39,34 +39,6 @@ pub spec fn is_consistent(round: FundingRound) -> Bool {
     and is_countable(investors.sum(investor => cents_of(investor.request)))
 }
 
-// Two names are the same if they have the same key. Invisible characters are dropped first, so one
-// that stands between two spaces leaves a single run of them.
-pub spec fn key_of(name: Str) -> Text {
-  opaque
-
-  unicode.name_key(Text.from_chars(single_spaced(visible_in(name.char_list()))))
-}
-
-pub spec fn visible_in(chars: [Char]) -> [Char] {
-  chars.filter(c => not unicode.is_default_ignorable(c))
-}
-
-// Each run of white space becomes one space.
-pub spec fn single_spaced(chars: [Char]) -> [Char] {
-  claim result.size <= chars.size
-
-  last = chars.last() else return []
-  earlier = single_spaced(chars[..chars.size - 1])
-  if not last.is_space() { return earlier + [last] }
-  if earlier.last() == ' ' { earlier } else { earlier + [' '] }
-}
-
-pub spec fn are_distinct(names: [Name]) -> Bool {
-  every later in 0..names.size {
-    every earlier in 0..later { key_of(names[earlier]) != key_of(names[later]) }
-  }
-}
-
 pub spec fn has_distinct_members(investor: Investor) -> Bool {
   :members(members) = investor.request else return true
   are_distinct(members.map(member => member.name))
@@ -78,7 +50,7 @@ pub spec fn has_reason_for_holding(investor: Investor, round: FundingRound) -> B
     investor.role is :existing(_) or (investor.role is :lead(lead) and lead.holding is not none)
   not has_holding
     or rules.held_by(investor) > 0
-    or any convertible in round.convertibles { key_of(convertible.name) == key_of(investor.name) }
+    or any convertible in round.convertibles { is_same_name(convertible.name, investor.name) }
 }
 
 pub spec fn is_countable(total: Int) -> Bool { total < 1 << 63 }
