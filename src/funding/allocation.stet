@@ -4,7 +4,7 @@ pub module
 part proofs/allocation, proofs/waiver
 
 import json { Json }
-import ./bids { bid_fits_if_minimum_is_met, bids_for, fair_take_up_is_part, is_bid_of }
+import ./bids { are_bids_of, bid_fits_if_minimum_is_met, bids_for, fair_take_up_is_part }
 import ./cap_table
 import ./conflicts { Conflict, PriorRights, StakeNotMet, reports_stake }
 import ./conversion { Conversion }

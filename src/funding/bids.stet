@@ -8,12 +8,13 @@ import ./round { FundingRound, InvalidRound, Investor, hundred_percent, reject_t
 import ./rules { as_given }
 import ./validity { is_countable, minimum_is_billable, minimum_is_countable }
 
-internal spec fn is_bid_of(
-  bid: Bid,
-  investor: Investor,
-  round: FundingRound,
-  lead_asks: Int,
-) -> Bool {
+// There's a bid for each investor, in order, supposing that the lead asks for at least `lead_asks`.
+internal spec fn are_bids_of(bids: [Bid], round: FundingRound, lead_asks: Int) -> Bool {
+  bids.size == round.investors.size
+    and every at, investor in round.investors { is_bid_of(bids[at], investor, round, lead_asks) }
+}
+
+spec fn is_bid_of(bid: Bid, investor: Investor, round: FundingRound, lead_asks: Int) -> Bool {
   company_shares = round.shares_outstanding + round.shares_offered
   bid.requested == rules.asked_by(investor, round, lead_asks)
     and bid.entitlement == rules.entitlement_of(investor, round)
@@ -32,12 +33,7 @@ internal fn bids_for(round: FundingRound) -> List<Bid> {
   proved require is_countable(round.investors.sum(investor => validity.cents_of(investor.request)))
   claim never panics
   claim succeeds == validity.bids_are_countable(round)
-
-  claim if succeeds {
-    result.size == round.investors.size
-      and every at, investor in round.investors { is_bid_of(result[at], investor, round, as_given) }
-  }
-
+  claim if succeeds { are_bids_of(result, round, as_given) }
   claim if succeeds {
     is_countable(result.sum(bid => bid.requested))
       and is_countable(result.sum(bid => bid.over_allotment_weight))

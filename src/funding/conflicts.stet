@@ -1,7 +1,7 @@
 // Finds the promises that an allocation couldn't keep, and what stood in their way.
 pub module
 
-import ./bids { is_bid_of, needed_for_stake, rights_are_the_investors }
+import ./bids { are_bids_of, needed_for_stake, rights_are_the_investors }
 import ./explanations
 import ./money { Money, Price, Shares }
 import ./passes { Award, Bid, by_right_of, total_of }
@@ -53,11 +53,8 @@ internal fn find(
   awards: [Award],
   shares_sold: Shares,
 ) -> List<Conflict> {
-  require bids.size == round.investors.size and awards.size == round.investors.size
-  proved require every at, investor in round.investors {
-    is_bid_of(bids[at], investor, round, as_given)
-  }
-
+  proved require are_bids_of(bids, round, as_given)
+  require awards.size == bids.size
   proved require every investor in round.investors { is_countable(cents_of(investor.request)) }
   proved require shares_sold == awards.sum(award => total_of(award)) <= round.shares_offered
   proved require is_countable(round.shares_outstanding + round.shares_offered)
@@ -196,11 +193,8 @@ fn rights_once_lead_asks(
   awards: [Award],
   lead_at: Size,
 ) -> List<Shares> {
-  require bids.size == round.investors.size and awards.size == bids.size and lead_at < bids.size
-  proved require every at, investor in round.investors {
-    is_bid_of(bids[at], investor, round, as_given)
-  }
-
+  proved require are_bids_of(bids, round, as_given)
+  require awards.size == bids.size and lead_at < bids.size
   proved require every at, investor in round.investors {
     (investor.role is :lead(_)) == (at == lead_at)
   }
@@ -234,11 +228,8 @@ fn rights_of_others(
   by_right: [Shares],
   lead_at: Size,
 ) -> List<ExercisedRight> {
-  require bids.size == round.investors.size and by_right.size == bids.size and lead_at < bids.size
-  proved require every at, investor in round.investors {
-    is_bid_of(bids[at], investor, round, as_given)
-  }
-
+  proved require are_bids_of(bids, round, as_given)
+  require by_right.size == bids.size and lead_at < bids.size
   claim explanations.lists_holders(result, round, by_right, lead_at, by_right.size)
   claim result.sum(holder => holder.shares) == by_right.sum() - by_right[lead_at]
 

@@ -2,7 +2,7 @@
 pub module
 
 import json { Json }
-import ./bids { bid_fits_if_minimum_is_met, is_bid_of }
+import ./bids { are_bids_of, bid_fits_if_minimum_is_met }
 import ./explanations
 import ./money { Shares }
 import ./passes { Award, Bid, left_at_turn, total_of }
@@ -24,11 +24,8 @@ pub HeldBack is Json { skip is_shut_out }
 pub data AboveMaximum { name: Name, shares: Shares }
 
 internal fn held_back(round: FundingRound, bids: [Bid], awards: [Award]) -> List<HeldBack> {
-  require bids.size == round.investors.size and awards.size == bids.size
-  proved require every at, investor in round.investors {
-    is_bid_of(bids[at], investor, round, as_given)
-  }
-
+  proved require are_bids_of(bids, round, as_given)
+  require awards.size == bids.size
   proved require every at, bid in bids {
     total_of(awards[at]) <= bid.requested
       and awards[at].minimum_stake <= bid.needed_for_stake

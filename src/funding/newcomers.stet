@@ -1,7 +1,7 @@
 // Finds the newcomers whose minimum didn't fit when their turn came.
 pub module
 
-import ./bids { bid_fits_if_minimum_is_met, is_bid_of }
+import ./bids { are_bids_of, bid_fits_if_minimum_is_met }
 import ./explanations
 import ./money { Shares }
 import ./passes { Award, Bid }
@@ -15,11 +15,8 @@ pub data PassedOver {
 }
 
 internal fn passed_over(round: FundingRound, bids: [Bid], awards: [Award]) -> List<PassedOver> {
-  require bids.size == round.investors.size and awards.size == bids.size
-  proved require every at, investor in round.investors {
-    is_bid_of(bids[at], investor, round, as_given)
-  }
-
+  proved require are_bids_of(bids, round, as_given)
+  require awards.size == bids.size
   proved require passes.left_at_turn(round.shares_offered, awards, awards.size) >= 0
   claim never panics
   claim explanations.lists_passed_over(result, round, awards, awards.size)

@@ -43,8 +43,8 @@ proof fn bills_are_within_requests(investors: [Investor], allocations: [Allocati
 }
 
 proof fn declined_shares_go_by_holding(round: FundingRound, bids: [Bid], awards: [Award]) {
-  require bids.size == round.investors.size and awards.size == bids.size
-  require every at, investor in round.investors { is_bid_of(bids[at], investor, round, as_given) }
+  require are_bids_of(bids, round, as_given)
+  require awards.size == bids.size
   require every at, bid in bids {
     awards[at].over_allotment <= passes.would_take_up(bid)
       and passes.is_fair_take_up(awards[at].over_allotment, bid, bids)
@@ -68,8 +68,8 @@ proof fn minimums_are_kept(
 ) {
   spec unsold = round.shares_offered - awards.sum(award => total_of(award))
 
-  require bids.size == round.investors.size and allocations.size == bids.size and unsold >= 0
-  require every at, investor in round.investors { is_bid_of(bids[at], investor, round, as_given) }
+  require are_bids_of(bids, round, as_given)
+  require allocations.size == bids.size and unsold >= 0
   require every at, bid in bids { passes.is_acceptable(bid, allocations[at].shares, unsold) }
 
   claim every at, investor in round.investors {
@@ -79,8 +79,8 @@ proof fn minimums_are_kept(
 }
 
 proof fn newcomers_have_their_turns(round: FundingRound, bids: [Bid], awards: [Award]) {
-  require bids.size == round.investors.size and awards.size == bids.size
-  require every at, investor in round.investors { is_bid_of(bids[at], investor, round, as_given) }
+  require are_bids_of(bids, round, as_given)
+  require awards.size == bids.size
   require every at, bid in bids {
     passes.is_turn(bid, awards[at], passes.left_at_turn(round.shares_offered, awards, at))
   }
@@ -99,8 +99,8 @@ proof fn newcomers_have_their_turns(round: FundingRound, bids: [Bid], awards: [A
 }
 
 proof fn remainder_goes_by_wants(round: FundingRound, bids: [Bid], awards: [Award]) {
-  require bids.size == round.investors.size and passes.are_remainders_of(awards, bids)
-  require every at, investor in round.investors { is_bid_of(bids[at], investor, round, as_given) }
+  require are_bids_of(bids, round, as_given)
+  require passes.are_remainders_of(awards, bids)
   claim is_remainder_shared_evenly(awards, round)
 
   prove every at, investor in round.investors {
@@ -110,9 +110,9 @@ proof fn remainder_goes_by_wants(round: FundingRound, bids: [Bid], awards: [Awar
 }
 
 proof fn short_lead_gets_the_rest(round: FundingRound, bids: [Bid], awards: [Award]) {
-  require bids.size == round.investors.size and awards.size == bids.size
+  require are_bids_of(bids, round, as_given)
+  require awards.size == bids.size
   require round.investors.count(investor => investor.role is :lead(_)) <= 1
-  require every at, investor in round.investors { is_bid_of(bids[at], investor, round, as_given) }
   require every at, bid in bids { awards[at].minimum_stake <= bid.needed_for_stake }
   require every at, bid in bids {
     total_of(awards[at]) >= min(bid.needed_for_stake, bid.requested)

@@ -7,8 +7,8 @@ internal proof fn rights_are_the_investors(
   lead_asks: Int,
   shares: [Shares],
 ) {
-  require bids.size == round.investors.size and passes.are_rights_of(shares, bids)
-  require every at, investor in round.investors { is_bid_of(bids[at], investor, round, lead_asks) }
+  require are_bids_of(bids, round, lead_asks)
+  require passes.are_rights_of(shares, bids)
   claim rules.are_taken_by_right(shares, round, lead_asks)
 
   prove bids.sum(bid => passes.declined_by(bid)) == rules.declined_in(round, lead_asks)
@@ -37,8 +37,8 @@ internal proof fn fair_take_up_is_part(
   at: Int,
   part: Int,
 ) {
-  require bids.size == round.investors.size and 0 <= at < bids.size
-  require every i, investor in round.investors { is_bid_of(bids[i], investor, round, lead_asks) }
+  require are_bids_of(bids, round, lead_asks)
+  require 0 <= at < bids.size
   require bids.sum(bid => passes.declined_by(bid)) == rules.declined_in(round, lead_asks)
   require 0 <= part <= passes.would_take_up(bids[at])
     and passes.is_fair_take_up(part, bids[at], bids)
@@ -57,8 +57,8 @@ proof fn demand_is_take_up(
   shares: Int,
   per: Int,
 ) {
-  require bids.size == round.investors.size and shares >= 0
-  require every at, investor in round.investors { is_bid_of(bids[at], investor, round, lead_asks) }
+  require are_bids_of(bids, round, lead_asks)
+  require shares >= 0
 
   spec takers = bids.map(bid => passes.taker_of(bid))
   claim demand(takers, shares, per) == rules.take_up_at_rate(round, shares, per, lead_asks)
