@@ -43,10 +43,6 @@ pub data MinimumAboveRequest {
   shares_for_minimum: Shares? = none,
 }
 
-pub spec fn reports_stake(conflict: Conflict, name: Name) -> Bool {
-  conflict is :stake_not_met(unmet) and unmet.lead == name
-}
-
 internal fn find(
   round: FundingRound,
   bids: [Bid],
@@ -68,15 +64,13 @@ internal fn find(
 
   claim never panics
   spec company = round.shares_outstanding + shares_sold
-  claim reports_missed_stakes(result, round, awards, company, awards.size)
   claim explanations.explains_up_to(result, round, awards, company, awards.size)
-  claim give_reasons(result)
+  claim explanations.give_reasons(result)
 
   var conflicts = List<Conflict>()
   for at, investor in round.investors {
-    invariant reports_missed_stakes(conflicts, round, awards, company, at)
     invariant explanations.explains_up_to(conflicts, round, awards, company, at)
-    invariant give_reasons(conflicts)
+    invariant explanations.give_reasons(conflicts)
 
     bid = bids[at]
     shares = awards[at].total()
@@ -107,26 +101,6 @@ internal fn find(
   }
 
   conflicts
-}
-
-internal spec fn give_reasons(conflicts: [Conflict]) -> Bool {
-  every conflict in conflicts {
-    if conflict is :stake_not_met(unmet) { unmet.obstacles.size > 0 }
-  }
-}
-
-internal spec fn reports_missed_stakes(
-  conflicts: [Conflict],
-  round: FundingRound,
-  awards: [Award],
-  company_shares: Int,
-  end: Int,
-) -> Bool {
-  every at in 0..min(end, min(round.investors.size, awards.size)) {
-    if rules.misses_stake(round.investors[at], total_of(awards[at]), company_shares) {
-      conflicts.any(conflict => reports_stake(conflict, round.investors[at].name))
-    }
-  }
 }
 
 fn shortfall(investor: Investor, round: FundingRound) -> MinimumAboveRequest? {

@@ -29,6 +29,13 @@ pub spec fn explains_up_to(
     and every nth, at in let_down { explains(conflicts[nth], round, awards, at) }
 }
 
+// A missed stake never goes without a reason.
+pub spec fn give_reasons(conflicts: [Conflict]) -> Bool {
+  every conflict in conflicts {
+    if conflict is :stake_not_met(unmet) { unmet.obstacles.size > 0 }
+  }
+}
+
 pub spec fn is_let_down(
   round: FundingRound,
   awards: [Award],

@@ -73,8 +73,8 @@ proof fn minimums_are_kept(
   require every at, bid in bids { passes.is_acceptable(bid, allocations[at].shares, unsold) }
 
   claim every at, investor in round.investors {
-    respects_minimum(allocations[at], investor, round.price)
-      and not could_take_more(allocations[at], investor, round, unsold)
+    guarantees.respects_minimum(allocations[at], investor, round.price)
+      and not guarantees.could_take_more(allocations[at], investor, round, unsold)
   }
 }
 
@@ -87,7 +87,7 @@ proof fn newcomers_have_their_turns(round: FundingRound, bids: [Bid], awards: [A
 
   claim every at, investor in round.investors {
     left = passes.left_at_turn(round.shares_offered, awards, at)
-    had_their_turn(awards[at], investor, round, left)
+    guarantees.had_their_turn(awards[at], investor, round, left)
   } by {
     bid_fits_if_minimum_is_met(
       bids[at],
@@ -101,7 +101,7 @@ proof fn newcomers_have_their_turns(round: FundingRound, bids: [Bid], awards: [A
 proof fn remainder_goes_by_wants(round: FundingRound, bids: [Bid], awards: [Award]) {
   require are_bids_of(bids, round, as_given)
   require passes.are_remainders_of(awards, bids)
-  claim is_remainder_shared_evenly(awards, round)
+  claim guarantees.is_remainder_shared_evenly(awards, round)
 
   prove every at, investor in round.investors {
     granted = passes.before_remainder(awards[at])
@@ -120,7 +120,7 @@ proof fn short_lead_gets_the_rest(round: FundingRound, bids: [Bid], awards: [Awa
   }
 
   claim every at, investor in round.investors {
-    if is_denied_stake(investor, total_of(awards[at]), round) {
+    if guarantees.is_denied_stake(investor, total_of(awards[at]), round) {
       passes.ends_with_lead(awards, round.shares_offered)
         and total_of(awards[at]) == explanations.left_by_rights(round, awards, awards[at])
     }

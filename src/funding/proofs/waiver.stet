@@ -18,18 +18,13 @@ spec fn is_clear(investor: Investor, round: FundingRound) -> Bool {
 
 // Those of `allocate`'s claims that matter here, for a round that's already converted.
 spec fn is_outcome_of(outcome: Outcome, round: FundingRound) -> Bool {
-  by_pass = outcome.allocations.map(allocation => allocation.by_pass)
-  company_shares = round.shares_outstanding + round.shares_offered - outcome.shares_unsold
   outcome.allocations.size == round.investors.size
+    and outcome.capitalization == round.shares_outstanding
     and round.investors.count(investor => investor.role is :lead(_)) <= 1
-    and explanations.explains_up_to(outcome.conflicts, round, by_pass, company_shares, by_pass.size)
-    and every at, investor in round.investors {
-      allocation = outcome.allocations[at]
-      is_explained_by_passes(allocation, investor, round)
-        and honors_rights(allocation, investor, round)
-        and (not is_denied_stake(investor, allocation.shares, round)
-          or allocation.shares == explanations.left_by_rights(round, by_pass, by_pass[at]))
-    }
+    and guarantees.sells_within_requests(outcome, round)
+    and guarantees.keeps_rights(outcome, round)
+    and guarantees.puts_lead_after_rights(outcome, round)
+    and guarantees.reports_conflicts(outcome, round)
 }
 
 proof fn conversions_are_unchanged(
@@ -64,7 +59,7 @@ proof fn waiver_clears_the_way(
   require explanations.follows_waiver(again, round, waiver, unmet.shares_needed)
   claim has_clear_way(again)
 
-  awards = outcome.allocations.map(allocation => allocation.by_pass)
+  awards = guarantees.awards_in(outcome)
 
   prove every lead_at in 0..awards.size {
     if explanations.explains(:stake_not_met(unmet), round, awards, lead_at) { has_clear_way(again) }
@@ -122,7 +117,7 @@ proof fn clear_way_meets_stake(round: FundingRound, outcome: Outcome) {
   require is_outcome_of(outcome, round) and has_clear_way(round)
   claim every conflict in outcome.conflicts { conflict is not :stake_not_met(_) }
 
-  awards = outcome.allocations.map(allocation => allocation.by_pass)
+  awards = guarantees.awards_in(outcome)
   company_shares = round.shares_outstanding + round.shares_offered
   prove every lead_at, lead in round.investors {
     if lead.role is :lead(_) {
