@@ -191,9 +191,9 @@ fn rights_once_lead_asks(
 
   var raised = copy bids
   raised[lead_at].requested = lead.needed_for_stake
-  by_right = passes.shares_by_right(raised)
-  proof rights_are_the_investors(round, raised, lead.needed_for_stake, by_right)
-  by_right
+  rights = passes.exercise_rights(raised)
+  proof rights_are_the_investors(round, raised, lead.needed_for_stake, rights)
+  rights.total
 }
 
 fn rights_of_others(

@@ -45,10 +45,7 @@ proof fn bills_are_within_requests(investors: [Investor], allocations: [Allocati
 proof fn declined_shares_go_by_holding(round: FundingRound, bids: [Bid], awards: [Award]) {
   require are_bids_of(bids, round, as_given)
   require awards.size == bids.size
-  require every at, bid in bids {
-    awards[at].over_allotment <= passes.would_take_up(bid)
-      and passes.is_fair_take_up(awards[at].over_allotment, bid, bids)
-  }
+  require every at, bid in bids { passes.is_fair_take_up(awards[at].over_allotment, bid, bids) }
 
   claim bids.sum(bid => passes.declined_by(bid)) == rules.declined_in(round, as_given)
   claim bids.sum(bid => passes.would_take_up(bid))

@@ -5,28 +5,21 @@ internal proof fn rights_are_the_investors(
   round: FundingRound,
   bids: [Bid],
   lead_asks: Int,
-  shares: [Shares],
+  rights: passes.Rights,
 ) {
   require are_bids_of(bids, round, lead_asks)
-  require passes.are_rights_of(shares, bids)
-  claim rules.are_taken_by_right(shares, round, lead_asks)
+  require passes.are_rights_of(rights, bids)
+  claim rules.are_taken_by_right(rights.total, round, lead_asks)
 
   prove bids.sum(bid => passes.declined_by(bid)) == rules.declined_in(round, lead_asks)
-  prove bids.sum(bid => min(bid.requested, bid.entitlement))
+  prove rights.pro_rata.sum()
     == round.investors.sum(investor => rules.exercised_by(investor, round, lead_asks))
   prove bids.sum(bid => passes.would_take_up(bid))
     == round.investors.sum(investor => rules.would_take_up(investor, round, lead_asks))
   prove every at, investor in round.investors {
-    taken_up = shares[at] - rules.exercised_by(investor, round, lead_asks)
-    rules.is_part_of_declined(taken_up, investor, round, lead_asks)
+    rules.is_part_of_declined(rights.over_allotment[at], investor, round, lead_asks)
   } by {
-    fair_take_up_is_part(
-      round,
-      bids,
-      lead_asks,
-      at,
-      shares[at] - rules.exercised_by(investor, round, lead_asks),
-    )
+    fair_take_up_is_part(round, bids, lead_asks, at, rights.over_allotment[at])
   }
 }
 
@@ -40,8 +33,7 @@ internal proof fn fair_take_up_is_part(
   require are_bids_of(bids, round, lead_asks)
   require 0 <= at < bids.size
   require bids.sum(bid => passes.declined_by(bid)) == rules.declined_in(round, lead_asks)
-  require 0 <= part <= passes.would_take_up(bids[at])
-    and passes.is_fair_take_up(part, bids[at], bids)
+  require part >= 0 and passes.is_fair_take_up(part, bids[at], bids)
   claim rules.is_part_of_declined(part, round.investors[at], round, lead_asks)
 
   demand_is_take_up(round, bids, lead_asks, part + 1, bids[at].over_allotment_weight)
