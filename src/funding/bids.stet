@@ -68,14 +68,14 @@ fn bid_for(investor: Investor, round: FundingRound) -> Bid {
   claim if succeeds { is_bid_of(result, investor, round, as_given) }
 
   requested = shares_requested(investor, round.price)
-  above_maximum = shares_above_maximum(investor, requested, round)
+  excess = excess_of(investor, requested, round)
   if investor.role is :newcomer(newcomer) {
     worth = shares_worth(newcomer.minimum_check, round.price)
 
     // A request that reaches the minimum in money meets it when it's filled in full.
     is_reached = investor.request.total() >= newcomer.minimum_check
     minimum = if is_reached { min(worth, requested) } else { worth }
-    return Bid { requested, minimum, above_maximum }
+    return Bid { requested, minimum, excess }
   }
 
   Bid {
@@ -87,11 +87,11 @@ fn bid_for(investor: Investor, round: FundingRound) -> Bid {
       0
     },
     needed_for_stake: needed_for_stake(investor, round.shares_outstanding + round.shares_offered),
-    above_maximum,
+    excess,
   }
 }
 
-fn shares_above_maximum(investor: Investor, requested: Shares, round: FundingRound) -> Shares {
+fn excess_of(investor: Investor, requested: Shares, round: FundingRound) -> Shares {
   maximum = round.maximum_shares else return 0
   if investor.role is :lead(_) { 0 } else { max(requested - maximum, 0) }
 }

@@ -114,12 +114,13 @@ fn shortfall(investor: Investor, round: FundingRound) -> MinimumAboveRequest? {
     amount_requested,
     minimum_check: newcomer.minimum_check,
     top_up: newcomer.minimum_check - amount_requested,
-    shares_for_minimum: shares_if_over_maximum(newcomer.minimum_check, round),
+    shares_for_minimum: shares_for_minimum(newcomer.minimum_check, round),
   }
 }
 
-// This rounds down, since a request that's topped up to its minimum needs only the shares it buys.
-fn shares_if_over_maximum(minimum: Money, round: FundingRound) -> Shares? {
+// Returns the shares that the minimum buys, if they're more than the maximum. This rounds down,
+// since a request that's topped up to its minimum needs only the shares that it buys.
+fn shares_for_minimum(minimum: Money, round: FundingRound) -> Shares? {
   most = try round.maximum_shares
   shares = money.shares_within(minimum, round.price)
     else panic("a round is refused if a minimum's shares can't be counted")

@@ -18,6 +18,8 @@ pub data HeldBack {
   is_shut_out: Bool = false,
 }
 
+// The JSON's form is fixed at the name and the two figures. The flag is for the report's wording,
+// and a reader can do without it: it's set just if they have a minimum above 0 and get no shares.
 pub HeldBack is Json { skip is_shut_out }
 
 // Only rights can take anyone but the lead past the maximum.
@@ -48,7 +50,7 @@ internal fn held_back(round: FundingRound, bids: [Bid], awards: [Award]) -> List
     shares = awards[at].total()
 
     // Rights can fill a request that's above the maximum, and then nothing was cut.
-    is_cut = bid.above_maximum > 0 and shares < bid.requested
+    is_cut = bid.excess > 0 and shares < bid.requested
 
     // Anyone else who lacks their minimum is reported as passed over, or as a conflict.
     is_shut_out = bid.within_maximum() < bid.minimum <= bid.requested

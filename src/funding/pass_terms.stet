@@ -14,7 +14,7 @@ pub spec fn by_right_of(award: Award) -> Int { award.pro_rata + award.over_allot
 
 pub spec fn before_remainder(award: Award) -> Int { total_of(award) - award.discretionary }
 
-internal spec fn within_maximum_of(bid: Bid) -> Int { bid.requested - bid.above_maximum }
+internal spec fn within_maximum_of(bid: Bid) -> Int { bid.requested - bid.excess }
 
 // All five passes
 

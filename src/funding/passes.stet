@@ -11,13 +11,13 @@ internal data Bid {
   over_allotment_weight: Shares = 0,  // Their holding, if they may take up what others decline.
   needed_for_stake: Shares = 0,       // What brings the lead up to their minimum stake.
   minimum: Shares = 0,                // A newcomer takes nothing rather than less than this.
-  above_maximum: Shares = 0,          // The part of the request that only a right can fill.
+  excess: Shares = 0,                 // What they ask for past the maximum. Only a right fills it.
 }
   // Only a newcomer has a minimum, so no earlier pass can leave anyone with a part of theirs.
   where minimum == 0 or (entitlement == 0 and over_allotment_weight == 0 and needed_for_stake == 0),
-    above_maximum <= requested
+    excess <= requested
 
-internal fn Bid.within_maximum(self) -> Shares { @requested - @above_maximum }
+internal fn Bid.within_maximum(self) -> Shares { @requested - @excess }
 
 // The shares that one investor got in each pass, in the order that the passes run.
 pub data Award {
