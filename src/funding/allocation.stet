@@ -80,7 +80,8 @@ pub fn allocate(round: FundingRound) -> Outcome fails InvalidRound {
   proof requests_are_unchanged(round, conversions, converted)
   bids = bids_for(converted)
   proof validity.each_request_is_countable(converted.investors)
-  awards = passes.run(round.shares_offered, bids)
+  division = passes.run(round.shares_offered, bids)
+  awards = division.awards
   allocations = List.filled_by(bids.size, at => {
     allocation_for(converted.investors[at], bids[at].requested, awards[at], round.price)
   })
@@ -98,8 +99,8 @@ pub fn allocate(round: FundingRound) -> Outcome fails InvalidRound {
   company_shares = capitalization + shares_sold
   Outcome {
     shares_unsold: round.shares_offered - shares_sold,
-    passed_over: newcomers.passed_over(converted, bids, awards),
-    held_back: maximum.held_back(converted, bids, awards),
+    passed_over: newcomers.passed_over(converted, bids, division),
+    held_back: maximum.held_back(converted, bids, division),
     above_maximum: maximum.above_maximum(converted, awards),
     conflicts: conflicts.find(converted, bids, awards, shares_sold),
     ownership: ownership.owners(holders, awards, company_shares),

@@ -5,7 +5,7 @@ import json { Json }
 import ./bids { are_bids_of, bid_fits_if_minimum_is_met }
 import ./explanations
 import ./money { Shares }
-import ./passes { Award, Bid, left_at_turn, total_of }
+import ./passes { Award, Bid, Division, Turn, left_at_turn, total_of }
 import ./round { FundingRound, Name }
 import ./rules { as_given }
 
@@ -25,16 +25,12 @@ pub HeldBack is Json { skip is_shut_out }
 // Only rights can take anyone but the lead past the maximum.
 pub data AboveMaximum { name: Name, shares: Shares }
 
-internal fn held_back(round: FundingRound, bids: [Bid], awards: [Award]) -> List<HeldBack> {
-  proved require are_bids_of(bids, round, as_given)
-  require awards.size == bids.size
-  proved require every at, bid in bids {
-    total_of(awards[at]) <= bid.requested
-      and awards[at].minimum_stake <= bid.needed_for_stake
-      and passes.stops_at_maximum(bid, awards[at])
-      and passes.is_turn(bid, awards[at], left_at_turn(round.shares_offered, awards, at))
-  }
+internal fn held_back(round: FundingRound, bids: [Bid], division: Division) -> List<HeldBack> {
+  spec awards = division.awards
 
+  proved require are_bids_of(bids, round, as_given)
+  proved require passes.is_division(awards, round.shares_offered, bids)
+  proved require passes.are_reasons(division.turns, awards, round.shares_offered, bids)
   claim never panics
   claim explanations.lists_held_back(result, round, awards, awards.size)
   claim every each in result {
@@ -47,20 +43,30 @@ internal fn held_back(round: FundingRound, bids: [Bid], awards: [Award]) -> List
 
     spec left = left_at_turn(round.shares_offered, awards, at)
     proof bid_fits_if_minimum_is_met(bid, round.investors[at], round, left)
-    shares = awards[at].total()
-
-    // Rights can fill a request that's above the maximum, and then nothing was cut.
-    is_cut = bid.excess > 0 and shares < bid.requested
-
-    // Anyone else who lacks their minimum is reported as passed over, or as a conflict.
-    is_shut_out = bid.within_maximum() < bid.minimum <= bid.requested
-    if is_shut_out or (is_cut and shares >= bid.minimum) {
-      name = round.investors[at].name
-      found.push(HeldBack { name, shares_requested: bid.requested, shares, is_shut_out })
+    shares = division.awards[at].total()
+    turn = division.turns[at]
+    if is_held_back(bid, turn, shares) {
+      found.push(HeldBack {
+        name: round.investors[at].name,
+        shares_requested: bid.requested,
+        shares,
+        is_shut_out: turn is :shut_out,
+      })
     }
   }
 
   found
+}
+
+fn is_held_back(bid: Bid, turn: Turn, shares: Shares) -> Bool {
+  match turn {
+    // Rights can fill a request that's above the maximum, and then nothing was cut.
+    :admitted => bid.excess > 0 and shares < bid.requested
+    :shut_out => true
+
+    // These are reported as a conflict, or as passed over.
+    :asks_below_minimum | :passed_over(_) => false
+  }
 }
 
 internal fn above_maximum(round: FundingRound, awards: [Award]) -> List<AboveMaximum> {

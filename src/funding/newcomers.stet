@@ -4,7 +4,7 @@ pub module
 import ./bids { are_bids_of, bid_fits_if_minimum_is_met }
 import ./explanations
 import ./money { Shares }
-import ./passes { Award, Bid }
+import ./passes { Bid, Division }
 import ./round { FundingRound, Name }
 import ./rules { as_given }
 
@@ -14,33 +14,26 @@ pub data PassedOver {
   shares_left: Shares,  // At their turn in pass 4. Later passes may sell them.
 }
 
-internal fn passed_over(round: FundingRound, bids: [Bid], awards: [Award]) -> List<PassedOver> {
+internal fn passed_over(round: FundingRound, bids: [Bid], division: Division) -> List<PassedOver> {
+  spec awards = division.awards
+
   proved require are_bids_of(bids, round, as_given)
-  require awards.size == bids.size
-  proved require passes.left_at_turn(round.shares_offered, awards, awards.size) >= 0
+  proved require passes.is_division(awards, round.shares_offered, bids)
+  proved require passes.are_reasons(division.turns, awards, round.shares_offered, bids)
   claim never panics
   claim explanations.lists_passed_over(result, round, awards, awards.size)
 
-  prove every award in awards {
-    passes.by_right_of(award) + award.minimum_stake
-      <= awards.sum(each => passes.by_right_of(each) + each.minimum_stake)
-  }
-
   var found = List<PassedOver>()
-  var left = round.shares_offered - awards.sum(award => award.by_right() + award.minimum_stake)
-  for at, bid in bids {
-    invariant left == passes.left_at_turn(round.shares_offered, awards, at)
+  for at, turn in division.turns {
     invariant explanations.lists_passed_over(found, round, awards, at)
 
-    proof bid_fits_if_minimum_is_met(bid, round.investors[at], round, left)
-    prove explanations.is_passed_over(round, awards, at)
-      == (left < bid.minimum <= bid.within_maximum())
-    if left < bid.minimum <= bid.within_maximum() {
+    spec left = passes.left_at_turn(round.shares_offered, awards, at)
+    proof bid_fits_if_minimum_is_met(bids[at], round.investors[at], round, left)
+    prove explanations.is_passed_over(round, awards, at) == (turn is :passed_over(_))
+    if turn is :passed_over(shares_left) {
       newcomer = round.investors[at].name
-      found.push(PassedOver { newcomer, shares_needed: bid.minimum, shares_left: left })
+      found.push(PassedOver { newcomer, shares_needed: bids[at].minimum, shares_left })
     }
-
-    left -= awards[at].minimum_check
   }
 
   found

@@ -104,11 +104,16 @@ internal spec fn ends_with_lead(awards: [Award], offered: Int) -> Bool {
 
 // Pass 4
 
-spec fn admits_newcomers(parts: [Shares], pool: Int, bids: [Bid]) -> Bool {
-  parts.size == bids.size and parts.sum() <= pool and every at, bid in bids {
-    is_admission(bid, parts[at], pool - parts.sum())
-      and parts[at] == admitted_with(bid, pool - parts[..at].sum())
-  }
+spec fn admits_newcomers(admissions: Admissions, pool: Int, bids: [Bid]) -> Bool {
+  parts = admissions.shares
+  parts.size == admissions.turns.size == bids.size
+    and parts.sum() <= pool
+    and every at, bid in bids {
+      left = pool - parts[..at].sum()
+      is_admission(bid, parts[at], pool - parts.sum())
+        and parts[at] == admitted_with(bid, left)
+        and is_reason(admissions.turns[at], bid, left)
+    }
 }
 
 spec fn is_admission(bid: Bid, shares: Int, left: Int) -> Bool {
@@ -135,6 +140,21 @@ internal spec fn is_turn(bid: Bid, award: Award, left: Int) -> Bool {
   left >= 0
     and award.minimum_check == admitted_with(bid, left)
     and (award.minimum_check == bid.minimum or total_of(award) == 0)
+}
+
+internal spec fn are_reasons(turns: [Turn], awards: [Award], offered: Int, bids: [Bid]) -> Bool {
+  turns.size == awards.size == bids.size
+    and every at, bid in bids { is_reason(turns[at], bid, left_at_turn(offered, awards, at)) }
+}
+
+spec fn is_reason(turn: Turn, bid: Bid, left: Int) -> Bool {
+  most = within_maximum_of(bid)
+  match turn {
+    :admitted => bid.minimum <= min(most, left)
+    :asks_below_minimum => bid.requested < bid.minimum
+    :shut_out => most < bid.minimum <= bid.requested
+    :passed_over(shares_left) => shares_left == left < bid.minimum <= most
+  }
 }
 
 // Pass 5

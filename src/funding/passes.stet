@@ -34,27 +34,41 @@ pub fn Award.total(self) -> Shares {
   @by_right() + @minimum_stake + @minimum_check + @discretionary
 }
 
+// How an investor's turn in pass 4 went. Any case but the first is why a newcomer gets nothing.
+internal type Turn =
+  | admitted  // They get their minimum, which is 0 for anyone who has none.
+  | asks_below_minimum
+  | shut_out             // Their minimum needs more shares than the maximum.
+  | passed_over(Shares)  // Their minimum needs more than these, which were all that was left.
+
+// An award and a turn for each bid.
+internal data Division { awards: List<Award>, turns: List<Turn> }
+
 // What each bid gets in the first two passes, and in both together.
 internal data Rights { pro_rata: List<Shares>, over_allotment: List<Shares>, total: List<Shares> }
 
-// Returns an award for each bid. Each pass divides only what the earlier ones have left.
-internal fn run(offered: Shares, bids: [Bid]) -> List<Award> {
+// What each bid gets in pass 4, and why.
+data Admissions { shares: List<Shares>, turns: List<Turn> }
+
+// Each pass divides only what the earlier ones have left.
+internal fn run(offered: Shares, bids: [Bid]) -> Division {
   proved require bids.sum(bid => bid.entitlement) <= offered
   proved require bids.sum(bid => bid.requested) <= Int.max_value()
   proved require bids.sum(bid => bid.over_allotment_weight) <= Int.max_value()
   claim never panics
-  claim is_division(result, offered, bids)
+  claim is_division(result.awards, offered, bids)
+  claim are_reasons(result.turns, result.awards, offered, bids)
 
   rights = exercise_rights(bids)
   minimum_stake = top_up_lead(offered - rights.total.sum(), bids, rights.total)
   with_lead = plus(rights.total, minimum_stake)
-  minimum_check = admit_newcomers(offered - with_lead.sum(), bids)
-  with_newcomers = plus(with_lead, minimum_check)
+  admissions = admit_newcomers(offered - with_lead.sum(), bids)
+  with_newcomers = plus(with_lead, admissions.shares)
   discretionary = share_remainder(offered - with_newcomers.sum(), bids, with_newcomers)
 
-  awards = awards_from(rights, minimum_stake, minimum_check, discretionary)
-  proof passes_add_up(awards, offered, bids, rights, with_lead, with_newcomers)
-  awards
+  awards = awards_from(rights, minimum_stake, admissions.shares, discretionary)
+  proof passes_add_up(awards, offered, bids, rights, with_lead, admissions, with_newcomers)
+  Division { awards, turns: admissions.turns }
 }
 
 // Passes 1 and 2, which depend on none of the others.
@@ -108,22 +122,33 @@ fn top_up_lead(pool: Shares, bids: [Bid], granted: [Shares]) -> List<Shares> {
 }
 
 // Pass 4. It goes in the order of the list, and passes over anyone whose minimum doesn't fit.
-fn admit_newcomers(pool: Shares, bids: [Bid]) -> List<Shares> {
+fn admit_newcomers(pool: Shares, bids: [Bid]) -> Admissions {
   claim admits_newcomers(result, pool, bids)
 
-  var admitted = List<Shares>(), left = pool
+  var admitted = List<Shares>(), turns = List<Turn>(), left = pool
   for at, bid in bids {
-    invariant admitted.size == at and left >= 0 and admitted.sum() + left == pool
+    invariant admitted.size == turns.size == at and left >= 0 and admitted.sum() + left == pool
+    invariant every i in 0..at { is_reason(turns[i], bids[i], pool - admitted[..i].sum()) }
 
     // What's left only shrinks, so a minimum that didn't fit earlier still doesn't.
     invariant every i in 0..at { is_admission(bids[i], admitted[i], left) }
 
-    shares = if bid.minimum <= min(bid.within_maximum(), left) { bid.minimum } else { 0 }
+    turn = turn_of(bid, left)
+    shares = if turn is :admitted { bid.minimum } else { 0 }
     admitted.push(shares)
+    turns.push(turn)
     left -= shares
   }
 
-  admitted
+  Admissions { shares: admitted, turns }
+}
+
+// Where several reasons apply, the newcomer is given the first.
+fn turn_of(bid: Bid, left: Shares) -> Turn {
+  if bid.minimum > bid.requested { return :asks_below_minimum }
+  if bid.minimum > bid.within_maximum() { return :shut_out }
+  if bid.minimum > left { return :passed_over(left) }
+  :admitted
 }
 
 // Pass 5. A newcomer who didn't get their minimum takes no part, and nor does a holder whose rights

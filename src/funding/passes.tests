@@ -1,5 +1,5 @@
 fn totals(offered: Shares, bids: [Bid]) -> List<Shares> {
-  run(offered, bids).map(award => award.total())
+  run(offered, bids).awards.map(award => award.total())
 }
 
 test "a right comes before a lead who wants the whole round" {
@@ -9,14 +9,14 @@ test "a right comes before a lead who wants the whole round" {
 }
 
 test "declined shares are taken up by holding, and only by those with that right" {
-  awards = run(100, [
+  division = run(100, [
     Bid { requested: 10, entitlement: 40 },
     Bid { requested: 99, entitlement: 20, over_allotment_weight: 200 },
     Bid { requested: 99, entitlement: 10, over_allotment_weight: 100 },
     Bid { requested: 99, entitlement: 10 },
   ])
 
-  expect awards.map(award => award.over_allotment) == [0, 20, 10, 0]
+  expect division.awards.map(award => award.over_allotment) == [0, 20, 10, 0]
 }
 
 test "declined shares that nobody takes up go on to the later passes" {
@@ -26,7 +26,7 @@ test "declined shares that nobody takes up go on to the later passes" {
 test "the lead's own right counts toward their stake, which comes before newcomers" {
   newcomer = Bid { requested: 50, minimum: 50 }
   lead = Bid { requested: 60, entitlement: 20, needed_for_stake: 60 }
-  expect run(100, [newcomer, lead])[1].minimum_stake == 40
+  expect run(100, [newcomer, lead]).awards[1].minimum_stake == 40
   expect totals(100, [newcomer, lead]) == [0, 60]
 }
 
@@ -39,6 +39,19 @@ test "a minimum that's above the request gets nothing" {
   expect totals(100, [Bid { requested: 9, minimum: 10 }]) == [0]
 }
 
+test "each turn says why a newcomer got nothing, by the first reason that applies" {
+  bids = [
+    Bid { requested: 70, minimum: 70 },
+    Bid { requested: 50, minimum: 60, excess: 10 },
+    Bid { requested: 50, minimum: 50, excess: 10 },
+    Bid { requested: 50, minimum: 40, excess: 10 },
+    Bid { requested: 50 },
+  ]
+
+  expect run(100, bids).turns
+    == [:admitted, :asks_below_minimum, :shut_out, :passed_over(30), :admitted]
+}
+
 test "the remainder meets the same fraction of what everyone still wants" {
   bids = [
     Bid { requested: 50, entitlement: 10 },
@@ -46,5 +59,5 @@ test "the remainder meets the same fraction of what everyone still wants" {
     Bid { requested: 120, minimum: 20 },
   ]
 
-  expect run(100, bids).map(award => award.discretionary) == [10, 5, 25]
+  expect run(100, bids).awards.map(award => award.discretionary) == [10, 5, 25]
 }

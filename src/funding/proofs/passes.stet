@@ -7,6 +7,7 @@ proof fn passes_add_up(
   bids: [Bid],
   rights: Rights,
   with_lead: [Shares],
+  admissions: Admissions,
   with_newcomers: [Shares],
 ) {
   spec minimum_stake = awards.map(award => award.minimum_stake)
@@ -18,11 +19,13 @@ proof fn passes_add_up(
   require awards.map(award => award.over_allotment) == rights.over_allotment
   require tops_up_lead(minimum_stake, offered - rights.total.sum(), bids, rights.total)
   require is_sum_of(with_lead, rights.total, minimum_stake)
-  require admits_newcomers(minimum_check, offered - with_lead.sum(), bids)
+  require admits_newcomers(admissions, offered - with_lead.sum(), bids)
+  require minimum_check == admissions.shares
   require is_sum_of(with_newcomers, with_lead, minimum_check)
   require shares_remainder(discretionary, offered - with_newcomers.sum(), bids, with_newcomers)
 
   claim is_division(awards, offered, bids)
+  claim are_reasons(admissions.turns, awards, offered, bids)
 
   prove every at, bid in bids { rights.total[at] <= bid.requested }
   prove every at, bid in bids { with_lead[at] <= bid.requested }
@@ -91,4 +94,7 @@ proof fn turns_are_kept(
   require every at, bid in bids { admitted[at] == bid.minimum or total_of(awards[at]) == 0 }
 
   claim every at, bid in bids { is_turn(bid, awards[at], left_at_turn(offered, awards, at)) }
+  claim every at in 0..bids.size {
+    left_at_turn(offered, awards, at) == pool - admitted[..at].sum()
+  }
 }
