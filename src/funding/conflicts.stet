@@ -49,19 +49,8 @@ internal fn find(
   awards: [Award],
   shares_sold: Shares,
 ) -> List<Conflict> {
-  proved require are_bids_of(bids, round, as_given)
-  require awards.size == bids.size
+  proved require is_allocated(round, bids, awards, shares_sold)
   proved require every investor in round.investors { is_countable(cents_of(investor.request)) }
-  proved require shares_sold == awards.sum(award => total_of(award)) <= round.shares_offered
-  proved require is_countable(round.shares_outstanding + round.shares_offered)
-  proved require round.investors.count(investor => investor.role is :lead(_)) <= 1
-  proved require bids.sum(bid => bid.entitlement) <= round.shares_offered
-  proved require is_countable(bids.sum(bid => bid.over_allotment_weight))
-  proved require every at, bid in bids {
-    total_of(awards[at]) >= min(bid.needed_for_stake, bid.requested)
-      or total_of(awards[at]) == explanations.left_by_rights(round, awards, awards[at])
-  }
-
   claim never panics
   spec company = round.shares_outstanding + shares_sold
   claim explanations.explains_up_to(result, round, awards, company, awards.size)
@@ -72,59 +61,72 @@ internal fn find(
     invariant explanations.explains_up_to(conflicts, round, awards, company, at)
     invariant explanations.give_reasons(conflicts)
 
-    bid = bids[at]
-    shares = awards[at].total()
-
-    // Unsold shares are never issued, so they don't dilute the lead.
-    if investor.role is :lead(lead)
-        and shares < needed_for_stake(investor, round.shares_outstanding + shares_sold) {
-      by_right = rights_once_lead_asks(round, bids, awards, at)
-      unmet = StakeNotMet {
-        lead: investor.name,
-        minimum_stake: lead.minimum_stake,
-        shares_needed: bid.needed_for_stake,
-        shares_allocated: shares,
-        obstacles: obstacles(
-          bid,
-          round.shares_offered,
-          rights_of_others(round, bids, by_right, at),
-        ),
-        top_up: top_up_for_stake(investor.request, bid, round.price),
-      }
-
-      prove explanations.explains(:stake_not_met(unmet), round, awards, at)
-      prove unmet.obstacles.size > 0
+    if stake_not_met(round, bids, awards, shares_sold, at) is some(unmet) {
       conflicts.push(:stake_not_met(unmet))
     }
 
-    if shortfall(investor, round) is some(above) { conflicts.push(:minimum_above_request(above)) }
+    if minimum_above_request(investor, round) is some(above) {
+      conflicts.push(:minimum_above_request(above))
+    }
   }
 
   conflicts
 }
 
-fn shortfall(investor: Investor, round: FundingRound) -> MinimumAboveRequest? {
-  proved require is_countable(cents_of(investor.request))
-
-  :newcomer(newcomer) = investor.role else return none
-  amount_requested = investor.request.total()
-  if amount_requested >= newcomer.minimum_check { return none }
-  MinimumAboveRequest {
-    newcomer: investor.name,
-    amount_requested,
-    minimum_check: newcomer.minimum_check,
-    top_up: newcomer.minimum_check - amount_requested,
-    shares_for_minimum: shares_for_minimum(newcomer.minimum_check, round),
-  }
+// What explaining a missed stake needs to know of a valid round, once the passes have run.
+spec fn is_allocated(round: FundingRound, bids: [Bid], awards: [Award], shares_sold: Int) -> Bool {
+  are_bids_of(bids, round, as_given)
+    and awards.size == bids.size
+    and shares_sold == awards.sum(award => total_of(award)) <= round.shares_offered
+    and is_countable(round.shares_outstanding + round.shares_offered)
+    and round.investors.count(investor => investor.role is :lead(_)) <= 1
+    and bids.sum(bid => bid.entitlement) <= round.shares_offered
+    and is_countable(bids.sum(bid => bid.over_allotment_weight))
+    and every at, bid in bids {
+      total_of(awards[at]) >= min(bid.needed_for_stake, bid.requested)
+        or total_of(awards[at]) == explanations.left_by_rights(round, awards, awards[at])
+    }
 }
 
-// Returns the shares that the minimum buys, if they're more than the maximum. This rounds down,
-// since a request that's topped up to its minimum needs only the shares that it buys.
-fn shares_for_minimum(minimum: Money, round: FundingRound) -> Shares? {
-  most = try round.maximum_shares
-  shares = money.shares_within(minimum, round.price)
-    else panic("a round is refused if a minimum's shares can't be counted")
-  if shares > most { shares } else { none }
+// Returns none unless the investor at that place is a lead who misses their stake.
+fn stake_not_met(
+  round: FundingRound,
+  bids: [Bid],
+  awards: [Award],
+  shares_sold: Shares,
+  at: Size,
+) -> StakeNotMet? {
+  proved require is_allocated(round, bids, awards, shares_sold) and at < bids.size
+  claim never panics
+  spec company = round.shares_outstanding + shares_sold
+  claim (result is not none)
+    == rules.misses_stake(round.investors[at], total_of(awards[at]), company)
+  claim if result is some(unmet) {
+    explanations.explains(:stake_not_met(unmet), round, awards, at) and unmet.obstacles.size > 0
+  }
+
+  investor = round.investors[at]
+  :lead(lead) = investor.role else return none
+  shares = awards[at].total()
+
+  // Unsold shares are never issued, so they don't dilute the lead.
+  if shares >= needed_for_stake(investor, round.shares_outstanding + shares_sold) { return none }
+
+  bid = bids[at]
+  by_right = rights_once_lead_asks(round, bids, awards, at)
+  holders = holders_in_the_way(round, bids, by_right, at)
+  prove if bid.requested >= bid.needed_for_stake {
+    shares == round.shares_offered - holders.sum(holder => holder.shares) < bid.needed_for_stake
+  }
+
+  StakeNotMet {
+    lead: investor.name,
+    minimum_stake: lead.minimum_stake,
+    shares_needed: bid.needed_for_stake,
+    shares_allocated: shares,
+    obstacles: obstacles(bid, round.shares_offered, holders),
+    top_up: top_up_for_stake(investor.request, bid, round.price),
+  }
 }
 
 fn top_up_for_stake(request: Request, lead: Bid, price: Price) -> Money? {
@@ -197,7 +199,8 @@ fn rights_once_lead_asks(
   rights.total
 }
 
-fn rights_of_others(
+// Lists the other holders who take shares by right, or who may take up what those waive.
+fn holders_in_the_way(
   round: FundingRound,
   bids: [Bid],
   by_right: [Shares],
@@ -221,4 +224,29 @@ fn rights_of_others(
   }
 
   holders
+}
+
+// Returns none unless the investor is a newcomer who asks for less than their minimum.
+fn minimum_above_request(investor: Investor, round: FundingRound) -> MinimumAboveRequest? {
+  proved require is_countable(cents_of(investor.request))
+
+  :newcomer(newcomer) = investor.role else return none
+  amount_requested = investor.request.total()
+  if amount_requested >= newcomer.minimum_check { return none }
+  MinimumAboveRequest {
+    newcomer: investor.name,
+    amount_requested,
+    minimum_check: newcomer.minimum_check,
+    top_up: newcomer.minimum_check - amount_requested,
+    shares_for_minimum: shares_for_minimum(newcomer.minimum_check, round),
+  }
+}
+
+// Returns the shares that the minimum buys, if they're more than the maximum. This rounds down,
+// since a request that's topped up to its minimum needs only the shares that it buys.
+fn shares_for_minimum(minimum: Money, round: FundingRound) -> Shares? {
+  most = try round.maximum_shares
+  shares = money.shares_within(minimum, round.price)
+    else panic("a round is refused if a minimum's shares can't be counted")
+  if shares > most { shares } else { none }
 }
