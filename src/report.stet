@@ -1,7 +1,7 @@
 // Words an outcome for the founders to read.
 import unicode
 import ./funding/allocation { Allocation, Outcome }
-import ./funding/conflicts { Conflict, Obstacle, StakeNotMet }
+import ./funding/conflicts { Conflict, MinimumAboveRequest, PriorRights, StakeNotMet }
 import ./funding/conversion { Conversion }
 import ./funding/maximum { HeldBack }
 import ./funding/money { Money, Shares }
@@ -143,76 +143,80 @@ fn held_back_line(held: HeldBack) -> Text {
 
 fn conflict_lines(conflict: Conflict, round: FundingRound) -> List<Text> {
   match conflict {
-    :stake_not_met(unmet) => {
-      stake = percent_text(unmet.minimum_stake)
-      var lines: List<Text> = [
-        "- {unmet.lead} needs {count_shares(unmet.shares_needed)} to own {stake} after a full round, "
-          + "and gets {unmet.shares_allocated.with_commas()}.",
-      ]
-
-      is_group =
-        round.investors.any(each => each.name == unmet.lead and each.request is :members(_))
-      for obstacle in unmet.obstacles { lines.append(obstacle_lines(obstacle, unmet, is_group)) }
-      lines
-    }
-    :minimum_above_request(above) => {
-      var lines: List<Text> = [
-        "- {above.newcomer} gets nothing: they ask for {money_text(above.amount_requested)}, "
-          + "which is {money_text(above.top_up)} under their minimum.",
-      ]
-
-      if above.shares_for_minimum is some(shares) and round.maximum_shares is some(most) {
-        lines.push(
-          "  Also, their minimum buys {count_shares(shares)}, "
-            + "which is more than the maximum of {most.with_commas()}."
-        )
-      }
-
-      lines
-    }
+    :stake_not_met(unmet) => stake_lines(unmet, round)
+    :minimum_above_request(above) => minimum_lines(above, round)
   }
 }
 
-fn obstacle_lines(obstacle: Obstacle, unmet: StakeNotMet, is_group: Bool) -> List<Text> {
-  match obstacle {
-    :request_too_small => {
-      var lines: List<Text> = ["  Their own request doesn't cover that many."]
-      if unmet.top_up is some(top_up) {
-        target = if is_group { "any one commitment" } else { "their request" }
-        lines.push("  Adding {money_text(top_up)} to {target} would cover them.")
+fn stake_lines(unmet: StakeNotMet, round: FundingRound) -> List<Text> {
+  needed = count_shares(unmet.shares_needed)
+  var lines: List<Text> = [
+    "- {unmet.lead} needs {needed} to own {percent_text(unmet.minimum_stake)} after a full round, "
+      + "and gets {unmet.shares_allocated.with_commas()}.",
+  ]
+
+  for obstacle in unmet.obstacles {
+    match obstacle {
+      :request_too_small => {
+        lines.push("  Their own request doesn't cover that many.")
+        if unmet.top_up is some(top_up) { lines.push(top_up_line(top_up, round)) }
       }
-
-      lines
-    }
-    :round_too_small => ["  That's more than the whole round."]
-    :prior_rights(rights) => {
-      // Until the lead asks for enough, the holders may take more than these figures say.
-      (these, takes) = if unmet.obstacles.has(:request_too_small) {
-        ("Even if it did, these", "would take")
-      } else {
-        ("These", "takes")
-      }
-
-      var lines: List<Text> = [
-        "  {these} holders would have to waive {count_shares(rights.shares_to_waive)} in all:",
-      ]
-      for holder in rights.holders {
-        lines.push(
-          if holder.shares == 0 {
-            "    {holder.name} may take up what others waive."
-          } else {
-            "    {holder.name} {takes} {holder.shares.with_commas()} by right."
-          }
-        )
-      }
-
-      lines.push(
-        "  That's a net figure: shares that one holder gives up and another takes up don't count."
-      )
-
-      lines
+      :round_too_small => lines.push("  That's more than the whole round.")
+      :prior_rights(rights) => lines.append(waiver_lines(rights, unmet))
     }
   }
+
+  lines
+}
+
+fn top_up_line(top_up: Money, round: FundingRound) -> Text {
+  lead = round.investors.first_where(investor => investor.role is :lead(_))
+  target = if lead?.request is some(:members(_)) { "any one commitment" } else { "their request" }
+  "  Adding {money_text(top_up)} to {target} would cover them."
+}
+
+fn waiver_lines(rights: PriorRights, unmet: StakeNotMet) -> List<Text> {
+  // Until the lead asks for enough, the holders may take more than these figures say.
+  (these, takes) = if unmet.obstacles.has(:request_too_small) {
+    ("Even if it did, these", "would take")
+  } else {
+    ("These", "takes")
+  }
+
+  var lines: List<Text> = [
+    "  {these} holders would have to waive {count_shares(rights.shares_to_waive)} in all:",
+  ]
+  for holder in rights.holders {
+    lines.push(
+      if holder.shares == 0 {
+        "    {holder.name} may take up what others waive."
+      } else {
+        "    {holder.name} {takes} {holder.shares.with_commas()} by right."
+      }
+    )
+  }
+
+  lines.push(
+    "  That's a net figure: shares that one holder gives up and another takes up don't count."
+  )
+
+  lines
+}
+
+fn minimum_lines(above: MinimumAboveRequest, round: FundingRound) -> List<Text> {
+  var lines: List<Text> = [
+    "- {above.newcomer} gets nothing: they ask for {money_text(above.amount_requested)}, "
+      + "which is {money_text(above.top_up)} under their minimum.",
+  ]
+
+  if above.shares_for_minimum is some(shares) and round.maximum_shares is some(most) {
+    lines.push(
+      "  Also, their minimum buys {count_shares(shares)}, "
+        + "which is more than the maximum of {most.with_commas()}."
+    )
+  }
+
+  lines
 }
 
 fn count_shares(shares: Shares) -> Text { shares.with_noun("share", "shares") }
