@@ -2,8 +2,8 @@ import ./lifelike { lifelike_round }
 import ./model
 import ./round { Holding }
 import ./samples {
-  Few, Quarters, RoundSketch, dollars, holder, lead, new_group, newcomer, price_from, round_from,
-  round_of, safe,
+  Few, Quarters, RoundSketch, dollars, holder, lead, most_money, new_group, newcomer, price_from,
+  round_from, round_of, safe,
 }
 
 fn shares_of(round: FundingRound) -> List<Shares> {
@@ -131,7 +131,6 @@ test "requests for more shares than can be counted are refused" {
 }
 
 test "the largest totals that can be counted are accepted, and one more is refused" {
-  most_money = money.Amount.units(Int.max_value())
   nia = newcomer("Nia", most_money, minimum: most_money)
   whole = FundingRound { ..round_of([nia], price: 0.01), shares_offered: Int.max_value() - 4000 }
   expect bills_of(whole) == [(0, 0)]
@@ -148,12 +147,11 @@ test "the largest totals that can be counted are accepted, and one more is refus
 }
 
 test "a minimum is refused if its shares, or the check for them, can't be counted" {
-  nia = newcomer("Nia", 1, minimum: money.Amount.units(Int.max_value()))
+  nia = newcomer("Nia", 1, minimum: most_money)
   expect allocate(round_of([nia], price: 0.01)).conflicts is [:minimum_above_request(_)]
   expect allocate(round_of([nia], price: 0.009999)) fails :too_large
   expect allocate(round_of([nia], price: 0.02)) fails :too_large
 
-  most_money = money.Amount.units(Int.max_value())
   fixed = newcomer("Nia", most_money, minimum: most_money)
   expect allocate(round_of([fixed], price: 0.02)) fails :too_large
 }

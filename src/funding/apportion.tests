@@ -1,3 +1,5 @@
+import ./samples { Few }
+
 // Each taker is a weight and what they want.
 fn shares_of(pool: Shares, takers: [(Shares, Shares)]) -> List<Shares> {
   apportion(pool, takers.map(((weight, wants)) => Taker { weight, wants }))
@@ -23,8 +25,6 @@ test "the largest numbers don't overflow" {
   most = Int.max_value()
   expect shares_of(most, [(most - 1, most), (1, most)]) == [most - 1, 1]
 }
-
-type Few = Int where 1 <= it <= 60
 
 test "nobody who wants more is behind anyone else by more than rounding" (
   pool: u8,

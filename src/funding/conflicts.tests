@@ -2,7 +2,8 @@ import ./allocation { allocate }
 import ./lifelike { lifelike_round }
 import ./round { Holding, Investor, Request }
 import ./samples {
-  RoundSketch, holder, lead, members_of, new_group, newcomer, round_from, round_of, safe,
+  RoundSketch, holder, lead, members_of, most_money, new_group, newcomer, round_from, round_of,
+  safe,
 }
 
 // Returns none if the round has no conflict.
@@ -203,7 +204,6 @@ test "a lead who is a few dollars short is told how many" {
 }
 
 test "there's no top-up if the needed shares cost too much to count, and the round is accepted" {
-  most_money = money.Amount.units(Int.max_value())
   terms = FundingRound {
     shares_outstanding: Int.max_value() - 1000,
     shares_offered: 1000,
@@ -283,21 +283,6 @@ test "a request under the minimum is reported even if it buys no share" {
     is [:minimum_above_request(_)]
 }
 
-test "a newcomer who follows the report's advice can meet their minimum" {
-  for seed in 0..1000 {
-    terms = lifelike_round(seed)
-    for conflict in allocate(terms).conflicts {
-      :minimum_above_request(above) = conflict else continue
-      investor = terms.investors.first_where(each => each.name == above.newcomer)
-        else panic("no such newcomer")
-      for request in topped_up(investor.request, above.top_up) {
-        alone = FundingRound { ..terms, investors: [Investor { ..investor, request }] }
-        expect allocate(alone).conflicts.is_empty()
-      }
-    }
-  }
-}
-
 test "a minimum that buys just the maximum gives no warning, and its top-up gets the newcomer in" {
   ann = newcomer("Ann", 20_000, minimum: 25_000)
   terms = FundingRound {
@@ -327,20 +312,17 @@ test "a group's minimum is taken as one sum" {
     and above.shares_for_minimum == 400
 }
 
-// Has each newcomer who is short add their top-up, alone in a round with room for them.
+// Has each newcomer who is short add their top-up, alone in the round, and then with room for them.
 fn expect_top_up_to_get_in_unless_warned(terms: FundingRound) {
   for conflict in allocate(terms).conflicts {
     :minimum_above_request(above) = conflict else continue
     investor = terms.investors.first_where(each => each.name == above.newcomer)
       else panic("no such newcomer")
     for request in topped_up(investor.request, above.top_up) {
-      alone = FundingRound {
-        ..terms,
-        shares_offered: 1 << 60,
-        investors: [Investor { ..investor, request }],
-      }
+      alone = FundingRound { ..terms, investors: [Investor { ..investor, request }] }
+      expect allocate(alone).conflicts.is_empty()
 
-      raised = allocate(alone).allocations[0]
+      raised = allocate(FundingRound { ..alone, shares_offered: 1 << 60 }).allocations[0]
       if above.shares_for_minimum is none {
         expect raised.shares == raised.shares_requested
       } else if request is :amount(_) {
@@ -351,11 +333,11 @@ fn expect_top_up_to_get_in_unless_warned(terms: FundingRound) {
   }
 }
 
-test "a top-up gets a newcomer past the maximum, or they're warned" (sketch: RoundSketch) {
+test "a top-up ends a newcomer's conflict, and gets them in unless warned" (sketch: RoundSketch) {
   expect_top_up_to_get_in_unless_warned(round_from(sketch))
 }
 
-test "a top-up gets a newcomer past the maximum, or they're warned, in rounds of a real size" {
+test "a top-up ends a newcomer's conflict, and gets them in unless warned, in rounds of a real size" {
   for seed in 0..1000 { expect_top_up_to_get_in_unless_warned(lifelike_round(seed)) }
 }
 

@@ -3,7 +3,7 @@ import ./allocation { allocate }
 import ./model
 import ./money { Amount }
 import ./round { Cap, Percent }
-import ./samples { round_of, safe }
+import ./samples { most_money, round_of, safe }
 
 fn converted(convertibles: List<Convertible>, price: Price = 1) -> List<(Shares, Term)> {
   allocate(round_of([], price, convertibles)).conversions.map(each => (each.shares, each.by))
@@ -64,13 +64,11 @@ test "the convertibles may take 90% of the company, but no more" {
 }
 
 test "so a convertible with more shares than can be counted takes too much" {
-  most_money = Amount.units(Int.max_value())
   vast = safe("Sam", most_money, discount: 99.9999, cap: :post_money(0.01))
   expect converted([vast], price: 0.000001) fails :convertibles_take_too_much
 }
 
 test "the convertibles' cents have to be countable" {
-  most_money = Amount.units(Int.max_value())
   price = money.UnitAmount.units(Int.max_value())
   expect converted([safe("Sam", most_money - 0.01), safe("Uma", 0.01)], price)
     == [(9999, :price), (0, :price)]

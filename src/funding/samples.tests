@@ -5,6 +5,8 @@ import ./round {
   Percent, Right, SomeShares, Stake,
 }
 
+pub const most_money: Money = Amount.units(Int.max_value())
+
 // A company of 4,000 shares sells 1,000 more.
 pub fn round_of(
   investors: List<Investor>,
