@@ -2,7 +2,9 @@ import json
 import ./funding/allocation { allocate }
 import ./funding/lifelike { lifelike_round }
 import ./funding/round { Investor, Percent }
-import ./funding/samples { holder, lead, members_of, new_group, newcomer, round_of, safe }
+import ./funding/samples {
+  holder, lead, members_of, new_group, newcomer, round_of, safe, three_small_and_one_big,
+}
 
 fn report_on(round: FundingRound) -> Text { render(round, allocate(round)) }
 
@@ -279,9 +281,7 @@ test "those who were passed over come after the tables, and before any conflicts
 }
 
 test "a request that's held back is shown in full, and listed after the tables" {
-  investors = ["Al", "Bo", "Cy"].map(name => newcomer(name, 300, minimum: 0))
-    + [newcomer("Big", 5100, minimum: 0)]
-  report = report_on(round_of(investors, maximum: 300))
+  report = report_on(round_of(three_small_and_one_big(), maximum: 300))
   expect report.contains("\nBig           5,100     250      250.00\nTotal         6,000   1,000 ")
   expect after_tables(report) == """
     Held back by the maximum of 300 shares:

@@ -2,12 +2,8 @@ import ./lifelike { lifelike_round }
 import ./model
 import ./round { Holding }
 import ./samples {
-  Few, Quarters, RoundSketch, dollars, holder, lead, most_money, new_group, newcomer, price_from,
-  round_from, round_of, safe,
-}
-
-fn shares_of(round: FundingRound) -> List<Shares> {
-  allocate(round).allocations.map(allocation => allocation.shares)
+  Few, Quarters, RoundSketch, dollars, holder, larger_request_and_fixed_check, lead, most_money,
+  new_group, newcomer, price_from, round_from, round_of, shares_of,
 }
 
 fn bills_of(round: FundingRound) -> List<(Shares, Money)> {
@@ -82,8 +78,7 @@ test "a group whose commitments add up to its minimum is filled" {
 }
 
 test "a fixed check is filled in full or not at all, and a larger request's minimum rounds up" {
-  investors = [newcomer("Ann", 2000, minimum: 1000), newcomer("Bo", 1000, minimum: 1000)]
-  terms = round_of(investors, price: 3)
+  terms = round_of(larger_request_and_fixed_check(), price: 3)
   expect bills_of(FundingRound { ..terms, shares_offered: 333 }) == [(0, 0), (333, 999)]
   expect bills_of(FundingRound { ..terms, shares_offered: 332 }) == [(0, 0), (0, 0)]
 }
@@ -165,67 +160,6 @@ test "a group's minimum applies to the group, and not to each member" {
 
 test "a group buys no share that none of its members could pay for" {
   expect shares_of(round_of([new_group("Club", [10, 10, 10], minimum: 0)], price: 3)) == [9]
-}
-
-test "a large request is held to the maximum, and the others have those shares" {
-  investors = ["Al", "Bo", "Cy"].map(name => newcomer(name, 300, minimum: 0))
-    + [newcomer("Big", 5100, minimum: 0)]
-  expect shares_of(round_of(investors)) == [50, 50, 50, 850]
-  expect shares_of(round_of(investors, maximum: 300)) == [250, 250, 250, 250]
-
-  outcome = allocate(round_of(investors, maximum: 200))
-  expect outcome.allocations.map(each => (each.shares_requested, each.shares))
-    == [(300, 200), (300, 200), (300, 200), (5100, 200)]
-  expect outcome.shares_unsold == 200 and outcome.conflicts.is_empty()
-}
-
-test "the lead is exempt from the maximum" {
-  investors = [
-    lead("Lee", 700, stake: 10),
-    newcomer("Big", 900, minimum: 0),
-    newcomer("Bo", 200, minimum: 0),
-  ]
-
-  outcome = allocate(round_of(investors, maximum: 200))
-  expect outcome.allocations.map(each => (each.by_pass.minimum_stake, each.by_pass.discretionary))
-    == [(500, 167), (0, 167), (0, 166)]
-}
-
-test "shares bought by right count toward the maximum, and those held or converted don't" {
-  ada = holder("Ada", 900, shares: 400, right: :pro_rata)
-  outcome = allocate(round_of([ada], convertibles: [safe("Ada", 1000)], maximum: 300))
-  by_pass = outcome.allocations[0].by_pass
-  expect by_pass.pro_rata == 280 and by_pass.discretionary == 20
-  expect outcome.ownership[0].shares == 1700 and outcome.shares_unsold == 700
-}
-
-test "the maximum cuts neither right, and a holder who is past it gets no more" {
-  big = newcomer("Big", 900, minimum: 0)
-  ada = holder("Ada", 900, shares: 2000, right: :pro_rata)
-  expect shares_of(round_of([ada, big], maximum: 300)) == [500, 300]
-
-  investors = [
-    holder("Ada", 900, shares: 1200, right: :over_allotment),
-    holder("Bo", 0, shares: 1600, right: :pro_rata),
-    holder("Cy", 900, shares: 400, right: :over_allotment),
-    big,
-  ]
-
-  expect shares_of(round_of(investors, maximum: 350)) == [600, 0, 260, 140]
-}
-
-test "a group is one investor under the maximum" {
-  circle = new_group("Circle", [1200, 600], minimum: 0)
-  allocation = allocate(round_of([circle], price: 3, maximum: 100)).allocations[0]
-  expect allocation.shares_requested == 600 and allocation.shares == 100
-  expect allocation.members.map(each => (each.shares, each.amount_due)) == [(67, 201), (33, 99)]
-}
-
-test "a request that's cut to the maximum doesn't become a fixed check" {
-  investors = [newcomer("Ann", 2000, minimum: 1000), newcomer("Bo", 1000, minimum: 1000)]
-  expect shares_of(round_of(investors, price: 3, maximum: 334)) == [334, 333]
-  expect shares_of(round_of(investors, price: 3, maximum: 333)) == [0, 333]
-  expect shares_of(round_of(investors, price: 3, maximum: 332)) == [0, 0]
 }
 
 fn expect_as_modeled(terms: FundingRound) {

@@ -1,7 +1,10 @@
 import ./allocation { allocate }
 import ./lifelike { lifelike_round }
 import ./newcomers { PassedOver }
-import ./samples { RoundSketch, holder, lead, new_group, newcomer, round_from, round_of, safe }
+import ./samples {
+  RoundSketch, holder, larger_request_and_fixed_check, lead, new_group, newcomer, round_from,
+  round_of, safe, shares_of, three_small_and_one_big,
+}
 
 fn held(name: Name, asks: Shares, gets: Shares) -> HeldBack {
   HeldBack { name, shares_requested: asks, shares: gets }
@@ -11,12 +14,19 @@ fn shut_out(name: Name, asks: Shares) -> HeldBack {
   HeldBack { name, shares_requested: asks, shares: 0, is_shut_out: true }
 }
 
-test "each investor who asks for more than the maximum is held back, in order" {
-  investors = ["Al", "Bo", "Cy"].map(name => newcomer(name, 300, minimum: 0))
-    + [newcomer("Big", 5100, minimum: 0)]
+test "each request that's above the maximum is held back, and the others have those shares" {
+  investors = three_small_and_one_big()
+  expect shares_of(round_of(investors)) == [50, 50, 50, 850]
   expect allocate(round_of(investors)).held_back.is_empty()
+
+  expect shares_of(round_of(investors, maximum: 300)) == [250, 250, 250, 250]
   expect allocate(round_of(investors, maximum: 300)).held_back == [held("Big", 5100, gets: 250)]
-  expect allocate(round_of(investors, maximum: 200)).held_back == [
+
+  outcome = allocate(round_of(investors, maximum: 200))
+  expect outcome.allocations.map(each => (each.shares_requested, each.shares))
+    == [(300, 200), (300, 200), (300, 200), (5100, 200)]
+  expect outcome.shares_unsold == 200 and outcome.conflicts.is_empty()
+  expect outcome.held_back == [
     held("Al", 300, gets: 200),
     held("Bo", 300, gets: 200),
     held("Cy", 300, gets: 200),
@@ -24,24 +34,50 @@ test "each investor who asks for more than the maximum is held back, in order" {
   ]
 }
 
-test "the lead is never held back" {
+test "the lead is exempt from the maximum, and is never held back" {
   investors = [
     lead("Lee", 700, stake: 10),
     newcomer("Big", 900, minimum: 0),
     newcomer("Bo", 200, minimum: 0),
   ]
 
-  expect allocate(round_of(investors, maximum: 200)).held_back == [held("Big", 900, gets: 167)]
+  outcome = allocate(round_of(investors, maximum: 200))
+  expect outcome.allocations.map(each => (each.by_pass.minimum_stake, each.by_pass.discretionary))
+    == [(500, 167), (0, 167), (0, 166)]
+  expect outcome.held_back == [held("Big", 900, gets: 167)]
 }
 
-test "a holder or a group is listed with just the shares that they buy" {
+test "shares bought by right count toward the maximum, and those held or converted don't" {
   ada = holder("Ada", 900, shares: 400, right: :pro_rata)
-  expect allocate(round_of([ada], convertibles: [safe("Ada", 1000)], maximum: 300)).held_back
-    == [held("Ada", 900, gets: 300)]
+  outcome = allocate(round_of([ada], convertibles: [safe("Ada", 1000)], maximum: 300))
+  by_pass = outcome.allocations[0].by_pass
+  expect by_pass.pro_rata == 280 and by_pass.discretionary == 20
+  expect outcome.ownership[0].shares == 1700 and outcome.shares_unsold == 700
+  expect outcome.held_back == [held("Ada", 900, gets: 300)]
+}
 
+test "a group is one investor under the maximum" {
   circle = new_group("Circle", [1200, 600], minimum: 0)
-  expect allocate(round_of([circle], price: 3, maximum: 100)).held_back
-    == [held("Circle", 600, gets: 100)]
+  outcome = allocate(round_of([circle], price: 3, maximum: 100))
+  allocation = outcome.allocations[0]
+  expect allocation.shares_requested == 600 and allocation.shares == 100
+  expect allocation.members.map(each => (each.shares, each.amount_due)) == [(67, 201), (33, 99)]
+  expect outcome.held_back == [held("Circle", 600, gets: 100)]
+}
+
+test "the maximum cuts neither right, and a holder who is past it gets no more" {
+  big = newcomer("Big", 900, minimum: 0)
+  ada = holder("Ada", 900, shares: 2000, right: :pro_rata)
+  expect shares_of(round_of([ada, big], maximum: 300)) == [500, 300]
+
+  investors = [
+    holder("Ada", 900, shares: 1200, right: :over_allotment),
+    holder("Bo", 0, shares: 1600, right: :pro_rata),
+    holder("Cy", 900, shares: 400, right: :over_allotment),
+    big,
+  ]
+
+  expect shares_of(round_of(investors, maximum: 350)) == [600, 0, 260, 140]
 }
 
 test "a holder whose rights exceed the maximum is only held back if they ask for more" {
@@ -68,18 +104,28 @@ test "each holder who gets more than the maximum is listed, in order, and one wh
   expect allocate(round_of(investors)).above_maximum.is_empty()
 }
 
-test "a newcomer whose minimum is above the maximum is held back, unless they ask for less" {
-  investors = [
-    newcomer("Cy", 500, minimum: 400),
-    newcomer("Di", 500, minimum: 300),
-    newcomer("Ed", 350, minimum: 400),
-  ]
-
-  outcome = allocate(round_of(investors, maximum: 300))
-  expect outcome.allocations.map(each => each.shares) == [0, 300, 0]
+test "a newcomer whose minimum is above the maximum is held back, and never passed over" {
+  investors = [newcomer("Cy", 500, minimum: 400), newcomer("Di", 500, minimum: 300)]
+  terms = FundingRound { ..round_of(investors, maximum: 300), shares_offered: each(1000, 350) }
+  outcome = allocate(terms)
+  expect outcome.allocations.map(each => (each.by_pass.minimum_check, each.shares))
+    == [(0, 0), (300, 300)]
   expect outcome.held_back == [shut_out("Cy", 500), held("Di", 500, gets: 300)]
-  expect outcome.passed_over.is_empty()
-  expect outcome.conflicts is [:minimum_above_request(above)] and above.newcomer == "Ed"
+  expect outcome.passed_over.is_empty() and outcome.conflicts.is_empty()
+
+  // One who asks for less than that minimum is only reported as a conflict.
+  ed = newcomer("Ed", 350, minimum: 400)
+  with_ed = allocate(FundingRound { ..terms, investors: investors + [ed] })
+  expect with_ed.allocations.map(each => each.shares) == [0, 300, 0]
+  expect with_ed.held_back == outcome.held_back and with_ed.passed_over.is_empty()
+  expect with_ed.conflicts is [:minimum_above_request(above)] and above.newcomer == "Ed"
+}
+
+test "a request that's cut to the maximum doesn't become a fixed check" {
+  investors = larger_request_and_fixed_check()
+  expect shares_of(round_of(investors, price: 3, maximum: 334)) == [334, 333]
+  expect shares_of(round_of(investors, price: 3, maximum: 333)) == [0, 333]
+  expect shares_of(round_of(investors, price: 3, maximum: 332)) == [0, 0]
 }
 
 test "a newcomer who is passed over isn't held back as well" {

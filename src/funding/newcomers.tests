@@ -1,6 +1,8 @@
 import ./allocation { allocate }
 import ./lifelike { lifelike_round }
-import ./samples { RoundSketch, holder, lead, newcomer, round_from, round_of }
+import ./samples {
+  RoundSketch, holder, larger_request_and_fixed_check, lead, newcomer, round_from, round_of,
+}
 
 fn needs(newcomer: Name, shares_needed: Shares, left: Shares) -> PassedOver {
   PassedOver { newcomer, shares_needed, shares_left: left }
@@ -15,8 +17,7 @@ test "a small check can shut out a large one, which is listed and is no conflict
 }
 
 test "a fixed check needs the shares that it buys, and a larger request its minimum's worth" {
-  investors = [newcomer("Ann", 2000, minimum: 1000), newcomer("Bo", 1000, minimum: 1000)]
-  terms = round_of(investors, price: 3)
+  terms = round_of(larger_request_and_fixed_check(), price: 3)
   expect allocate(FundingRound { ..terms, shares_offered: 333 }).passed_over
     == [needs("Ann", 334, left: 333)]
 
@@ -48,17 +49,6 @@ test "nobody is passed over who asks for less than their minimum, or who needs n
   ]
 
   expect allocate(round_of(investors, price: 3)).passed_over.is_empty()
-}
-
-test "a minimum that needs more than the maximum gets nothing, and isn't passed over" {
-  investors = [newcomer("Cy", 500, minimum: 400), newcomer("Di", 500, minimum: 300)]
-  for offered in [1000, 350] {
-    outcome =
-      allocate(FundingRound { ..round_of(investors, maximum: 300), shares_offered: offered })
-    expect outcome.allocations.map(each => (each.by_pass.minimum_check, each.shares))
-      == [(0, 0), (300, 300)]
-    expect outcome.passed_over.is_empty() and outcome.conflicts.is_empty()
-  }
 }
 
 fn expect_one_report_if_left_out(terms: FundingRound) {

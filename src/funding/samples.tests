@@ -1,4 +1,5 @@
-// Short ways for tests to write a round.
+// Short ways for tests to write a round, and to see what it gives.
+import ./allocation { allocate }
 import ./money { Amount, Money, Price, Shares, SomeMoney, UnitAmount }
 import ./round {
   Cap, Convertible, Discount, FundingRound, Holding, Investor, Lead, Member, Name, Newcomer,
@@ -54,6 +55,21 @@ pub fn members_of(commitments: [Money]) -> List<Member> {
 
 pub fn new_group(name: Name, commitments: [Money], minimum: Money) -> Investor {
   Investor { ..newcomer(name, 0, minimum), request: :members(members_of(commitments)) }
+}
+
+// Al, Bo and Cy ask for 300 each, and Big for 5,100.
+pub fn three_small_and_one_big() -> List<Investor> {
+  ["Al", "Bo", "Cy"].map(name => newcomer(name, 300, minimum: 0))
+    + [newcomer("Big", 5100, minimum: 0)]
+}
+
+// At a price of 3, Ann's minimum needs 334 shares, and Bo's fixed check only the 333 that it buys.
+pub fn larger_request_and_fixed_check() -> List<Investor> {
+  [newcomer("Ann", 2000, minimum: 1000), newcomer("Bo", 1000, minimum: 1000)]
+}
+
+pub fn shares_of(round: FundingRound) -> List<Shares> {
+  allocate(round).allocations.map(allocation => allocation.shares)
 }
 
 // Sketches are for generated rounds. Their numbers are small and close together, so that passes
