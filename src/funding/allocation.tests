@@ -168,16 +168,16 @@ fn expect_as_modeled(terms: FundingRound) {
   expect outcome.conversions == conversions
   expect outcome.capitalization == model.capitalization_of(terms, conversions)
 
+  expected = model.expected_outcome(terms, conversions)
   allocations = outcome.allocations
-  expect allocations.map(allocation => allocation.by_pass)
-    == model.expected_awards(terms, conversions)
-  expect outcome.passed_over == model.expected_passed_over(terms, conversions)
-  expect outcome.held_back == model.expected_held_back(terms, conversions)
-  expect outcome.above_maximum == model.expected_above_maximum(terms, conversions)
-  expect outcome.conflicts == model.expected_conflicts(terms, conversions)
-  expect (outcome.ownership, outcome.other_holders) == model.expected_ownership(terms, conversions)
-  expect allocations.map(allocation => Int(allocation.shares))
-    == model.expected_shares(terms, conversions)
+  expect allocations.map(allocation => allocation.by_pass) == expected.awards
+  expect allocations.map(allocation => Int(allocation.shares)) == expected.shares
+  expect outcome.passed_over == expected.passed_over
+  expect outcome.held_back == expected.held_back
+  expect outcome.above_maximum == expected.above_maximum
+  expect outcome.conflicts == expected.conflicts
+  expect outcome.ownership == expected.ownership
+  expect outcome.other_holders == expected.other_holders
   for at, allocation in allocations {
     expect allocation.members.map(portion => Int(portion.shares))
       == model.expected_portions(terms.investors[at], allocation.shares, terms)

@@ -12,6 +12,36 @@ import ./ownership { OtherHolders, Owner }
 import ./passes { Award }
 import ./round { FundingRound, Investor, Percent, Right, Stake }
 
+// The parts of an outcome that follow from the passes.
+pub data Expected {
+  awards: List<Award>,
+  shares: List<Int>,
+  passed_over: List<PassedOver>,
+  held_back: List<HeldBack>,
+  above_maximum: List<AboveMaximum>,
+  conflicts: List<Conflict>,
+  ownership: List<Owner>,
+  other_holders: OtherHolders,
+}
+
+// What each investor gets in each pass and in all of them, and who is passed over.
+data Passes { awards: List<Award>, shares: List<Int>, passed_over: List<PassedOver> }
+
+pub fn expected_outcome(round: FundingRound, conversions: [Conversion]) -> Expected {
+  passes = run_passes(round, conversions)
+  company = capitalization_of(round, conversions) + passes.shares.sum()
+  Expected {
+    awards: passes.awards,
+    shares: passes.shares,
+    passed_over: passes.passed_over,
+    held_back: expected_held_back(round, passes),
+    above_maximum: expected_above_maximum(round, passes.shares),
+    conflicts: expected_conflicts(round, conversions, passes.shares),
+    ownership: expected_ownership(round, conversions, passes.shares, company),
+    other_holders: expected_other_holders(round, company),
+  }
+}
+
 // Returns what each convertible would get at a capitalization, whether or not that one fits.
 pub fn conversions_at(round: FundingRound, capitalization: Int) -> List<Conversion> {
   round.convertibles.map(each => {
@@ -53,16 +83,15 @@ pub fn capitalization_of(round: FundingRound, conversions: [Conversion]) -> Int 
   round.shares_outstanding + conversions.sum(each => each.shares)
 }
 
-pub fn expected_ownership(
+fn expected_ownership(
   round: FundingRound,
   conversions: [Conversion],
-) -> (List<Owner>, OtherHolders) {
-  bought = expected_shares(round, conversions)
-  company = capitalization_of(round, conversions) + bought.sum()
-  var owned = List<(Text, Int)>(), unlisted = Int(round.shares_outstanding)
+  bought: [Int],
+  company: Int,
+) -> List<Owner> {
+  var owned = List<(Text, Int)>()
   for at, investor in round.investors {
     owned.push((investor.name, standing(investor, conversions).0 + bought[at]))
-    unlisted -= standing(investor, []).0
   }
 
   for each in conversions {
@@ -70,40 +99,29 @@ pub fn expected_ownership(
     owned.push((each.name, converted_to(each.name, conversions)))
   }
 
-  owners = owned.map(((name, shares)) => Owner { name, shares, percent: percent(shares, company) })
-  (owners, OtherHolders { shares: unlisted, percent: percent(unlisted, company) })
+  owned.map(((name, shares)) => Owner { name, shares, percent: percent(shares, company) })
 }
 
-// Returns what each investor gets in each pass, if the lead asks for at least `lead_asks` shares.
-pub fn expected_awards(
-  round: FundingRound,
-  conversions: [Conversion],
-  lead_asks: Int = 0,
-) -> List<Award> {
-  run_passes(round, conversions, lead_asks).0
+fn expected_other_holders(round: FundingRound, company: Int) -> OtherHolders {
+  var unlisted = Int(round.shares_outstanding)
+  for investor in round.investors { unlisted -= standing(investor, []).0 }
+  OtherHolders { shares: unlisted, percent: percent(unlisted, company) }
 }
 
-pub fn expected_passed_over(round: FundingRound, conversions: [Conversion]) -> List<PassedOver> {
-  run_passes(round, conversions, 0).1
-}
-
-pub fn expected_held_back(round: FundingRound, conversions: [Conversion]) -> List<HeldBack> {
-  awards = expected_awards(round, conversions)
-  shares = expected_shares(round, conversions)
-  passed_over = expected_passed_over(round, conversions)
+fn expected_held_back(round: FundingRound, passes: Passes) -> List<HeldBack> {
   var held_back = List<HeldBack>()
   for at, investor in round.investors {
     most = maximum_for(investor, round) else continue
     requested = member_requests(investor, round).sum()
-    if requested <= most or requested == by_right(awards[at]) { continue }
-    if passed_over.any(each => each.newcomer == investor.name) { continue }
+    if requested <= most or requested == by_right(passes.awards[at]) { continue }
+    if passes.passed_over.any(each => each.newcomer == investor.name) { continue }
 
     minimum: Money = if investor.role is :newcomer(own) { own.minimum_check } else { 0 }
     if budgets_of(investor).sum() < minimum { continue }
     held_back.push(HeldBack {
       name: investor.name,
       shares_requested: requested,
-      shares: shares[at],
+      shares: passes.shares[at],
       is_shut_out: shares_for(minimum, round) > most,
     })
   }
@@ -111,12 +129,9 @@ pub fn expected_held_back(round: FundingRound, conversions: [Conversion]) -> Lis
   held_back
 }
 
-pub fn expected_above_maximum(
-  round: FundingRound,
-  conversions: [Conversion],
-) -> List<AboveMaximum> {
+fn expected_above_maximum(round: FundingRound, bought: [Int]) -> List<AboveMaximum> {
   var above = List<AboveMaximum>()
-  for at, shares in expected_shares(round, conversions) {
+  for at, shares in bought {
     investor = round.investors[at]
     most = maximum_for(investor, round) else continue
     if shares > most { above.push(AboveMaximum { name: investor.name, shares }) }
@@ -125,11 +140,8 @@ pub fn expected_above_maximum(
   above
 }
 
-fn run_passes(
-  round: FundingRound,
-  conversions: [Conversion],
-  lead_asks: Int,
-) -> (List<Award>, List<PassedOver>) {
+// The lead is taken to ask for at least `lead_asks` shares.
+fn run_passes(round: FundingRound, conversions: [Conversion], lead_asks: Int = 0) -> Passes {
   capitalization = capitalization_of(round, conversions)
   var unmet = round.investors.map(investor => {
     max(
@@ -200,18 +212,20 @@ fn run_passes(
 
   weights = List.filled_by(unmet.size, at => if left_out.has(at) { 0 } else { unmet[at] })
   for at, shares in divide(left, weights, unmet) { awards[at].discretionary = shares }
-  (awards, passed_over)
-}
 
-pub fn expected_shares(round: FundingRound, conversions: [Conversion]) -> List<Int> {
-  expected_awards(round, conversions).map(award => {
+  totals = awards.map(award => {
     by_right(award) + award.minimum_stake + award.minimum_check + award.discretionary
   })
+
+  Passes { awards, shares: totals, passed_over }
 }
 
-pub fn expected_conflicts(round: FundingRound, conversions: [Conversion]) -> List<Conflict> {
+fn expected_conflicts(
+  round: FundingRound,
+  conversions: [Conversion],
+  shares: [Int],
+) -> List<Conflict> {
   capitalization = capitalization_of(round, conversions)
-  shares = expected_shares(round, conversions)
   var conflicts = List<Conflict>()
   for at, investor in round.investors {
     requested = member_requests(investor, round).sum()
@@ -262,7 +276,7 @@ fn expected_obstacles(
   if round.shares_offered < needed { return obstacles + [:round_too_small] }
 
   var holders = List<ExercisedRight>(), spoken_for = needed
-  for at, award in expected_awards(round, conversions, lead_asks: needed) {
+  for at, award in run_passes(round, conversions, lead_asks: needed).awards {
     investor = round.investors[at]
     (held, right) = standing(investor, conversions)
     may_take_up =
