@@ -7,6 +7,8 @@ import ./funding/round { Investor, Member }
 import ./funding/samples { holder, lead, new_group, newcomer, round_of, safe }
 
 const seed: [u8] = embed "../examples/seed.json"
+const small: [u8] = embed "../examples/small.json"
+const readme: [u8] = embed "../README.md"
 const converting: [u8] = embed "../examples/convertibles.json"
 
 fn with_tool(scene: fn()) {
@@ -28,6 +30,19 @@ test "a round is read from a file or from standard input" with scenarios {
     expect allocations.map(allocation => allocation.shares)
       == [432_000, 40_000, 1_320_000, 208_000, 0]
     expect allocations[3].members.map(portion => portion.amount_due) == [173_333.75, 86_666.25]
+  })
+}
+
+fn is_in_readme(block: Str) -> Bool {
+  indented = block.lines().map(line => if line.is_empty() { "\n" } else { "    {line}\n" })
+  readme.contains(indented.join(""))
+}
+
+test "the README's first round, and its report, are just as it shows them" with scenarios {
+  with_tool(() => {
+    ran = run_command("", input: small.utf8_lossy())
+    expect ran.exit_code == 0 and is_in_readme(small.utf8_lossy())
+    expect is_in_readme("$ out/allot examples/small.json\n{ran.stdout}")
   })
 }
 
