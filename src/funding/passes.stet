@@ -36,8 +36,8 @@ pub fn Award.total(self) -> Shares {
 
 // How an investor's turn in pass 4 went. Any case but the first is why a newcomer gets nothing.
 internal type Turn =
-  | admitted  // They get their minimum, which is 0 for anyone who has none.
-  | asks_below_minimum
+  | admitted             // They get their minimum, which is 0 for anyone who has none.
+  | asks_below_minimum   // Their own request doesn't reach it.
   | shut_out             // Their minimum needs more shares than the maximum.
   | passed_over(Shares)  // Their minimum needs more than these, which were all that was left.
 
