@@ -36,6 +36,7 @@ internal proof fn fair_take_up_is_part(
   require part >= 0 and passes.is_fair_take_up(part, bids[at], bids)
   claim rules.is_part_of_declined(part, round.investors[at], round, lead_asks)
 
+  // A fair part is judged at one share more, and at one share fewer.
   demand_is_take_up(round, bids, lead_asks, part + 1, bids[at].over_allotment_weight)
   if part > 0 {
     demand_is_take_up(round, bids, lead_asks, part - 1, bids[at].over_allotment_weight)

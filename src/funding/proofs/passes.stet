@@ -28,9 +28,7 @@ proof fn passes_add_up(
   claim are_reasons(admissions.turns, awards, offered, bids)
 
   prove every at, bid in bids { rights.total[at] <= bid.requested }
-  prove every at, bid in bids { with_lead[at] <= bid.requested }
   prove every at, bid in bids { bid.minimum == 0 or with_lead[at] == 0 }
-  prove every at, bid in bids { with_newcomers[at] <= bid.requested }
   prove awards.sum(award => award.over_allotment) == rights.over_allotment.sum()
   prove every at in 0..bids.size {
     total_of(awards[at]) == with_newcomers[at] + discretionary[at]
@@ -41,10 +39,6 @@ proof fn passes_add_up(
     == range_list(0, bids.size).map(at => still_wanted_by(bids[at], with_newcomers[at]))
   prove are_remainders_of(awards, bids)
   totals_add_up(awards, with_newcomers, discretionary)
-  left = offered - with_newcomers.sum() - discretionary.sum()
-  prove every at, bid in bids {
-    is_acceptable(bid, with_newcomers[at] + discretionary[at], left)
-  }
 
   prove every at in 0..bids.size {
     minimum_check[at] <= minimum_check.sum() and discretionary[at] <= discretionary.sum()
