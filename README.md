@@ -80,7 +80,8 @@ held.
    newcomers who didn't get their minimum.
 
 A newcomer can't take less than their minimum, so **even an oversubscribed round may leave many
-shares unsold.** A bill is the cost of the shares, rounded up to a cent. NOTES.md has the finer rules.
+shares unsold.** A round may have [a maximum](#a-maximum-for-each-investor), which limits passes 4
+and 5. A bill is the cost of the shares, rounded up to a cent. NOTES.md has the finer rules.
 
 ## Writing a round
 A round is a JSON object with these fields. Money is never negative. It has up to two decimal places,
